@@ -1,0 +1,31 @@
+fn hole(x: Millimeters, y: Millimeters, diameter: Diameter = 8) -> Hole { Hole { x, y, diameter } }
+
+const rivet = Tolerance { offset: 0.5, smallest: 8, largest: 8.2 }
+
+test "a hole that's exactly on its tolerance mates, and one a micrometer beyond doesn't" {
+  expect rivet.accepts(hole(0, 0), hole(0.3, -0.4, 8.2))
+  expect not rivet.accepts(hole(0, 0), hole(0.301, -0.4))
+  expect not rivet.accepts(hole(0, 0), hole(0, 0, 8.201))
+  expect not rivet.accepts(hole(0, 0, 7.999), hole(0, 0))
+}
+
+test "holes that are very far apart don't overflow" {
+  expect not rivet.accepts(hole(-9_000_000_000, 0), hole(9_000_000_000, 9_000_000_000))
+}
+
+test "a member is flipped, then turned, then moved" {
+  expect Placement { x: 100, y: 50, turn: 90 }.place(hole(10, 2)) == hole(98, 60)
+  expect Placement { x: 100, y: 50, turn: 90, is_flipped: true }.place(hole(10, 2)) == hole(102, 60)
+  expect Placement { turn: -30 }.place(hole(100, 0)) == hole(86.603, -50)
+}
+
+test "quarter turns are exact" (x: Coordinate, y: Coordinate) {
+  expect Placement {}.place(hole(x, y)) == hole(x, y)
+  expect Placement { turn: 90 }.place(hole(x, y)) == hole(-y, x)
+  expect Placement { turn: -180 }.place(hole(x, y)) == hole(-x, -y)
+  expect Placement { turn: 270 }.place(hole(x, y)) == hole(y, -x)
+}
+
+expect distance(hole(0, 0), hole(0.3, 0.4)) == 0.5
+expect distance(hole(0, 0), hole(0.5, 0.001)) == 0.501
+expect short(12.5) == "12.5" and short(100) == "100" and short(0) == "0"
