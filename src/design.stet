@@ -1,0 +1,112 @@
+// What a designer says about a part or an assembly, and whether an assembly fits together.
+// An *item* is a part or an assembly. A *member* is one place where an assembly uses an item.
+import json { Json }
+import ./geometry { Hole, Placement, Tolerance, short }
+
+// An item's name is part of a file's name, which Linux limits to 255 bytes.
+pub const max_name_size = 200
+const name_bytes = ascii_set_where(c => c is 'a'..='z' | 'A'..='Z' | '0'..='9' | '-' | '_')
+
+pub type Name = Text where is_name(it)
+
+pub fn is_name(text: Str) -> Bool {
+  1 <= text.size <= max_name_size and text[0] != '-' and text.skip(0, name_bytes) == text.size
+}
+
+// One revision of an item, which is written as link@3.
+pub data Id is Json { item: Name, number: RevisionNumber }
+pub type RevisionNumber = Int where it >= 1
+
+pub Id is Shown {
+  fn text(self) -> Text { "{@item}@{@number}" }
+}
+
+// A design with no members is a part. It names items and not revisions, so it stays the same when
+// one of its members is revised.
+pub data Design is Json {
+  notes: List<Text> = [],
+  members: Map<Name, Member> = Map(),
+  mates: List<Mate> = [],
+  holes: Map<Name, HoleSource> = Map(),
+}
+
+pub data Member is Json { item: Name, placement: Placement }
+pub data Mate is Json { first: End, second: End, tolerance: Tolerance }
+
+// A part has holes of its own, and an assembly exposes some of its members' for its users to mate.
+pub type HoleSource = drilled(Hole) | exposed(End)
+
+// A hole of a member, which is written as left.pivot.
+pub data End is Json { member: Name, hole: Name }
+
+pub End is Shown {
+  fn text(self) -> Text { "{@member}.{@hole}" }
+}
+
+// The holes that an item offers to the assemblies that use it, in its own coordinates.
+pub type Holes = Map<Name, Hole>
+
+pub type Misfit = no_hole(End) | out_of_tolerance(mate: Mate, first: Hole, second: Hole)
+
+pub fn Design.is_part(self) -> Bool { @members.is_empty() }
+
+// Returns the items that it uses directly, once each and sorted.
+pub fn Design.items(self) -> List<Name> {
+  Set.of(@members.map((_, member) => copy member.item)).keys().sorted()
+}
+
+// Returns where a member's hole lies in this assembly. `offered` has the holes of each item.
+pub fn Design.locate(self, end: End, offered: Map<Name, Holes>) -> Hole? {
+  member = try @members.get(end.member)
+  member.placement.place(try offered.get(member.item)?.get(end.hole))
+}
+
+// Returns the holes that it offers. One that a member lacks is left out, and is among `misfits`.
+pub fn Design.offered_holes(self, offered: Map<Name, Holes>) -> Holes {
+  var holes = Holes()
+  for name, source in @holes {
+    holes[name] = match source {
+      :drilled(hole) => hole
+      :exposed(end) => @locate(end, offered) else continue
+    }
+  }
+
+  holes
+}
+
+pub fn Design.misfits(self, offered: Map<Name, Holes>) -> List<Misfit> {
+  var misfits = List<Misfit>()
+  for mate in @mates {
+    match (@locate(mate.first, offered), @locate(mate.second, offered)) {
+      (some(first), some(second)) => if not mate.tolerance.accepts(first, second) {
+        misfits.push(:out_of_tolerance(mate, first, second))
+      }
+      (none, _) => misfits.push(:no_hole(mate.first))
+      (_, none) => misfits.push(:no_hole(mate.second))
+    }
+  }
+
+  for _, source in @holes {
+    if source is :exposed(end) and @locate(end, offered) is none { misfits.push(:no_hole(end)) }
+  }
+
+  misfits
+}
+
+pub fn Misfit.describe(self) -> Text {
+  match self {
+    :no_hole(end) => "there is no hole {end}"
+    :out_of_tolerance(mate, first, second) => {
+      Tolerance { offset, smallest, largest } = mate.tolerance
+      for (end, hole) in [(mate.first, first), (mate.second, second)] {
+        if not mate.tolerance.accepts_size(hole) {
+          allowed = "{short(smallest)} to {short(largest)}"
+          return "{end} is {short(hole.diameter)} mm across, and has to be {allowed}"
+        }
+      }
+
+      apart = short(geometry.distance(first, second))
+      "{mate.first} and {mate.second} are {apart} mm apart, and may be {short(offset)}"
+    }
+  }
+}
