@@ -75,4 +75,4 @@ pub fn distance(a: Hole, b: Hole) -> Millimeters {
 }
 
 // Writes 12.500 as 12.5.
-pub fn short(number: Millimeters) -> Text { number.text().without_trailing_zeros() }
+pub fn short<D: Decimal>(number: D) -> Text { number.text().without_trailing_zeros() }

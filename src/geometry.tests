@@ -28,4 +28,4 @@ test "quarter turns are exact" (x: Coordinate, y: Coordinate) {
 
 expect distance(hole(0, 0), hole(0.3, 0.4)) == 0.5
 expect distance(hole(0, 0), hole(0.5, 0.001)) == 0.501
-expect short(12.5) == "12.5" and short(100) == "100" and short(0) == "0"
+expect [12_500, 100_000, 0].map(units => short(Millimeters.units(units))) == ["12.5", "100", "0"]
