@@ -1,0 +1,116 @@
+// Every revision that has been saved, in memory. The planner proposes revisions and the disk
+// supplies them, and both have to get past `add`, so the claims here don't depend on either.
+import json { Json }
+import ./design { Design, End, HoleSource, Holes, Id, Mate, Name, RevisionNumber }
+import ./geometry { Hole, is_within }
+
+// `pins` has the exact revision of each item that the design uses, and `holes` is what it offers.
+pub data Revision is Json { id: Id, design: Design, pins: Map<Name, RevisionNumber>, holes: Holes }
+
+pub type Revisions = Map<Id, Revision>
+
+pub type Vault {
+  pub readonly revisions: Revisions = Map(),
+  pub readonly latest: Map<Name, RevisionNumber> = Map(),
+}
+  // No assembly refers to a missing revision, or has a mate that's out of tolerance.
+  claim every _, revision in @revisions { is_sound(@revisions, revision) }
+  // A revision is never changed or removed.
+  claim every method { keeps_revisions(old self, self) }
+
+pub type Rejection = out_of_sequence(Id) | unsound(Id)
+
+pub Rejection is Shown {
+  fn text(self) -> Text {
+    match self {
+      :out_of_sequence(id) => "{id} isn't its item's next revision"
+      :unsound(id) => "{id} doesn't fit together"
+    }
+  }
+}
+
+pub fn Vault.new() -> Vault { Vault {} }
+
+pub fn Vault.head(self, item: Name) -> read Revision? {
+  @revisions.get(Id { item, number: try @latest.get(item) })
+}
+
+pub fn Vault.next_id(self, item: Name) -> Id { Id { item, number: (@latest.get(item) else 0) + 1 } }
+
+pub fn Vault.add(edit self, take revision: Revision) fails Rejection {
+  claim succeeds
+    == ((old revision).id == (old self).next_id((old revision).id.item)
+      and not (old @revisions).has((old revision).id)
+      and is_sound(old @revisions, old revision))
+  claim if succeeds {
+    identical(@revisions.get((old revision).id), some(old revision))
+  }
+
+  claim if fails { identical(self, old self) }
+
+  id = copy revision.id
+  if id != @next_id(id.item) or @revisions.has(id) { fail Rejection.out_of_sequence(id) }
+  if not fits_together(@revisions, revision) { fail Rejection.unsound(id) }
+  @latest[id.item] = id.number
+  @revisions[id] = revision
+}
+
+pub spec fn keeps_revisions(was: Vault, now: Vault) -> Bool {
+  every id, revision in was.revisions {
+    now.revisions.has(id) and identical(now.revisions[id], revision)
+  }
+}
+
+spec fn is_sound(revisions: Revisions, revision: Revision) -> Bool {
+  (every member, _ in revision.design.members {
+    revision.member_id(member) is some(id) and revisions.has(id)
+  })
+    and (every mate in revision.design.mates {
+      locate(revisions, revision, mate.first) is some(first)
+        and locate(revisions, revision, mate.second) is some(second)
+        and is_within(mate.tolerance, first, second)
+    })
+    // It offers just the holes that it really has, since its users' mates are judged by those.
+    and (every name, _ in revision.holes { revision.design.holes.has(name) })
+    and (every name, source in revision.design.holes {
+      revision.holes.has(name) and revision.holes.get(name) == resolve(revisions, revision, source)
+    })
+}
+
+fn fits_together(revisions: Revisions, revision: Revision) -> Bool {
+  claim result == is_sound(revisions, revision)
+
+  design = revision.design
+  design.members.all((member, _) => revision.member_id(member) is some(id) and revisions.has(id))
+    and design.mates.all(mate => mate_fits(revisions, revision, mate))
+    and revision.holes.all((name, _) => design.holes.has(name))
+    and design.holes.all((name, source) => {
+      revision.holes.has(name) and revision.holes.get(name) == resolve(revisions, revision, source)
+    })
+}
+
+fn mate_fits(revisions: Revisions, revision: Revision, mate: Mate) -> Bool {
+  locate(revisions, revision, mate.first) is some(first)
+    and locate(revisions, revision, mate.second) is some(second)
+    and mate.tolerance.accepts(first, second)
+}
+
+// Returns the revision that a member is pinned to.
+pub fn Revision.member_id(self, member: Name) -> Id? {
+  item = (try @design.members.get(member)).item
+  Id { item, number: try @pins.get(item) }
+}
+
+// Unlike the planner's `Design.locate`, this goes by the pins, so a wrong pin can't slip through.
+fn locate(revisions: Revisions, revision: Revision, end: End) -> Hole? {
+  member = try revision.design.members.get(end.member)
+  used = try revisions.get(try revision.member_id(end.member))
+  member.placement.place(try used.holes.get(end.hole))
+}
+
+fn resolve(revisions: Revisions, revision: Revision, source: HoleSource) -> Hole? {
+  match source {
+    :drilled(hole) => hole
+    :exposed(end) => locate(revisions, revision, end)
+  }
+}
