@@ -1,5 +1,6 @@
 // Every revision that has been saved, in memory. The planner proposes revisions and the disk
 // supplies them, and both have to get past `add`, so the claims here don't depend on either.
+import graph
 import json { Json }
 import ./design { Design, End, HoleSource, Holes, Id, Mate, Name, RevisionNumber }
 import ./geometry { Hole, is_within }
@@ -113,4 +114,14 @@ fn resolve(revisions: Revisions, revision: Revision, source: HoleSource) -> Hole
     :drilled(hole) => hole
     :exposed(end) => locate(revisions, revision, end)
   }
+}
+
+// Returns the revisions that it uses directly, in order of their names.
+pub fn Revision.used_ids(self) -> List<Id> {
+  @design.items().map(item => Id { item, number: @pins[item] })
+}
+
+// Returns `roots` and every revision inside them.
+pub fn Vault.inside(self, roots: [Id]) -> List<Id> {
+  graph.reachable(roots, id => @revisions[id].used_ids()).keys()
 }

@@ -1,0 +1,90 @@
+// Decides which revisions a work file turns into.
+import json { Json }
+import ./design { Id, Name, RevisionNumber }
+import ./trial { BadStructure, Edits, PlacedMisfit }
+import ./vault { Revision, Vault }
+import ./work_file { Draft, Drafts }
+
+// `updated` is for an assembly that wasn't edited, and only takes in new revisions of its members.
+pub type Outcome = added | revised | updated
+pub Outcome is Json
+
+// Each step comes after the steps for the items that it uses.
+pub data Step { revision: Revision, outcome: Outcome }
+
+pub type Refusal =
+  | name_taken(latest: Id)
+  | unknown_base(Id)
+  | out_of_date(base: Id, latest: Id)
+  | bad_structure(BadStructure)
+  | misfits(List<PlacedMisfit>)
+
+pub fn make(vault: Vault, drafts: Drafts) -> List<Step> fails Refusal {
+  var edits = Edits()
+  for item, draft in drafts {
+    if is_edit(vault, item, draft) { edits[item] = draft.design }
+  }
+
+  steps_for(vault, edits) catch BadStructure(problem) { fail Refusal.bad_structure(problem) }
+}
+
+// Says whether a draft replaces the latest design. Designs are compared and not revision numbers,
+// since a colleague's edit of a part gives a new number to every assembly above it.
+fn is_edit(vault: Vault, item: Name, draft: Draft) -> Bool fails Refusal {
+  // A design is only replaced by someone who started from it.
+  claim if succeeds and result and vault.head(item) is some(latest) {
+    draft.base is some(number) and vault.revisions.get(Id { item, number })?.design == latest.design
+  }
+
+  head = vault.head(item)
+  number = draft.base else {
+    taken = head else return true
+    if taken.design == draft.design { return false }
+    fail Refusal.name_taken(taken.id)
+  }
+
+  base_id = Id { item, number }
+  (some(base), some(latest)) =
+    (vault.revisions.get(base_id), head) else fail Refusal.unknown_base(base_id)
+  if draft.design == latest.design { return false }
+  if base.design == latest.design { return true }
+
+  // An untouched draft may lag behind, unless its assembly now uses other items. Then an edit of
+  // one of its old members would miss the very assembly that it was made for.
+  if draft.design == base.design and base.design.items() == latest.design.items() { return false }
+  fail Refusal.out_of_date(base_id, latest.id)
+}
+
+fn steps_for(vault: Vault, edits: Edits) -> List<Step> {
+  whole = trial.run(vault, edits, vault.latest.keys() + edits.keys())
+  if not whole.misfits.is_empty() { fail Refusal.misfits(whole.misfits) }
+
+  var steps = List<Step>(), numbers = copy vault.latest
+  for item in whole.changed {
+    id = vault.next_id(item)
+    numbers[item] = id.number
+    design = trial.design_of(vault, edits, item)
+    pins = Map<Name, RevisionNumber>.of(design.items(), used => (used, numbers[used]))
+    outcome: Outcome = if id.number == 1 {
+      :added
+    } else if edits.has(item) {
+      :revised
+    } else {
+      :updated
+    }
+
+    steps.push(Step {
+      revision: Revision { id, design, pins, holes: whole.offered[item] },
+      outcome,
+    })
+  }
+
+  steps
+}
+
+// Returns these revisions and all that they use, as drafts to edit.
+pub fn check_out(vault: Vault, roots: [Id]) -> Drafts {
+  Map.of(vault.inside(roots), id => {
+    (copy id.item, Draft { base: id.number, design: vault.revisions[id].design })
+  })
+}
