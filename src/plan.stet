@@ -1,12 +1,13 @@
-// Decides which revisions a work file turns into.
+// Decides which revisions and new items a work file turns into.
 import json { Json }
-import ./design { Id, Name, RevisionNumber }
+import ./design { Design, Id, Name, RevisionNumber }
+import ./split { Cause, Splits }
 import ./trial { BadStructure, Edits, PlacedMisfit }
 import ./vault { Revision, Vault }
 import ./work_file { Draft, Drafts }
 
-// `updated` is for an assembly that wasn't edited, and only takes in new revisions of its members.
-pub type Outcome = added | revised | updated
+// `updated` is for an assembly that wasn't edited, and only takes in what became of its members.
+pub type Outcome = added | revised | updated | split(from: Id, cause: Cause)
 pub Outcome is Json
 
 // Each step comes after the steps for the items that it uses.
@@ -25,7 +26,9 @@ pub fn make(vault: Vault, drafts: Drafts) -> List<Step> fails Refusal {
     if is_edit(vault, item, draft) { edits[item] = draft.design }
   }
 
-  steps_for(vault, edits) catch BadStructure(problem) { fail Refusal.bad_structure(problem) }
+  steps_for(vault, edits, drafts.keys()) catch BadStructure(problem) {
+    fail Refusal.bad_structure(problem)
+  }
 }
 
 // Says whether a draft replaces the latest design. Designs are compared and not revision numbers,
@@ -55,31 +58,54 @@ fn is_edit(vault: Vault, item: Name, draft: Draft) -> Bool fails Refusal {
   fail Refusal.out_of_date(base_id, latest.id)
 }
 
-fn steps_for(vault: Vault, edits: Edits) -> List<Step> {
-  whole = trial.run(vault, edits, vault.latest.keys() + edits.keys())
-  if not whole.misfits.is_empty() { fail Refusal.misfits(whole.misfits) }
+// The designer's own items are those in `listed`, and everything inside them.
+fn steps_for(vault: Vault, edits: Edits, listed: [Name]) -> List<Step> {
+  own = trial.run(vault, edits, listed)
+  if not own.misfits.is_empty() { fail Refusal.misfits(own.misfits) }
 
+  splits = split.find(vault, edits, own)
+  new_names = name_splits(vault, edits, splits)
+  var designs = Edits(), outcomes = Map<Name, Outcome>()
+  for item in own.changed {
+    name = new_names.get(item) else item
+    designs[name] = renamed(trial.design_of(vault, edits, item), new_names)
+    if splits.get(item) is some(cause) {
+      outcomes[name] = :split(Id { item, number: vault.latest[item] }, cause)
+    } else if edits.has(item) {
+      outcomes[name] = if vault.latest.has(item) { :revised } else { :added }
+    }
+  }
+
+  whole = trial.run(vault, designs, vault.latest.keys() + designs.keys())
   var steps = List<Step>(), numbers = copy vault.latest
   for item in whole.changed {
     id = vault.next_id(item)
     numbers[item] = id.number
-    design = trial.design_of(vault, edits, item)
+    design = trial.design_of(vault, designs, item)
     pins = Map<Name, RevisionNumber>.of(design.items(), used => (used, numbers[used]))
-    outcome: Outcome = if id.number == 1 {
-      :added
-    } else if edits.has(item) {
-      :revised
-    } else {
-      :updated
-    }
-
-    steps.push(Step {
-      revision: Revision { id, design, pins, holes: whole.offered[item] },
-      outcome,
-    })
+    revision = Revision { id, design, pins, holes: whole.offered[item] }
+    steps.push(Step { revision, outcome: outcomes.get(item) else :updated })
   }
 
   steps
+}
+
+fn name_splits(vault: Vault, edits: Edits, splits: Splits) -> Map<Name, Name> {
+  var new_names = Map<Name, Name>(), taken = Set.of(vault.latest.keys() + edits.keys())
+  for item in splits.keys().sorted() {
+    new_names[item] = split.new_name(item, name => taken.has(name))
+    taken.add(new_names[item])
+  }
+
+  new_names
+}
+
+fn renamed(take design: Design, new_names: Map<Name, Name>) -> Design {
+  for _, edit member in design.members {
+    if new_names.get(member.item) is some(name) { member.item = name }
+  }
+
+  design
 }
 
 // Returns these revisions and all that they use, as drafts to edit.

@@ -6,6 +6,8 @@ fn Step.summary(self) -> Text {
     :added => "added {@revision.id}"
     :revised => "revised {@revision.id}"
     :updated => "updated {@revision.id}"
+    :split(from, :breaks(assembly, _)) => "{from} breaks {assembly}: {@revision.id}"
+    :split(from, :holds(item)) => "{from} holds {item}: {@revision.id}"
   }
 }
 
@@ -85,4 +87,79 @@ test "a work file whose assembly has since changed its members is refused" {
   expect save(edit vault, edited(work, "diameter 8.2", "diameter 8.3")) fails Refusal.out_of_date(
     _, _,
   )
+}
+
+test "an edit that breaks another mechanism is a new part, and its shared parent is new too" {
+  var vault = stocked()
+  expect save(edit vault, edited(work_on(vault, "rocker"), "b at 100 0", "b at 100.3 0"))
+    == "arm@1 holds link: arm-alt1@1, link@1 breaks lift: link-alt1@1, updated rocker@2"
+  expect vault.head("rocker")?.member_id("arm") == Id { item: "arm-alt1", number: 1 }
+}
+
+test "a parent that nobody else uses keeps its number" {
+  var vault = stocked()
+  work = edited(work_on(vault, "lift"), "b at 100 0", "b at 110 0")
+  expect save(edit vault, edited(work, "base plate at 0", "base plate at 10"))
+    == "link@1 breaks arm: link-alt1@1, revised lift@2"
+}
+
+test "a hole's size counts, and so does a hole that's gone" {
+  var vault = stocked()
+  work = work_on(vault, "link")
+  expect save(edit vault, edited(work, "100 0 diameter 8", "100 0 diameter 8.3"))
+    == "link@1 breaks lift: link-alt1@1"
+  expect save(edit vault, edited(work, "hole b", "hole c")) == "link@1 breaks arm: link-alt2@1"
+}
+
+test "a hole is followed up through the assembly that exposes it" {
+  var vault = stocked()
+  expect save(edit vault, edited(work_on(vault, "link"), "a at 0 0", "a at 0 0.4"))
+    == "link@1 breaks glider: link-alt1@1"
+}
+
+test "an assembly that moves its exposed hole is new, while its parts stay shared" {
+  var vault = stocked()
+  work = edited(work_on(vault, "rocker"), "link link at 0 0", "link link at 0 0.4")
+  expect save(edit vault, edited(work, "b at 100 0", "b at 100.1 0"))
+    == "arm@1 breaks glider: arm-alt1@1, revised link@2, updated arm@2, updated glider@2, "
+      + "updated lift@2, updated rocker@2"
+}
+
+test "an edit has to fit the old assembly that a split leaves behind" {
+  var vault = stocked()
+  work = edited(work_on(vault, "rocker"), "b at 100 0", "b at 110 0")
+  expect save(edit vault, edited(work, "a at 0 0 diameter 8.1", "a at 10 0 diameter 8.1"))
+    == "arm@1 holds link: arm-alt1@1, bracket@1 breaks arm: bracket-alt1@1, "
+      + "link@1 breaks lift: link-alt1@1, updated rocker@2"
+}
+
+// Edits the link and the plate, which meet in the lift, without checking the lift out.
+fn move_both(edit vault: Vault, link_x: Str, plate_x: Str) -> Text {
+  link = edited(work_on(vault, "link"), "b at 100 0", "b at {link_x} 0")
+  save(edit vault, link + edited(work_on(vault, "plate"), "a at 100 0", "a at {plate_x} 0"))
+}
+
+test "a harmless edit isn't blamed for its neighbor's" {
+  var vault = stocked()
+  expect move_both(edit vault, "101", "100.1")
+    == "link@1 breaks arm: link-alt1@1, revised plate@2, updated lift@2"
+}
+
+test "two small edits that add up to a misfit are both new parts" {
+  var vault = stocked()
+  expect move_both(edit vault, "100.15", "99.85")
+    == "link@1 breaks lift: link-alt1@1, plate@1 breaks lift: plate-alt1@1"
+}
+
+test "small revisions can't creep past a tolerance" {
+  var vault = stocked()
+  expect move_both(edit vault, "100.15", "100").contains("revised link@2")
+  expect save(edit vault, edited(work_on(vault, "link"), "100.15", "100.3"))
+    == "link@2 breaks lift: link-alt1@1"
+}
+
+test "a new part doesn't take a name that the same save adds" {
+  var vault = stocked()
+  expect save(edit vault, "part link@1\npart link-alt1")
+    == "added link-alt1@1, link@1 breaks arm: link-alt2@1"
 }

@@ -1,0 +1,122 @@
+// Decides which of a designer's items can't be revised in place, and have to be *split*: saved
+// under a new name, while everyone else keeps the old item.
+import json { Json }
+import ./design { End, Holes, Misfit, Name }
+import ./trial { Edits, PlacedMisfit, Trial }
+import ./vault { Vault }
+
+// An item is split because it would break an assembly, or holds another item that was split.
+pub type Cause = breaks(assembly: Name, misfit: Misfit) | holds(Name)
+pub Cause is Json
+
+pub type Splits = Map<Name, Cause>
+
+// `own` is the trial of the designer's items, which have to fit with all of the edits.
+//
+// It tries the edits in everyone else's assemblies, withdraws those that are to blame, and repeats.
+// One round isn't enough: a split assembly leaves its old design behind, which is one more place
+// for the remaining edits to fit, and an edit may have fitted only beside one that's now withdrawn.
+pub fn find(vault: Vault, edits: Edits, own: Trial) -> Splits {
+  affected = trial.run(vault, edits, vault.latest.keys()).changed
+  others = affected.filter(item => not own.offered.has(item))
+  before = trial.run(vault, Edits(), others).offered
+
+  var splits = Splits(), kept = copy edits
+  loop {
+    misfits = trial.run(vault, kept, others).misfits
+    if misfits.is_empty() { return splits }
+
+    for (placed, end) in ends_to_blame(vault, misfits, before) {
+      item = first_edit_behind(vault, kept, placed.assembly, end)
+      if not splits.has(item) { splits[item] = :breaks(placed.assembly, placed.misfit) }
+    }
+
+    split_shared_holders(vault, edits, own, before, edit splits)
+    kept.retain((item, _) => not splits.has(item))
+  }
+}
+
+// Returns the ends that would break their mates even if the other end had stayed as it was. If
+// there are none, then small changes have added up, and both ends of those mates are to blame. That
+// comes last, because withdrawing the clear cases may mend the others.
+fn ends_to_blame(
+  vault: Vault,
+  misfits: [PlacedMisfit],
+  before: Map<Name, Holes>,
+) -> List<(PlacedMisfit, End)> {
+  var alone = List<(PlacedMisfit, End)>(), together = List<(PlacedMisfit, End)>()
+  for placed in misfits {
+    match placed.misfit {
+      :no_hole(end) => alone.push((placed, end))
+      :out_of_tolerance(mate, first, second) => {
+        design = (vault.head(placed.assembly) else panic("only saved assemblies can break")).design
+        (some(first_was), some(second_was)) = (
+          design.locate(mate.first, before),
+          design.locate(mate.second, before),
+        ) else panic("a saved assembly fits its latest members")
+        if not mate.tolerance.accepts(first, second_was) { alone.push((placed, mate.first)) }
+        if not mate.tolerance.accepts(first_was, second) { alone.push((placed, mate.second)) }
+        together.extend([(placed, mate.first), (placed, mate.second)])
+      }
+    }
+  }
+
+  if alone.is_empty() { together } else { alone }
+}
+
+// Follows a hole that has changed down through the assemblies that expose it, to the first one that
+// was edited. If the real cause is deeper, this one holds it, and would have to be split anyway.
+fn first_edit_behind(vault: Vault, edits: Edits, assembly: Name, changed: End) -> Name {
+  var item = copy assembly, end = copy changed
+  loop {
+    item = trial.design_of(vault, edits, item).members[end.member].item
+    if edits.has(item) { return item }
+
+    :exposed(inner) = trial.design_of(vault, edits, item).holes[end.hole]
+      else panic("a part's hole only changes when the part is edited")
+    end = inner
+  }
+}
+
+// Revising an assembly to hold a split item would carry that item to all of the assembly's users.
+// So if any of them isn't the designer's, which makes it one of `in_others`, it's split too.
+fn split_shared_holders(
+  vault: Vault,
+  edits: Edits,
+  own: Trial,
+  in_others: Map<Name, Holes>,
+  edit splits: Splits,
+) {
+  // For each item that's split or has a split item inside it, the nearest such item.
+  var nearest = Map<Name, Name>()
+  for item in own.changed {
+    held = trial.design_of(vault, edits, item).items().filter_map(used => copy nearest.get(used))
+    if held.first() is some(inner) {
+      nearest[item] = inner
+      if in_others.has(item) and not splits.has(item) { splits[item] = :holds(inner) }
+    }
+
+    if splits.has(item) { nearest[item] = item }
+  }
+}
+
+// Returns the first free name of link-alt1, link-alt2 and so on, for link or any of those.
+pub fn new_name(item: Name, is_taken: fn(Name) -> Bool) -> Name {
+  stem = family_of(item)
+  var number = 0
+  loop {
+    number += 1
+    suffix = "-alt{number}"
+    name: Name = "{stem.first_bytes(design.max_name_size - suffix.size)}{suffix}"
+    if not is_taken(name) { return name }
+  }
+}
+
+fn family_of(item: Str) -> Str {
+  (stem, some(suffix)) = item.cut_last('-') else return item
+  if suffix.strip_prefix("alt")?.parse_digits(10) is none { item } else { stem }
+}
+
+expect new_name("LK-100", _ => false) == "LK-100-alt1"
+expect new_name("link-alt1", name => name is "link-alt1" | "link-alt2") == "link-alt3"
+expect new_name("a".repeat(200), _ => false) == "a".repeat(195) + "-alt1"
