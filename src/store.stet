@@ -1,0 +1,143 @@
+// A vault on disk. Its folder has:
+//   head           the number of changes so far, which is the only file that's ever replaced
+//   changes/N      what the Nth change did
+//   items/NAME@N   one revision
+import io
+import json { Json }
+import ./design { Id }
+import ./journal { Batch }
+import ./plan { Outcome, Step }
+import ./sealed { Damaged }
+import ./vault { Rejection, Revision, Vault }
+
+const head_path = "head"
+
+data Head { change_count: Size }
+Head is Json { is_saved = true }
+
+data Change { number: Size, event: Event }
+Change is Json { is_saved = true }
+
+type Event = saved(Save)
+
+// `work_digest` identifies the work file, so that saving it twice doesn't split its parts twice.
+pub data Save is Json { work_digest: Text, items: List<SavedItem> }
+pub data SavedItem is Json { id: Id, outcome: Outcome }
+
+pub type Store {
+  pub readonly vault: Vault = Vault(),
+  saves: Map<Text, Save> = Map(),
+  change_count: Size = 0,
+  // The files for the changes that have been made since it was loaded.
+  unwritten: Batch = Batch {},
+}
+
+pub type WrongFolder = not_a_vault | not_empty
+
+// Makes an empty vault, unless there's a vault there already.
+pub fn create(path: Path) {
+  folder = io.Folder.open_or_create(path)
+  _lock = folder.lock()
+  if is_vault(folder) {
+    _ = journal.recover(folder)
+    return
+  }
+
+  if folder.list_names().any(name => name != journal.draft_path) { fail WrongFolder.not_empty }
+  var batch = Batch {}
+  batch.files[head_path] = sealed.encode(Head { change_count: 0 })
+  journal.commit(folder, batch)
+}
+
+// Returns the vault as of its last commit. It works for someone who may only read the folder.
+pub fn view(path: Path) -> Store {
+  folder = io.Folder.open_to_read(path)
+  _lock = folder.lock(shared: true)
+  if not is_vault(folder) { fail WrongFolder.not_a_vault }
+  load(folder, journal.pending(folder) else Batch {})
+}
+
+// Recovers the vault, and commits whatever `change` does to it, while other runs wait.
+pub fn update<T: Owned, E>(path: Path, change: fn(edit Store) -> T fails E) -> T {
+  folder = io.Folder.open_to_edit(path)
+  _lock = folder.lock()
+  if not is_vault(folder) { fail WrongFolder.not_a_vault }
+  _ = journal.recover(folder)
+
+  var store = load(folder, Batch {})
+  outcome = change(edit store)
+  if not store.unwritten.files.is_empty() { journal.commit(folder, store.unwritten) }
+  outcome
+}
+
+pub fn Store.find_save(self, work_digest: Str) -> read Save? { @saves.get(work_digest) }
+
+pub fn Store.add_save(edit self, work_digest: Str, steps: [Step]) -> Save {
+  for step in steps {
+    @vault.add(step.revision) catch e { panic("the planner proposed a bad revision: {e}") }
+    @unwritten.files[item_path(step.revision.id)] = sealed.encode(step.revision)
+  }
+
+  items = steps.map(step => SavedItem { id: step.revision.id, outcome: step.outcome })
+  save = Save { work_digest, items }
+  @saves[work_digest] = save
+  @log(:saved(save))
+  save
+}
+
+fn Store.log(edit self, take event: Event) {
+  @change_count += 1
+  change = Change { number: @change_count, event }
+  @unwritten.files[change_path(@change_count)] = sealed.encode(change)
+  @unwritten.files[head_path] = sealed.encode(Head { change_count: @change_count })
+}
+
+fn item_path(id: Id) -> Text { "items/{id}" }
+fn change_path(number: Int) -> Text { "changes/{number}" }
+
+fn is_vault(folder: io.Folder) -> Bool {
+  [head_path, journal.journal_path, change_path(1)].any(path => folder.exists(path))
+}
+
+// Replays every change, so each revision is checked again. Files in `pending` override the disk's.
+fn load(folder: io.Folder, pending: Batch) -> Store {
+  var store = Store { change_count: read_file<Head>(folder, pending, head_path).change_count }
+
+  // With an old head, as from a partial restore, the next save would overwrite real revisions.
+  if folder.exists(change_path(store.change_count + 1)) {
+    fail Damaged { path: head_path, problem: "it's older than the changes" }
+  }
+
+  for number in 1..=store.change_count {
+    path = change_path(number)
+    change = read_file<Change>(folder, pending, path)
+    if change.number != number {
+      fail Damaged { path, problem: "it holds change {change.number}" }
+    }
+
+    match change.event {
+      :saved(save) => {
+        for item in save.items { load_revision(folder, pending, item.id, edit store.vault) }
+        store.saves[save.work_digest] = save
+      }
+    }
+  }
+
+  store
+}
+
+fn load_revision(folder: io.Folder, pending: Batch, id: Id, edit vault: Vault) {
+  path = item_path(id)
+  revision = read_file<Revision>(folder, pending, path)
+  if revision.id != id { fail Damaged { path, problem: "it holds {revision.id}" } }
+  vault.add(revision) catch Rejection(rejection) { fail Damaged { path, problem: "{rejection}" } }
+}
+
+fn read_file<T: Json + Owned>(folder: io.Folder, pending: Batch, path: Str) -> T {
+  if pending.files.get(path) is some(contents) { return sealed.decode<T>(path, contents) }
+  contents = folder.read(path) catch io.Error { reason: :missing, .. } {
+    fail Damaged { path, problem: "it's missing" }
+  }
+
+  sealed.decode<T>(path, contents)
+}

@@ -1,0 +1,87 @@
+import system { FakeDisk }
+import ./recliners { recliners }
+import ./work_file
+
+with Fs, Disk, FileInfo, FileControl = FakeDisk.new()
+
+fn save_text(text: Str) {
+  _ = update("vault", (edit store) => {
+    store.add_save(sealed.digest(text), plan.make(store.vault, work_file.parse(text)))
+  })
+}
+
+fn stock() {
+  create("vault")
+  save_text(recliners)
+}
+
+// Gets around the file's being read-only, as a careless restore might.
+fn overwrite(path: Path, contents: [u8]) {
+  io.remove(path)
+  io.save(path, contents)
+}
+
+test "what's saved is there when the vault is opened again" {
+  stock()
+  create("vault")
+  store = view("vault")
+  expect store.vault.latest.size == 8 and store.vault.head("link")?.holes.size == 2
+  expect store.find_save(sealed.digest(recliners))?.items.size == 8
+}
+
+test "a folder with other files in it isn't used" {
+  io.make_folders("vault")
+  io.save("vault/notes", "")
+  expect create("vault") fails WrongFolder.not_empty
+  expect view("vault") fails WrongFolder.not_a_vault
+  expect save_text(recliners) fails WrongFolder.not_a_vault
+}
+
+test "a missing, cut, altered or misplaced file is named" {
+  stock()
+  path = each("head", "changes/1", "items/link@1")
+  root: Path = "vault"
+  file = root.inside(path) else panic("the path is below the vault")
+  contents = io.read_text(file)
+  match each(0..4) {
+    0 => io.remove(file)
+    1 => overwrite(file, contents.first_bytes(contents.size - 1))
+    2 => overwrite(file, contents.replace(":1", ":2"))
+    else => overwrite(file, io.read("vault/items/rail@1"))
+  }
+
+  expect damaged_path() == path
+}
+
+fn damaged_path() -> Text? {
+  _ = view("vault") catch Damaged(damage) { return damage.path }
+  none
+}
+
+test "a part that's swapped for one that doesn't fit is noticed, even with a good checksum" {
+  stock()
+  link = io.read_text("vault/items/link@1").lines()[0].replace("100.000", "105.000")
+  overwrite("vault/items/link@1", "{link}\n{sealed.digest(link)}\n")
+  expect damaged_path() == "items/arm@1"
+}
+
+test "an old head isn't believed" {
+  stock()
+  head = io.read("vault/head")
+  save_text("part nut")
+  overwrite("vault/head", head)
+  expect damaged_path() == "head"
+}
+
+test "a reader sees a commit that's only in the journal, and leaves it there" {
+  stock()
+  var store = view("vault")
+  _ = store.add_save("digest", plan.make(store.vault, work_file.parse("part nut")))
+  io.save("vault/journal", sealed.encode(store.unwritten))
+  io.save("vault/items/nut@1", "half")
+  io.remove("vault/head")
+  expect view("vault").vault.latest.has("nut") and io.exists("vault/journal")
+
+  update("vault", (edit _) => {})
+  expect view("vault").vault.latest.has("nut") and not io.exists("vault/journal")
+}
