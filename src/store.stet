@@ -70,6 +70,8 @@ pub fn update<T: Owned, E>(path: Path, change: fn(edit Store) -> T fails E) -> T
   outcome
 }
 
+pub fn Store.new() -> Store { Store {} }
+
 pub fn Store.find_save(self, work_digest: Str) -> read Save? { @saves.get(work_digest) }
 
 pub fn Store.add_save(edit self, work_digest: Str, steps: [Step]) -> Save {

@@ -121,6 +121,16 @@ pub fn Revision.used_ids(self) -> List<Id> {
   @design.items().map(item => Id { item, number: @pins[item] })
 }
 
+// Returns how many members there are of each revision that it uses directly.
+pub fn Revision.quantities(self) -> Map<Id, Int> {
+  var counts = Map<Id, Int>()
+  for _, member in @design.members {
+    counts.increment(Id { item: member.item, number: @pins[member.item] })
+  }
+
+  counts
+}
+
 // Returns `roots` and every revision inside them.
 pub fn Vault.inside(self, roots: [Id]) -> List<Id> {
   graph.reachable(roots, id => @revisions[id].used_ids()).keys()
