@@ -34,6 +34,9 @@ pub type Store {
 
 pub type WrongFolder = not_a_vault | not_empty
 
+// Writing the journal failed. If it was only the last sync, the change is there all the same.
+pub data Unconfirmed { cause: io.Error }
+
 // Makes an empty vault, unless there's a vault there already.
 pub fn create(path: Path) {
   folder = io.Folder.open_or_create(path)
@@ -66,7 +69,10 @@ pub fn update<T: Owned, E>(path: Path, change: fn(edit Store) -> T fails E) -> T
 
   var store = load(folder, Batch {})
   outcome = change(edit store)
-  if not store.unwritten.files.is_empty() { journal.commit(folder, store.unwritten) }
+  if not store.unwritten.files.is_empty() {
+    journal.commit(folder, store.unwritten) catch io.Error(cause) { fail Unconfirmed { cause } }
+  }
+
   outcome
 }
 

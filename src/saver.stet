@@ -1,0 +1,71 @@
+// What the commands do to a vault that's in memory. Nothing here touches a file.
+import ./design { Id, Name }
+import ./plan
+import ./report
+import ./sealed
+import ./store { Save, Store }
+import ./vault { Vault }
+import ./work_file { Drafts }
+
+// `work_text` is the work file as it should be afterward, with its new names and revisions.
+pub data Saved { status: Status, report: Text, work_text: Text }
+pub type Status = saved | saved_before | unchanged
+
+pub type BadTarget = unknown(Text) | two_revisions(Id, Id)
+
+pub fn save(edit store: Store, work_text: Str) -> Saved {
+  drafts = work_file.parse(work_text)
+  digest = sealed.digest(work_text)
+
+  // A run that was stopped after its commit has left the work file as it was.
+  if store.find_save(digest) is some(earlier) {
+    return summarize(store.vault, drafts, earlier, :saved_before)
+  }
+
+  steps = plan.make(store.vault, drafts)
+  if steps.is_empty() {
+    return Saved {
+      status: :unchanged,
+      report: "",
+      work_text: latest_text(store.vault, drafts.keys()),
+    }
+  }
+
+  added = store.add_save(digest, steps)
+  summarize(store.vault, drafts, added, :saved)
+}
+
+fn summarize(vault: Vault, drafts: Drafts, done: Save, status: Status) -> Saved {
+  var new_names = Map<Name, Name>()
+  for item in done.items {
+    if item.outcome is :split(from, _) { new_names[from.item] = item.id.item }
+  }
+
+  items = drafts.map((item, _) => copy (new_names.get(item) else item))
+  Saved { status, report: report.of_save(vault, done), work_text: latest_text(vault, items) }
+}
+
+fn latest_text(vault: Vault, items: [Name]) -> Text {
+  work_file.render(plan.check_out(vault, items.map(item => Id {
+    item,
+    number: vault.latest[item],
+  })))
+}
+
+pub fn check_out(vault: Vault, targets: [Text]) -> Text {
+  roots = targets.map(target => find(vault, target))
+  var seen = Map<Name, Id>()
+  for id in vault.inside(roots) {
+    if seen.put(id.item, id) is some(other) { fail BadTarget.two_revisions(other, id) }
+  }
+
+  work_file.render(plan.check_out(vault, roots))
+}
+
+// Finds `link@3`, or for `link`, its latest revision.
+pub fn find(vault: Vault, target: Str) -> Id {
+  (item, asked) = work_file.parse_title(target) else fail BadTarget.unknown(target)
+  id = Id { item, number: asked else vault.latest.get(item) else fail BadTarget.unknown(target) }
+  if not vault.revisions.has(id) { fail BadTarget.unknown(target) }
+  id
+}
