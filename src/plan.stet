@@ -47,8 +47,8 @@ fn is_edit(vault: Vault, item: Name, draft: Draft) -> Bool fails Refusal {
   }
 
   base_id = Id { item, number }
-  (some(base), some(latest)) =
-    (vault.revisions.get(base_id), head) else fail Refusal.unknown_base(base_id)
+  base = vault.revisions.get(base_id) else fail Refusal.unknown_base(base_id)
+  latest = head else panic("an item that has a revision has a latest one")
   if draft.design == latest.design { return false }
   if base.design == latest.design { return true }
 
