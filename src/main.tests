@@ -1,5 +1,7 @@
 // These tests run the real main on a simulated machine.
-import server/scenarios { CommandResult, read_file, run_command, write_file }
+import server/scenarios {
+  CommandResult, check_all_or_nothing, check_concurrent, read_file, run_command, write_file,
+}
 import ./recliners { edited, recliners }
 
 // Runs a scene on a machine with the recliners in the vault v.
@@ -105,5 +107,53 @@ test "one work file can't have two revisions of an item" with scenarios {
     _ = output_of("save v work")
     expect run_command("checkout v arm@1 link")
       == error(1, "link@2 and link@1 can't be in one work file")
+  })
+}
+
+const state: List<Text> = ["list v", "checkout v rocker glider lift"]
+
+test "whatever fails, a save that splits happens once or not at all" with scenarios {
+  set_time_limit(300s)
+  with_vault(() => {
+    draft("work", "rocker", "b at 100 0", "b at 100.3 0")
+    check_all_or_nothing("save v work", reads: state)
+  })
+}
+
+test "whatever fails, a revision reaches all of its users or none" with scenarios {
+  set_time_limit(300s)
+  with_vault(() => {
+    draft("work", "bracket", "8.1", "8.2")
+    check_all_or_nothing("save v work", reads: state)
+  })
+}
+
+test "whatever fails, making a vault can be tried again" with scenarios {
+  scenarios.run(main, autostart: false, () => {
+    simulate(() => { _ = run_command("init v") })
+    expect output_of("init v") == "" and output_of("list v") == "Items\n"
+  })
+}
+
+// Each of these edits fits alone. The first two add up to a misfit, and the third is a rival edit.
+fn draft_rivals() {
+  draft("link", "link", "b at 100 0", "b at 100.15 0")
+  draft("plate", "plate", "a at 100 0", "a at 99.85 0")
+  draft("rival", "link", "b at 100 0", "b at 99.9 0")
+}
+
+test "a command that runs during a save acts as if it came before or after" with scenarios {
+  set_time_limit(300s)
+  with_vault(() => {
+    draft_rivals()
+    other = each("save v plate", "save v rival", "preview v plate", "parts v lift", "recover v")
+    check_concurrent("save v link", other, reads: state)
+  })
+}
+
+test "a reader never sees part of a save" with scenarios {
+  with_vault(() => {
+    draft_rivals()
+    check_concurrent("checkout v lift", "save v link", reads: state)
   })
 }
