@@ -7,7 +7,7 @@ import ./geometry { Hole, Placement, Tolerance, short }
 pub const max_name_size = 200
 const name_bytes = ascii_set_where(c => c is 'a'..='z' | 'A'..='Z' | '0'..='9' | '-' | '_')
 
-pub type Name = Text where is_name(it)
+pub type Name = Text where is_name(it), "must be a name: up to 200 of A-Z, a-z, 0-9, _ and -"
 
 pub fn is_name(text: Str) -> Bool {
   1 <= text.size <= max_name_size and text[0] != '-' and text.skip(0, name_bytes) == text.size

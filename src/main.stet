@@ -2,24 +2,26 @@
 import cli
 import file_changes
 import io
+import ./design { Name }
 import ./journal { Unfinished }
 import ./plan { Refusal }
 import ./report
-import ./saver { BadTarget }
+import ./saver { BadTarget, LabelTaken }
 import ./sealed { Damaged }
 import ./store { Unconfirmed, WrongFolder }
 import ./work_file { SyntaxError }
 
 // Saves edited parts and assemblies without spoiling the other mechanisms that share them.
-// An ITEM is a name, for its latest revision, or NAME@REVISION.
+// An ITEM is a name, for its latest revision, or NAME@REVISION, or release:LABEL.
 type Command =
-  | init(vault: cli.File)                     // make an empty vault
+  | init(vault: cli.File)  // make an empty vault
   | checkout(vault: cli.File, item: Targets)  // print a work file of items and all that they use
   | preview(vault: cli.File, file: cli.File)  // show what saving a work file would do
-  | save(vault: cli.File, file: cli.File)     // save a work file, and bring it up to date
-  | parts(vault: cli.File, item: Text)        // print a full parts list
-  | list(vault: cli.File)                     // list what's in the vault
-  | recover(vault: cli.File)                  // finish an interrupted save, and check every file
+  | save(vault: cli.File, file: cli.File)  // save a work file, and bring it up to date
+  | release(vault: cli.File, item: Text, label: Name)  // give a revision a label for good
+  | parts(vault: cli.File, item: Text)  // print a full parts list
+  | list(vault: cli.File)  // list what's in the vault
+  | recover(vault: cli.File)  // finish an interrupted save, and check every file
 
 Command is cli.Cli
 type Targets = List<Text> where it.size > 0
@@ -40,6 +42,10 @@ fn run(command: Command) {
     :checkout(vault, targets) => print(saver.check_out(store.view(vault.path()).vault, targets))
     :preview(vault, file) => print(preview(vault.path(), file.path()))
     :save(vault, file) => save(vault.path(), file.path())
+    :release(vault, target, label) => {
+      id = store.update(vault.path(), (edit store) => saver.release(edit store, target, label))
+      print("{id} is released as {label}.\n")
+    }
     :parts(vault, target) => {
       contents = store.view(vault.path()).vault
       print(report.parts_list(contents, saver.find(contents, target)))
@@ -109,6 +115,7 @@ fn main() -> u8 {
       Refusal(refusal) => (:refused, explain(refusal))
       BadTarget(:unknown(target)) => (:refused, "{target} isn't in this vault")
       BadTarget(:two_revisions(a, b)) => (:refused, "{a} and {b} can't be in one work file")
+      LabelTaken(e) => (:refused, "{e.label} is the label of {e.id} already")
       WrongFolder(:not_a_vault) => (:unusable, "that folder isn't a vault")
       WrongFolder(:not_empty) => (:unusable, "a new vault needs an empty folder")
       Damaged(e) => (:unusable, "the vault is damaged: {e.path}: {e.problem}")

@@ -157,3 +157,45 @@ test "a reader never sees part of a save" with scenarios {
     check_concurrent("checkout v lift", "save v link", reads: state)
   })
 }
+
+test "a release stays as it was through revisions, splits and new members" with scenarios {
+  with_vault(() => {
+    (designs, parts) = (output_of("checkout v rocker"), output_of("parts v rocker"))
+    expect output_of("release v rocker spring") == "rocker@1 is released as spring.\n"
+    for (from, to) in [
+      ("b at 100 0", "b at 100.1 0"),
+      ("100.1", "100.4"),
+      ("base rail", "base bracket"),
+    ] {
+      draft("work", "rocker", from, to)
+      _ = output_of("save v work")
+      expect output_of("checkout v release:spring") == designs
+      expect output_of("parts v release:spring") == parts and output_of("parts v rocker") != parts
+    }
+
+    expect output_of("list v").ends_with("\nReleases\n  spring  rocker@1\n")
+  })
+}
+
+test "a label can be repeated, but never moved" with scenarios {
+  with_vault(() => {
+    expect output_of("release v rocker spring") == output_of("release v rocker@1 spring")
+    expect run_command("release v lift spring")
+      == error(1, "spring is the label of rocker@1 already")
+    expect run_command("parts v release:fall") == error(1, "release:fall isn't in this vault")
+    expect run_command("release v lift a/b").exit_code == 2
+  })
+}
+
+test "whatever fails, a release is made or isn't" with scenarios {
+  with_vault(() => check_all_or_nothing("release v rocker spring", reads: ["list v"]))
+}
+
+test "a release that's made during a save or another release is of one whole revision"
+    with scenarios {
+  with_vault(() => {
+    draft_rivals()
+    other = each("save v link", "release v rocker spring")
+    check_concurrent("release v lift spring", other, reads: ["list v", "checkout v release:spring"])
+  })
+}

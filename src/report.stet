@@ -93,7 +93,8 @@ fn total_quantities(vault: Vault, root: Id) -> Map<Id, Nat> {
   totals
 }
 
-// Lists the latest revision of each item, and the assemblies that use it directly.
+// Lists the latest revision of each item, and the assemblies that use it directly, and then the
+// releases.
 pub fn catalog(vault: Vault) -> Text {
   users = users_by_item(vault)
   var rows = List<List<Text>>()
@@ -103,7 +104,10 @@ pub fn catalog(vault: Vault) -> Text {
     rows.push(row)
   }
 
-  "Items\n" + indented(rows, [])
+  var text = "Items\n" + indented(rows, []), releases = List<List<Text>>()
+  for label, id in vault.releases { releases.push(["{label}", "{id}"]) }
+  if not releases.is_empty() { text += "\nReleases\n" + indented(releases, []) }
+  text
 }
 
 fn users_by_item(vault: Vault) -> Map<Name, List<Name>> {

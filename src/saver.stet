@@ -13,6 +13,8 @@ pub type Status = saved | saved_before | unchanged
 
 pub type BadTarget = unknown(Text) | two_revisions(Id, Id)
 
+pub data LabelTaken { label: Name, id: Id }
+
 pub fn save(edit store: Store, work_text: Str) -> Saved {
   drafts = work_file.parse(work_text)
   digest = sealed.digest(work_text)
@@ -62,8 +64,23 @@ pub fn check_out(vault: Vault, targets: [Text]) -> Text {
   work_file.render(plan.check_out(vault, roots))
 }
 
-// Finds `link@3`, or for `link`, its latest revision.
+// Repeating a release does nothing, so that one that was interrupted can be run again.
+pub fn release(edit store: Store, target: Str, label: Name) -> Id {
+  id = find(store.vault, target)
+  if not store.add_release(label, id) and store.vault.releases[label] != id {
+    fail LabelTaken { label, id: store.vault.releases[label] }
+  }
+
+  id
+}
+
+// Finds `link@3`, `release:spring`, or for `link`, its latest revision.
 pub fn find(vault: Vault, target: Str) -> Id {
+  if target.strip_prefix("release:") is some(text) {
+    label = Name.of(text) else fail BadTarget.unknown(target)
+    return vault.releases.get(label) else fail BadTarget.unknown(target)
+  }
+
   (item, asked) = work_file.parse_title(target) else fail BadTarget.unknown(target)
   id = Id { item, number: asked else vault.latest.get(item) else fail BadTarget.unknown(target) }
   if not vault.revisions.has(id) { fail BadTarget.unknown(target) }

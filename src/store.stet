@@ -4,7 +4,7 @@
 //   items/NAME@N   one revision
 import io
 import json { Json }
-import ./design { Id }
+import ./design { Id, Name }
 import ./journal { Batch }
 import ./plan { Outcome, Step }
 import ./sealed { Damaged }
@@ -18,7 +18,9 @@ Head is Json { is_saved = true }
 data Change { number: Size, event: Event }
 Change is Json { is_saved = true }
 
-type Event = saved(Save)
+type Event = saved(Save) | released(Release)
+
+data Release is Json { label: Name, id: Id }
 
 // `work_digest` identifies the work file, so that saving it twice doesn't split its parts twice.
 pub data Save is Json { work_digest: Text, items: List<SavedItem> }
@@ -93,6 +95,13 @@ pub fn Store.add_save(edit self, work_digest: Str, steps: [Step]) -> Save {
   save
 }
 
+// Returns false if the label is taken or the revision is unknown.
+pub fn Store.add_release(edit self, label: Name, id: Id) -> Bool {
+  if not @vault.release(label, id) { return false }
+  @log(:released(Release { label, id }))
+  true
+}
+
 fn Store.log(edit self, take event: Event) {
   @change_count += 1
   change = Change { number: @change_count, event }
@@ -127,6 +136,9 @@ fn load(folder: io.Folder, pending: Batch) -> Store {
       :saved(save) => {
         for item in save.items { load_revision(folder, pending, item.id, edit store.vault) }
         store.saves[save.work_digest] = save
+      }
+      :released(release) => if not store.vault.release(release.label, release.id) {
+        fail Damaged { path, problem: "its label is taken, or its revision is missing" }
       }
     }
   }

@@ -13,11 +13,17 @@ pub type Revisions = Map<Id, Revision>
 pub type Vault {
   pub readonly revisions: Revisions = Map(),
   pub readonly latest: Map<Name, RevisionNumber> = Map(),
+  // The revision that each label names.
+  pub readonly releases: Map<Name, Id> = Map(),
 }
   // No assembly refers to a missing revision, or has a mate that's out of tolerance.
   claim every _, revision in @revisions { is_sound(@revisions, revision) }
-  // A revision is never changed or removed.
-  claim every method { keeps_revisions(old self, self) }
+  // No release refers to a missing revision.
+  claim every _, id in @releases { @revisions.has(id) }
+  // A revision or a release is never changed or removed.
+  claim every method {
+    keeps_revisions(old self, self) and keeps_releases(old self, self)
+  }
 
 pub type Rejection = out_of_sequence(Id) | unsound(Id)
 
@@ -56,7 +62,52 @@ pub fn Vault.add(edit self, take revision: Revision) fails Rejection {
   @revisions[id] = revision
 }
 
-pub spec fn keeps_revisions(was: Vault, now: Vault) -> Bool {
+// Gives a revision a label for good. Returns false if the label is taken or the revision is
+// unknown.
+pub fn Vault.release(edit self, label: Name, id: Id) -> Bool {
+  claim result == (not (old @releases).has(label) and (old @revisions).has(id))
+  claim if result { @releases.get(label) == id } else { identical(self, old self) }
+
+  if @releases.has(label) or not @revisions.has(id) { return false }
+  @releases[label] = id
+  true
+}
+
+spec fn keeps_releases(was: Vault, now: Vault) -> Bool {
+  every label, id in was.releases { now.releases.get(label) == id }
+}
+
+// The revision that's reached from `id` by going down through the members that `path` names.
+spec fn follow(revisions: Revisions, id: Id, path: [Name]) -> Id? {
+  member = path.first() else return id
+  revision = try revisions.get(id)
+  follow(revisions, try revision.member_id(member), path[1..])
+}
+
+// However the vault has grown, every path down from a release ends at the same revision as before,
+// and that revision is there, with the same contents.
+pub proof fn a_release_resolves_alike(was: Vault, now: Vault, label: Name, path: [Name]) {
+  require keeps_revisions(was, now), keeps_releases(was, now), was.releases.has(label)
+  claim follow(now.revisions, now.releases[label], path)
+    == follow(was.revisions, was.releases[label], path)
+  claim if follow(was.revisions, was.releases[label], path) is some(id) {
+    was.revisions.has(id) and identical(now.revisions[id], was.revisions[id])
+  }
+
+  follows_alike(was, now, was.releases[label], path)
+}
+
+proof fn follows_alike(was: Vault, now: Vault, id: Id, path: [Name]) {
+  require keeps_revisions(was, now), was.revisions.has(id)
+  claim follow(now.revisions, id, path) == follow(was.revisions, id, path)
+  claim if follow(was.revisions, id, path) is some(end) { was.revisions.has(end) }
+
+  if path.first() is some(member) and was.revisions[id].member_id(member) is some(next) {
+    follows_alike(was, now, next, path[1..])
+  }
+}
+
+spec fn keeps_revisions(was: Vault, now: Vault) -> Bool {
   every id, revision in was.revisions {
     now.revisions.has(id) and identical(now.revisions[id], revision)
   }
