@@ -36,6 +36,17 @@ table Exit   | code: u8 {
 data StaleWorkFile { cause: io.Error }
 data LostOutput { cause: io.Error }
 
+// The only ways to write are the journal's, making the vault's folder, and updating the work file.
+claim never uses files except [
+  files.read,
+  io.Folder.lock,
+  io.Folder.open_to_edit,
+  io.Folder.open_or_create,
+  journal.commit,
+  journal.recover,
+  file_changes.Snapshot.replace_if_unchanged,
+]
+
 fn run(command: Command) {
   match command {
     :init(vault) => store.create(vault.path())
@@ -59,6 +70,8 @@ fn run(command: Command) {
 }
 
 fn preview(vault: Path, file: Path) -> Text {
+  claim never uses files except [files.read, io.Folder.lock]
+
   text = io.read_text(file)
   var scratch = store.view(vault)
   saved = saver.save(edit scratch, text)
