@@ -1,0 +1,35 @@
+#!/bin/sh
+# Saves a link that 5,000 mechanisms share, and one that's nested 10,000 deep.
+set -eu
+
+link='part link
+hole tip at 100 0 diameter 8
+part pin
+hole eye at 100 0 diameter 8'
+
+# Moves the link's hole from $2 to $3, without checking out any assembly but $1.
+move_tip() {
+  "$PROGRAM" checkout vault "$1" | sed "s/tip at $2 /tip at $3 /" > work
+  "$PROGRAM" save vault work > out
+}
+
+{
+  echo "$link"
+  seq 5000 | awk '{
+    print "assembly m" $1 "\nuse l link at 0 0\nuse p pin at 0 0"
+    print "mate l.tip p.eye within 0.5 diameter 8 to 8"
+  }'
+  seq 10000 | awk '{
+    print "assembly n" $1 "\nuse x " ($1 == 1 ? "link" : "n" ($1 - 1)) " at 0 0\nexpose x.tip as tip"
+  }'
+  printf 'assembly mine\nuse x n10000 at 0 0\nassembly theirs\nuse x n10000 at 0 0\n'
+} > range
+"$PROGRAM" init vault
+"$PROGRAM" save vault range > out
+
+move_tip link 100 100.1
+test "$(grep -c '^  updated' out)" = 15002
+move_tip mine 100.1 120
+test "$(grep -c '^  new assembly' out)" = 10000
+"$PROGRAM" parts vault theirs | grep -q ' link@2 '
+"$PROGRAM" parts vault mine | grep -q ' link-alt1@1 '
