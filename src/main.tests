@@ -1,16 +1,24 @@
 // These tests run the real main on a simulated machine.
+import tasks
 import server/scenarios {
-  CommandResult, check_all_or_nothing, check_concurrent, read_file, run_command, write_file,
+  CommandResult, check_all_or_nothing, check_concurrent, read_file, run_command, start_command,
+  wait, write_file,
 }
 import ./recliners { edited, recliners }
 
 // Runs a scene on a machine with the recliners in the vault v.
 fn with_vault(scene: fn()) {
-  scenarios.run(main, autostart: false, files: [("range", recliners)], () => {
-    expect output_of("init v") == ""
-    expect output_of("save v range").ends_with("\nSaved.\n")
-    scene()
-  })
+  scenarios.run(
+    main,
+    autostart: false,
+    files: [("range", recliners)],
+    other_programs: hold_vault,
+    () => {
+      expect output_of("init v") == ""
+      expect output_of("save v range").ends_with("\nSaved.\n")
+      scene()
+    },
+  )
 }
 
 fn output_of(command: Str) -> Text {
@@ -198,4 +206,34 @@ test "a release that's made during a save or another release is of one whole rev
     other = each("save v link", "release v rocker spring")
     check_concurrent("release v lift spring", other, reads: ["list v", "checkout v release:spring"])
   })
+}
+
+test "an old design comes back when it's saved under the latest revision" with scenarios {
+  with_vault(() => {
+    draft("work", "link", "b at 100 0", "b at 100.1 0")
+    _ = output_of("save v work")
+    draft("work", "link@1", "link@1", "link@2")
+    _ = output_of("save v work")
+    expect text_of("work") == edited(output_of("checkout v link@1"), "link@1", "link@3")
+  })
+}
+
+test "a work file that's edited while its save waits for the vault is left alone" with scenarios {
+  with_vault(() => {
+    draft("work", "link", "b at 100 0", "b at 100.1 0")
+    holder = start_command("", program: "holder")
+    wait(100ms)
+    saving = start_command("save v work")
+    wait(100ms)
+    write_file("work", "part nut\n")
+    expect holder.wait_for_exit(1m) == 0 and saving.wait_for_exit(1m) == 3
+    expect text_of("work") == "part nut\n" and output_of("list v").contains("link@2")
+  })
+}
+
+// Another program on the machine, which keeps the vault locked for a second.
+fn hold_vault(_name: Str) -> u8 {
+  _lock = io.lock("v/") catch _ { return 1 }
+  _ = tasks.sleep(1s)
+  0
 }
