@@ -61,7 +61,7 @@ pub fn recover(folder: io.Folder) -> Bool {
 }
 
 fn record(folder: io.Folder, batch: Batch) {
-  claim if succeeds { io.Folder.rename(durable: true) returned _ }
+  claim if succeeds { io.Folder.rename(to: journal_path, durable: true) returned _ }
 
   write_unsynced(folder, draft_path, sealed.encode(batch))
   folder.rename(draft_path, journal_path, durable: true)
