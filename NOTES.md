@@ -19,3 +19,27 @@
 4. An edit that fits everywhere keeps its part number, and reaches every assembly that uses it.
 5. My save never silently undoes a colleague's.
 6. A preview changes nothing, and shows what the save would do.
+
+## Other rules
+- "Your own" items are those in the work file, and everything inside them. Check several mechanisms
+  out together to give all of them a breaking edit.
+- If two edits each fit alone but together break someone's mate, both become new parts.
+- An edit also has to fit the old assembly that's left behind when that assembly is split.
+- Removing a hole that an assembly mates or exposes breaks it. A hole that nothing mates may move
+  freely.
+- A new part is named NAME-alt1, NAME-alt2 and so on, and starts at revision 1. Nothing is deleted.
+- A save is refused if a colleague has changed a design that you edited, or has changed which items
+  one of your assemblies uses. Their other changes are merged, and appear in your file.
+- A file that's byte for byte the same as one saved earlier isn't saved again, even if that edit has
+  since been reverted. The earlier report is printed.
+- Every save brings the work file up to the latest revisions, even if there's nothing to save. If
+  the file is edited during the save, it's left alone, and the exit code is 3.
+- To go back to an old design, check it out, and change its heading to the latest revision.
+- A label is unique in its vault and never moves. Any revision can be released.
+- A save's parts lists show direct members. `parts` gives totals at every depth.
+- Names are case-sensitive, and are up to 200 of A-Z, a-z, 0-9, _ and -, with no - in front. Lengths
+  are up to a kilometer, and turns up to 360 degrees either way. A turned hole is rounded to a
+  micrometer at each level.
+- One missing or damaged file stops every command on that vault, and is named. Restore it from a
+  backup. Links inside a vault aren't followed.
+- Commands that only read see a save that's still in the journal, and don't finish it.
