@@ -1,126 +1,114 @@
-// Tries the planner on random product ranges, against a slow model that shares none of its code.
-// The model is one-dimensional: every item has holes a and b on the x axis, in whole millimeters.
-import random
-import ./design { Id }
+// Tries the planner on random product ranges, against the slow model in flat_range.tests.
+import random { Rng }
+import ./flat_range {
+  Hole, Joint, Range, Shape, Use, contents, fits, hole_names, placed_hole, range_in, smallest,
+}
 import ./plan { Refusal, Step }
 import ./vault { Vault }
 import ./work_file
 
-// An assembly mates its left member's b with its right member's a, and exposes the other two holes.
-type Shape = part(a: Int, b: Int) | assembly(left: Use, right: Use, tolerance: Int)
-data Use { item: Text, at: Int }
-type Range = Map<Text, Shape>
+fn pick(edit rng: Rng, items: [Text]) -> Text { items[rng.below(items.size)] }
 
-fn hole_a(range: Range, item: Str) -> Int {
-  match range[item] {
-    :part(a, _) => a
-    :assembly(left, _, _) => left.at + hole_a(range, left.item)
+fn random_part(edit rng: Rng) -> Shape {
+  var holes = Map<Text, Hole>()
+  for name in hole_names {
+    holes[name] = Hole { x: rng.between(-2, 2), y: rng.between(-1, 1) }
   }
+
+  Shape { body: :part(holes) }
 }
 
-fn hole_b(range: Range, item: Str) -> Int {
-  match range[item] {
-    :part(_, b) => b
-    :assembly(_, right, _) => right.at + hole_b(range, right.item)
+fn random_use(edit rng: Rng, items: [Text]) -> Use {
+  Use { item: pick(edit rng, items), quarter_turns: rng.below(4), is_flipped: rng.chance(0.5) }
+}
+
+// Moves the right member to where the two holes meet exactly.
+fn line_up(range: Range, edit joint: Joint) {
+  left = placed_hole(range, joint.left, "b") else return
+  right = placed_hole(range, joint.right, "a") else return
+  joint.right.x += left.x - right.x
+  joint.right.y += left.y - right.y
+}
+
+fn random_assembly(edit rng: Rng, range: Range, items: [Text]) -> Shape {
+  var joint = Joint {
+    left: random_use(edit rng, items),
+    right: random_use(edit rng, items),
+    tolerance: rng.below(4),
+    largest: smallest + rng.below(2),
   }
+
+  line_up(range, edit joint)
+  Shape { body: :assembly(joint, Set.of(hole_names)) }
 }
 
-fn fits(range: Range, item: Str) -> Bool {
-  :assembly(left, right, tolerance) = range[item] else return true
-  gap = left.at + hole_b(range, left.item) - right.at - hole_a(range, right.item)
-  gap.abs() <= tolerance and fits(range, left.item) and fits(range, right.item)
-}
-
-fn contents(range: Range, item: Str) -> List<Text> {
-  :assembly(left, right, _) = range[item] else return [item]
-  contents(range, left.item) + contents(range, right.item) + [item]
-}
-
-// Describes everything about an item except the names.
-fn drawing(range: Range, item: Str) -> Text {
-  match range[item] {
-    :part(a, b) => "({a} {b})"
-    :assembly(left, right, tolerance) =>
-      "[{drawing(range, left.item)} {left.at} {drawing(range, right.item)} {right.at} {tolerance}]"
-  }
-}
-
-fn text_of(title: Str, shape: Shape) -> Text {
-  match shape {
-    :part(a, b) => "part {title}\nhole a at {a} 0 diameter 8\nhole b at {b} 0 diameter 8\n"
-    :assembly(left, right, tolerance) => """
-      assembly {title}
-      use left {left.item} at {left.at} 0
-      use right {right.item} at {right.at} 0
-      mate left.b right.a within {tolerance} diameter 8 to 8
-      expose left.a as a
-      expose right.b as b
-
-      """
-  }
-}
-
-// Reads the latest revisions back, and checks that each is pinned to the latest of its members.
-fn range_in(vault: Vault) -> Range {
+fn random_range(edit rng: Rng) -> Range {
   var range = Range()
-  for item, number in vault.latest {
-    revision = vault.revisions[Id { item, number }]
-    expect revision.pins.all((used, pin) => pin == vault.latest[used])
-    uses = revision.design.members.map((_, member) => {
-      Use { item: member.item, at: member.placement.x.units / 1000 }
-    })
-
-    range[item] = if uses is [left, right] {
-      :assembly(left, right, revision.design.mates[0].tolerance.offset.units / 1000)
-    } else {
-      :part(revision.holes["a"].x.units / 1000, revision.holes["b"].x.units / 1000)
-    }
-  }
-
-  range
-}
-
-fn pick(edit rng: random.Rng, items: [Text]) -> Text { items[rng.below(items.size)] }
-
-fn random_range(edit rng: random.Rng) -> Range {
-  var range = Range()
-  for n in 0..3 { range["p{n}"] = :part(0, 10 + n) }
+  for n in 0..3 { range["p{n}"] = random_part(edit rng) }
   for n in 0..5 {
-    (left, right) = (pick(edit rng, range.keys()), pick(edit rng, range.keys()))
-    at = hole_b(range, left)
-    range["s{n}"] = :assembly(Use { item: left, at: 0 }, Use { item: right, at }, rng.below(4))
+    range["s{n}"] = random_assembly(edit rng, range, range.keys())
   }
 
   range
 }
 
-// Moves holes and members, and sometimes swaps a member for a part or loosens a tolerance.
-fn random_edit(edit rng: random.Rng, shape: Shape) -> Shape {
-  (first, second) = (rng.below(5) - 2, rng.below(5) - 2)
-  match shape {
-    :part(a, b) => :part(a + first, b + second)
-    :assembly(left, right, tolerance) => {
-      item = if rng.below(4) == 0 { "p{rng.below(3)}" } else { copy right.item }
-      :assembly(
-        Use { item: left.item, at: left.at + first },
-        Use { item, at: right.at + second },
-        tolerance + rng.below(4),
-      )
+fn edit_part(edit rng: Rng, edit holes: Map<Text, Hole>) {
+  name = pick(edit rng, hole_names)
+  edit hole = holes.get_or_insert(name, Hole { x: 0, y: 0 })
+  match rng.below(10) {
+    0 => _ = holes.swap_remove(name)
+    1 | 2 => hole.size = smallest + rng.between(-1, 2)
+    3 | 4 => hole.y += rng.between(-2, 2)
+    else => hole.x += rng.between(-2, 2)
+  }
+}
+
+fn edit_use(edit rng: Rng, edit used: Use) {
+  match rng.below(8) {
+    0 => used.item = "p{rng.below(3)}"
+    1 => used.quarter_turns = rng.below(4)
+    2 => used.is_flipped = not used.is_flipped
+    3 | 4 => used.y += rng.between(-2, 2)
+    else => used.x += rng.between(-2, 2)
+  }
+}
+
+fn edit_assembly(edit rng: Rng, range: Range, edit joint: Joint, edit exposed: Set<Text>) {
+  match rng.below(12) {
+    0 => _ = exposed.swap_remove(pick(edit rng, hole_names))
+    1 => exposed.extend(hole_names)
+    2 => joint.largest = smallest + rng.below(3)
+    3 | 4 => joint.tolerance = rng.below(5)
+    5..=8 => edit_use(edit rng, edit joint.left)
+    else => edit_use(edit rng, edit joint.right)
+  }
+
+  if rng.chance(0.5) { line_up(range, edit joint) }
+}
+
+// Makes up to three changes to an item. With none, only its note is new.
+fn random_edit(edit rng: Rng, range: Range, item: Str) -> Shape {
+  var shape = Shape { ..range[item], note: rng.below(3) }
+  for _ in 0..rng.below(4) {
+    match edit shape.body {
+      :part(holes) => edit_part(edit rng, edit holes)
+      :assembly(joint, exposed) => edit_assembly(edit rng, range, edit joint, edit exposed)
     }
   }
+
+  shape
 }
 
 type Ending = refused | revised | split
 
 // A designer checks out a random item, edits some of what's in it, and saves.
-fn check_one_save(edit rng: random.Rng, edit vault: Vault) -> Ending {
+fn check_one_save(edit rng: Rng, edit vault: Vault) -> Ending {
   was = range_in(vault)
-  root = pick(edit rng, was.keys())
-  listed = Set.of(contents(was, root)).keys()
+  listed = contents(was, [pick(edit rng, was.keys())])
   var drawn = copy was, text = ""
-  for item in listed {
-    if rng.below(2) == 0 { drawn[item] = random_edit(edit rng, was[item]) }
-    text += text_of("{item}@{vault.latest[item]}", drawn[item])
+  for item in listed.reversed() {
+    if rng.chance(0.5) { drawn[item] = random_edit(edit rng, drawn, item) }
+    text += drawn[item].written("{item}@{vault.latest[item]}")
   }
 
   steps = plan.make(vault, work_file.parse(text)) catch Refusal.misfits(_) {
@@ -133,9 +121,10 @@ fn check_one_save(edit rng: random.Rng, edit vault: Vault) -> Ending {
   new_names = Map<Text, Text>.of_pairs(steps.filter_map(step => new_name_in(step)))
 
   // Everything fits, and the designer has got exactly what they drew.
+  own = contents(drawn, listed)
   expect now.all((item, _) => fits(now, item))
-  for item in listed {
-    expect drawing(now, new_names.get(item) else item) == drawing(drawn, item)
+  for item in own {
+    expect now[new_names.get(item) else item] == drawn[item].renamed(new_names)
   }
 
   // There's a new item if and only if revising in place would have broken something.
@@ -143,10 +132,9 @@ fn check_one_save(edit rng: random.Rng, edit vault: Vault) -> Ending {
 
   // Other people's assemblies, and the items that were split, are as they were, and hold no new
   // item.
-  own = listed.flat_map(item => contents(drawn, item))
   for item, shape in was {
     if own.has(item) and not new_names.has(item) { continue }
-    expect now[item] == shape and contents(now, item).all(inner => was.has(inner))
+    expect now[item] == shape and contents(now, [item]).all(inner => was.has(inner))
   }
 
   if new_names.is_empty() { :revised } else { :split }
@@ -159,7 +147,7 @@ fn new_name_in(step: Step) -> (Text, Text)? {
 
 fn check_history(seed: u64) -> List<Ending> {
   var rng = random.new(seed), vault = Vault()
-  text = random_range(edit rng).map((item, shape) => text_of(item, shape)).join("")
+  text = random_range(edit rng).map((item, shape) => shape.written(item)).join("")
   for step in plan.make(vault, work_file.parse(text)) { vault.add(step.revision) }
   List.filled_by(8, _ => check_one_save(edit rng, edit vault))
 }
