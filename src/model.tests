@@ -63,9 +63,9 @@ fn edit_part(edit rng: Rng, edit holes: Map<Text, Hole>) {
   }
 }
 
-fn edit_use(edit rng: Rng, edit used: Use) {
+fn edit_use(edit rng: Rng, usable: [Text], edit used: Use) {
   match rng.below(8) {
-    0 => used.item = "p{rng.below(3)}"
+    0 => used.item = pick(edit rng, usable)
     1 => used.quarter_turns = rng.below(4)
     2 => used.is_flipped = not used.is_flipped
     3 | 4 => used.y += rng.between(-2, 2)
@@ -73,14 +73,20 @@ fn edit_use(edit rng: Rng, edit used: Use) {
   }
 }
 
-fn edit_assembly(edit rng: Rng, range: Range, edit joint: Joint, edit exposed: Set<Text>) {
+fn edit_assembly(
+  edit rng: Rng,
+  range: Range,
+  usable: [Text],
+  edit joint: Joint,
+  edit exposed: Set<Text>,
+) {
   match rng.below(12) {
     0 => _ = exposed.swap_remove(pick(edit rng, hole_names))
     1 => exposed.extend(hole_names)
     2 => joint.largest = smallest + rng.below(3)
     3 | 4 => joint.tolerance = rng.below(5)
-    5..=8 => edit_use(edit rng, edit joint.left)
-    else => edit_use(edit rng, edit joint.right)
+    5..=8 => edit_use(edit rng, usable, edit joint.left)
+    else => edit_use(edit rng, usable, edit joint.right)
   }
 
   if rng.chance(0.5) { line_up(range, edit joint) }
@@ -88,29 +94,65 @@ fn edit_assembly(edit rng: Rng, range: Range, edit joint: Joint, edit exposed: S
 
 // Makes up to three changes to an item. With none, only its note is new.
 fn random_edit(edit rng: Rng, range: Range, item: Str) -> Shape {
+  usable = range.keys().filter(other => not contents(range, [other]).has(item))
   var shape = Shape { ..range[item], note: rng.below(3) }
   for _ in 0..rng.below(4) {
     match edit shape.body {
       :part(holes) => edit_part(edit rng, edit holes)
-      :assembly(joint, exposed) => edit_assembly(edit rng, range, edit joint, edit exposed)
+      :assembly(joint, exposed) => edit_assembly(edit rng, range, usable, edit joint, edit exposed)
     }
   }
 
   shape
 }
 
-type Ending = refused | revised | split
-
-// A designer checks out a random item, edits some of what's in it, and saves.
-fn check_one_save(edit rng: Rng, edit vault: Vault) -> Ending {
-  was = range_in(vault)
-  listed = contents(was, [pick(edit rng, was.keys())])
-  var drawn = copy was, text = ""
-  for item in listed.reversed() {
-    if rng.chance(0.5) { drawn[item] = random_edit(edit rng, drawn, item) }
-    text += drawn[item].written("{item}@{vault.latest[item]}")
+// Adds a part or an assembly, and returns its name, which is the next that a split would take.
+fn add_item(edit rng: Rng, edit range: Range) -> Text {
+  var number = 1
+  while range.has("p0-alt{number}") { number += 1 }
+  range["p0-alt{number}"] = if rng.chance(0.5) {
+    random_part(edit rng)
+  } else {
+    random_assembly(edit rng, range, range.keys())
   }
 
+  "p0-alt{number}"
+}
+
+// `drawn` is the whole range as the designer sees it, and `listed` is what the file has of it.
+data WorkFile { drawn: Range, listed: List<Text>, text: Text }
+
+// A designer checks out up to three items, and edits some of what's in them. They may add an item,
+// and may leave out one that they haven't touched.
+fn random_work(edit rng: Rng, vault: Vault) -> WorkFile {
+  base = range_in(vault)
+  var work = WorkFile { drawn: base, listed: [], text: "" }
+  items = contents(base, rng.sample(base.keys(), rng.between(1, 3)))
+  if rng.chance(0.25) {
+    item = add_item(edit rng, edit work.drawn)
+    work.text += work.drawn[item].written(item)
+    work.listed.push(item)
+  }
+
+  for item in items.reversed() {
+    if rng.chance(0.4) {
+      work.drawn[item] = random_edit(edit rng, work.drawn, item)
+    } else if rng.chance(0.2) {
+      continue
+    }
+
+    work.text += work.drawn[item].written("{item}@{vault.latest[item]}")
+    work.listed.push(item)
+  }
+
+  work
+}
+
+type Ending = refused | revised | split
+
+fn check_one_save(edit rng: Rng, edit vault: Vault) -> Ending {
+  was = range_in(vault)
+  WorkFile { drawn, listed, text } = random_work(edit rng, vault)
   steps = plan.make(vault, work_file.parse(text)) catch Refusal.misfits(_) {
     expect not listed.all(item => fits(drawn, item))
     return :refused
@@ -127,14 +169,17 @@ fn check_one_save(edit rng: Rng, edit vault: Vault) -> Ending {
     expect now[new_names.get(item) else item] == drawn[item].renamed(new_names)
   }
 
+  // Nothing else is added, and a split takes a name that's free.
+  expect now.size == drawn.size + new_names.size
+
   // There's a new item if and only if revising in place would have broken something.
   expect new_names.is_empty() == drawn.all((item, _) => fits(drawn, item))
 
-  // Other people's assemblies, and the items that were split, are as they were, and hold no new
-  // item.
+  // Other people's assemblies, and the items that were split, are as they were, and hold nothing
+  // that was split off.
   for item, shape in was {
     if own.has(item) and not new_names.has(item) { continue }
-    expect now[item] == shape and contents(now, [item]).all(inner => was.has(inner))
+    expect now[item] == shape and contents(now, [item]).all(inner => drawn.has(inner))
   }
 
   if new_names.is_empty() { :revised } else { :split }
