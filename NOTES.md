@@ -23,7 +23,9 @@
 ## Other rules
 - "Your own" items are those in the work file, and everything inside them. Check several mechanisms
   out together to give all of them a breaking edit.
-- If two edits each fit alone but together break someone's mate, both become new parts.
+- If edits at the two ends of someone's mate each fit alone but together break it, both become new
+  parts, unless one has to for another reason. If one edit is inside the other, and withdrawing the
+  outer one is enough, only that one does.
 - An edit also has to fit the old assembly that's left behind when that assembly is split.
 - Removing a hole that an assembly mates or exposes breaks it. A hole that nothing mates may move
   freely.

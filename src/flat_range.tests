@@ -69,6 +69,10 @@ pub fn contents(range: Range, roots: [Text]) -> List<Text> {
   found.keys()
 }
 
+pub fn has_cycle(range: Range) -> Bool {
+  range.any((item, shape) => contents(range, shape.members()).has(item))
+}
+
 // Returns the shape with each member's item replaced by its new name, if it has one.
 pub fn Shape.renamed(self, new_names: Map<Text, Text>) -> Shape {
   var shape = copy self

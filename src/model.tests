@@ -1,7 +1,8 @@
 // Tries the planner on random product ranges, against the slow model in flat_range.tests.
 import random { Rng }
 import ./flat_range {
-  Hole, Joint, Range, Shape, Use, contents, fits, hole_names, placed_hole, range_in, smallest,
+  has_cycle, joint_fits, Hole, Joint, Range, Shape, Use, contents, fits, hole_names, placed_hole,
+  range_in, smallest,
 }
 import ./plan { Refusal, Step }
 import ./vault { Vault }
@@ -150,9 +151,9 @@ fn random_work(edit rng: Rng, vault: Vault) -> WorkFile {
 
 type Ending = refused | revised | split
 
-fn check_one_save(edit rng: Rng, edit vault: Vault) -> Ending {
+fn check_save(edit vault: Vault, work: WorkFile) -> Ending {
   was = range_in(vault)
-  WorkFile { drawn, listed, text } = random_work(edit rng, vault)
+  WorkFile { drawn, listed, text } = work
   steps = plan.make(vault, work_file.parse(text)) catch Refusal.misfits(_) {
     expect not listed.all(item => fits(drawn, item))
     return :refused
@@ -182,7 +183,58 @@ fn check_one_save(edit rng: Rng, edit vault: Vault) -> Ending {
     expect now[item] == shape and contents(now, [item]).all(inner => drawn.has(inner))
   }
 
+  check_blame(was, drawn, own, new_names.keys())
   if new_names.is_empty() { :revised } else { :split }
+}
+
+// A harmless edit keeps its number, even beside a breaking one. So others use each item that was
+// split, and either it holds a split item, or its own edit makes the difference to one of their
+// joints. It may take other split edits to do that, but not ones that had to go in any case.
+fn check_blame(was: Range, drawn: Range, own: [Text], split: [Text]) {
+  others = was.keys().filter(item => not own.has(item))
+  edits = was.keys().filter(item => was[item] != drawn[item])
+  kept = edits.filter(item => not split.has(item))
+  with_edits = Variants { was, drawn }
+  for item in split {
+    expect contents(was, others).has(item)
+    if contents(drawn, drawn[item].members()).any(inner => split.has(inner)) { continue }
+    if (others + split).any(user => with_edits.is_broken_by(item, user, kept)) { continue }
+
+    doubtful = split.filter(other => {
+      not others.any(user => with_edits.is_always_broken_by(other, user, edits))
+    })
+
+    expect subsets(doubtful).any(more => {
+      (others + split).any(user => with_edits.is_broken_by(item, user, kept + more))
+    })
+  }
+}
+
+// The ranges that lie between `was` and `drawn`, in which only some of the edits are made.
+data Variants { was: Range, drawn: Range }
+
+// Whether the joint of `user`, as it was, holds with these edits. It's none if they make a cycle.
+fn Variants.holds(self, user: Str, edits: [Text]) -> Bool? {
+  var range = copy @drawn
+  for item, shape in @was {
+    if item == user or not edits.has(item) { range[item] = shape }
+  }
+
+  if has_cycle(range) { none } else { joint_fits(range, user) }
+}
+
+fn Variants.is_broken_by(self, item: Text, user: Str, beside: [Text]) -> Bool {
+  @holds(user, beside) == true and @holds(user, beside + [item]) == false
+}
+
+fn Variants.is_always_broken_by(self, item: Text, user: Str, edits: [Text]) -> Bool {
+  subsets(edits).all(beside => @holds(user, beside + [item]) != true)
+}
+
+fn subsets(items: [Text]) -> List<List<Text>> {
+  var all: List<List<Text>> = [[]]
+  for item in items { all += all.map(subset => subset + [item]) }
+  all
 }
 
 fn new_name_in(step: Step) -> (Text, Text)? {
@@ -190,11 +242,19 @@ fn new_name_in(step: Step) -> (Text, Text)? {
   (from.item, step.revision.id.item)
 }
 
-fn check_history(seed: u64) -> List<Ending> {
-  var rng = random.new(seed), vault = Vault()
-  text = random_range(edit rng).map((item, shape) => shape.written(item)).join("")
+fn vault_of(range: Range) -> Vault {
+  var vault = Vault()
+  text = range.map((item, shape) => shape.written(item)).join("")
   for step in plan.make(vault, work_file.parse(text)) { vault.add(step.revision) }
-  List.filled_by(8, _ => check_one_save(edit rng, edit vault))
+  vault
+}
+
+fn check_history(seed: u64) -> List<Ending> {
+  var rng = random.new(seed), vault = vault_of(random_range(edit rng))
+  List.filled_by(8, _ => {
+    work = random_work(edit rng, vault)
+    check_save(edit vault, work)
+  })
 }
 
 test "random saves keep the rules" (seed: u64) { _ = check_history(seed) }
@@ -202,4 +262,53 @@ test "random saves keep the rules" (seed: u64) { _ = check_history(seed) }
 test "random saves end in each way often" {
   endings = List.filled_by(300, seed => check_history(u64(seed))).flat_map(history => copy history)
   expect Ending.all.all(ending => endings.count(seen => seen == ending) >= 300)
+}
+
+// A part whose holes are both at x.
+fn pin(x: Int, note: Int = 0) -> Shape {
+  Shape { note, body: :part(Map.of(hole_names, name => (copy name, Hole { x, y: 0 }))) }
+}
+
+// An assembly whose holes are both those of `item`, moved by x.
+fn holder(item: Text, x: Int, note: Int = 0) -> Shape {
+  pair(item, item, x, tolerance: 0, note: note)
+}
+
+fn pair(left: Text, right: Text, x: Int = 0, tolerance: Int, note: Int = 0) -> Shape {
+  joint = Joint {
+    left: Use { item: left, x },
+    right: Use { item: right, x },
+    tolerance,
+    largest: smallest,
+  }
+
+  Shape { note, body: :assembly(joint, Set.of(hole_names)) }
+}
+
+// Random saves seldom have several edits behind one mate, so this tries them all in a small range.
+test "only the edits that are to blame are split, however they're nested behind a mate" {
+  (right_pin, watched) = (each("p", "q"), each("p", "q"))
+  was = Range.of_pairs([
+    ("p", pin(0)),
+    ("q", pin(0)),
+    ("still", pin(0)),
+    ("left", holder("p", 0)),
+    ("right", holder(right_pin, 0)),
+    ("theirs", pair("left", "right", tolerance: 1)),
+    ("watcher", pair(watched, "still", tolerance: each(0, 9))),
+  ])
+
+  vault = vault_of(was)
+  moves = [-1, 0, 1, 3]
+  for n in 0..moves.size.pow(4) {
+    x = List.filled_by(4, at => moves[n / moves.size.pow(at) % moves.size])
+    var drawn = copy was, scratch = copy vault
+    drawn["p"] = pin(x[0], note: 1)
+    drawn["q"] = pin(x[1], note: 1)
+    drawn["left"] = holder("p", x[2], note: 1)
+    drawn["right"] = holder(right_pin, x[3], note: 1)
+    listed: List<Text> = ["p", "q", "left", "right"]
+    text = listed.map(item => drawn[item].written("{item}@1")).join("")
+    expect check_save(edit scratch, WorkFile { drawn, listed, text }) != :refused
+  }
 }

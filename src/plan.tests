@@ -163,3 +163,72 @@ test "a new part doesn't take a name that the same save adds" {
   expect save(edit vault, "part link@1\npart link-alt1")
     == "added link-alt1@1, link@1 breaks arm: link-alt2@1"
 }
+
+// Saves some parts and assemblies, and then edits of all but `theirs`, each as "from > to".
+fn save_edits(range: Str, edits: [Str]) -> Text {
+  var vault = Vault()
+  _ = save(edit vault, range)
+  mine = vault.latest.keys().filter(item => item != "theirs").map(item => Id { item, number: 1 })
+  var work = work_file.render(check_out(vault, mine))
+  for change in edits {
+    (from, some(to)) = change.cut_text(" > ") else panic("an edit is written as from > to")
+    work = edited(work, from, to)
+  }
+
+  save(edit vault, work)
+}
+
+// Their assembly mates the link's tip, as the arm exposes it, with the plate's eye.
+const nested = """
+  assembly theirs
+    use left arm at 0 0
+    use right plate at 0 0
+    mate left.tip right.eye within 2 diameter 8 to 8
+  assembly arm
+    use inner link at 0 0
+    expose inner.tip as tip
+  part link
+    hole tip at 0 0 diameter 8
+  part plate
+    hole eye at 0 0 diameter 8
+  """
+
+test "an edited assembly doesn't take the blame for the part inside it" {
+  (harmless, why) = each(
+    ("arm@1 > arm@1\nnote painted", "holds link"),
+    ("link at 0 > link at 0.1", "breaks theirs"),
+  )
+  expect save_edits(nested, [harmless, "tip at 0 > tip at 1.5", "eye at 0 > eye at -1.5"])
+    == "arm@1 {why}: arm-alt1@1, link@1 breaks theirs: link-alt1@1, "
+      + "plate@1 breaks theirs: plate-alt1@1"
+}
+
+test "two edits that suit each other aren't blamed for a third" {
+  expect save_edits(nested, ["tip at 0 > tip at 5", "eye at 0 > eye at 5", "link at 0 > link at 9"])
+    == "arm@1 breaks theirs: arm-alt1@1, revised link@2, revised plate@2, updated arm@2, "
+      + "updated theirs@2"
+}
+
+test "a part that's at both ends of a mate isn't blamed for its holder" {
+  both = edited(edited(nested, "right plate", "right link"), "right.eye", "right.tip")
+  expect save_edits(both, ["tip at 0 > tip at 5", "link at 0 > link at 9"])
+    == "arm@1 breaks theirs: arm-alt1@1, revised link@2, updated arm@2, updated theirs@2"
+}
+
+test "of two nested edits that add up to a misfit, only the outer one is new" {
+  expect save_edits(nested, ["tip at 0 > tip at 1.5", "link at 0 > link at 1.5"])
+    == "arm@1 breaks theirs: arm-alt1@1, revised link@2, updated arm@2, updated theirs@2"
+}
+
+test "an assembly and its member can change places, though the old one is left behind" {
+  var vault = Vault()
+  _ = save(edit vault, nested)
+  expect save(edit vault, """
+    assembly link@1
+      use inner arm at 0 0
+      expose inner.tip as tip
+    part arm@1
+      hole tip at 5 0 diameter 8
+    """)
+    == "arm@1 breaks theirs: arm-alt1@1, link@1 breaks theirs: link-alt1@1"
+}

@@ -1,8 +1,9 @@
 // Decides which of a designer's items can't be revised in place, and have to be *split*: saved
 // under a new name, while everyone else keeps the old item.
 import json { Json }
-import ./design { End, Holes, Misfit, Name }
-import ./trial { Edits, PlacedMisfit, Trial }
+import ./blame
+import ./design { Holes, Misfit, Name }
+import ./trial { Edits, Trial }
 import ./vault { Vault }
 
 // An item is split because it would break an assembly, or holds another item that was split.
@@ -19,62 +20,19 @@ pub type Splits = Map<Name, Cause>
 pub fn find(vault: Vault, edits: Edits, own: Trial) -> Splits {
   affected = trial.run(vault, edits, vault.latest.keys()).changed
   others = affected.filter(item => not own.offered.has(item))
-  before = trial.run(vault, Edits(), others).offered
+  in_others = trial.run(vault, Edits(), others).offered
 
   var splits = Splits(), kept = copy edits
   loop {
     misfits = trial.run(vault, kept, others).misfits
     if misfits.is_empty() { return splits }
 
-    for (placed, end) in ends_to_blame(vault, misfits, before) {
-      item = first_edit_behind(vault, kept, placed.assembly, end)
+    for (item, placed) in blame.find(vault, kept, misfits) {
       if not splits.has(item) { splits[item] = :breaks(placed.assembly, placed.misfit) }
     }
 
-    split_shared_holders(vault, edits, own, before, edit splits)
+    split_shared_holders(vault, edits, own, in_others, edit splits)
     kept.retain((item, _) => not splits.has(item))
-  }
-}
-
-// Returns the ends that would break their mates even if the other end had stayed as it was. If
-// there are none, then small changes have added up, and both ends of those mates are to blame. That
-// comes last, because withdrawing the clear cases may mend the others.
-fn ends_to_blame(
-  vault: Vault,
-  misfits: [PlacedMisfit],
-  before: Map<Name, Holes>,
-) -> List<(PlacedMisfit, End)> {
-  var alone = List<(PlacedMisfit, End)>(), together = List<(PlacedMisfit, End)>()
-  for placed in misfits {
-    match placed.misfit {
-      :no_hole(end) => alone.push((placed, end))
-      :out_of_tolerance(mate, first, second) => {
-        design = (vault.head(placed.assembly) else panic("only saved assemblies can break")).design
-        (some(first_was), some(second_was)) = (
-          design.locate(mate.first, before),
-          design.locate(mate.second, before),
-        ) else panic("a saved assembly fits its latest members")
-        if not mate.tolerance.accepts(first, second_was) { alone.push((placed, mate.first)) }
-        if not mate.tolerance.accepts(first_was, second) { alone.push((placed, mate.second)) }
-        together.extend([(placed, mate.first), (placed, mate.second)])
-      }
-    }
-  }
-
-  if alone.is_empty() { together } else { alone }
-}
-
-// Follows a hole that has changed down through the assemblies that expose it, to the first one that
-// was edited. If the real cause is deeper, this one holds it, and would have to be split anyway.
-fn first_edit_behind(vault: Vault, edits: Edits, assembly: Name, changed: End) -> Name {
-  var item = copy assembly, end = copy changed
-  loop {
-    item = trial.design_of(vault, edits, item).members[end.member].item
-    if edits.has(item) { return item }
-
-    :exposed(inner) = trial.design_of(vault, edits, item).holes[end.hole]
-      else panic("a part's hole only changes when the part is edited")
-    end = inner
   }
 }
 
