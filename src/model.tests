@@ -1,10 +1,13 @@
-// Tries the planner on random product ranges, against the slow model in flat_range.tests.
+// Tries saves on random product ranges, against the slow model in flat_range.tests.
 import random { Rng }
 import ./flat_range {
   has_cycle, joint_fits, Hole, Joint, Range, Shape, Use, contents, fits, hole_names, placed_hole,
   range_in, smallest,
 }
-import ./plan { Refusal, Step }
+import ./plan { Refusal }
+import ./saver
+import ./sealed
+import ./store { SavedItem, Store }
 import ./vault { Vault }
 import ./work_file
 
@@ -120,14 +123,15 @@ fn add_item(edit rng: Rng, edit range: Range) -> Text {
   "p0-alt{number}"
 }
 
-// `drawn` is the whole range as the designer sees it, and `listed` is what the file has of it.
-data WorkFile { drawn: Range, listed: List<Text>, text: Text }
+// `base` is the whole range at the checkout, `drawn` is that with the designer's edits, and
+// `listed` is what the file has of it.
+data WorkFile { base: Range, drawn: Range, listed: List<Text>, text: Text }
 
 // A designer checks out up to three items, and edits some of what's in them. They may add an item,
 // and may leave out one that they haven't touched.
 fn random_work(edit rng: Rng, vault: Vault) -> WorkFile {
   base = range_in(vault)
-  var work = WorkFile { drawn: base, listed: [], text: "" }
+  var work = WorkFile { base, drawn: base, listed: [], text: "" }
   items = contents(base, rng.sample(base.keys(), rng.between(1, 3)))
   if rng.chance(0.25) {
     item = add_item(edit rng, edit work.drawn)
@@ -149,20 +153,68 @@ fn random_work(edit rng: Rng, vault: Vault) -> WorkFile {
   work
 }
 
-type Ending = refused | revised | split
-
-fn check_save(edit vault: Vault, work: WorkFile) -> Ending {
-  was = range_in(vault)
-  WorkFile { drawn, listed, text } = work
-  steps = plan.make(vault, work_file.parse(text)) catch Refusal.misfits(_) {
-    expect not listed.all(item => fits(drawn, item))
-    return :refused
+// Returns the latest range with the designer's edits in it, or none if a colleague is in the way.
+fn WorkFile.merged_into(self, latest: Range) -> Range? {
+  var merged = copy latest
+  for item in @listed {
+    (base, mine, theirs) = (@base.get(item), @drawn[item], latest.get(item))
+    if theirs == base {
+      merged[item] = mine
+    } else if theirs != mine {
+      if base != mine or Set.of(mine.members()) != Set.of(latest[item].members()) { return none }
+    }
   }
 
-  for step in steps { vault.add(step.revision) }
-  now = range_in(vault)
-  new_names = Map<Text, Text>.of_pairs(steps.filter_map(step => new_name_in(step)))
+  merged
+}
 
+type Ending = conflict | misfit | unchanged | revised | split
+
+fn check_save(edit store: Store, work: WorkFile) -> Ending {
+  was = range_in(store.vault)
+  merged = work.merged_into(was)
+  saved = saver.save(edit store, work.text) catch Refusal(refusal) {
+    expect range_in(store.vault) == was
+    return check_refusal(refusal, merged, work.listed)
+  }
+
+  expect merged is not none
+  (drawn, now) = (merged else was, range_in(store.vault))
+  items = copy (store.find_save(sealed.digest(work.text))?.items else [])
+  new_names = Map<Text, Text>.of_pairs(items.filter_map(item => new_name_in(item)))
+  check_spread(was, drawn, now, work.listed, new_names)
+
+  // No colleague's design is undone: it's still there, with at most new names for its members.
+  for item, shape in was {
+    if work.base.get(item) != shape {
+      expect now[item] == shape or now[item] == shape.renamed(new_names)
+    }
+  }
+
+  // Nor will it be by the next save of this file, which now has the latest of everything.
+  for item, draft in work_file.parse(saved.work_text) {
+    expect draft.base == store.vault.latest[item] and store.vault.head(item)?.design == draft.design
+  }
+
+  if now == was { :unchanged } else if new_names.is_empty() { :revised } else { :split }
+}
+
+fn check_refusal(refusal: Refusal, merged: Range?, listed: [Text]) -> Ending {
+  drawn = merged else {
+    expect refusal is :out_of_date(_, _) | :name_taken(_)
+    return :conflict
+  }
+
+  if has_cycle(drawn) {
+    expect refusal is :bad_structure(:cycle(_))
+    return :conflict
+  }
+
+  expect refusal is :misfits(_) and not listed.all(item => fits(drawn, item))
+  :misfit
+}
+
+fn check_spread(was: Range, drawn: Range, now: Range, listed: [Text], new_names: Map<Text, Text>) {
   // Everything fits, and the designer has got exactly what they drew.
   own = contents(drawn, listed)
   expect now.all((item, _) => fits(now, item))
@@ -184,7 +236,6 @@ fn check_save(edit vault: Vault, work: WorkFile) -> Ending {
   }
 
   check_blame(was, drawn, own, new_names.keys())
-  if new_names.is_empty() { :revised } else { :split }
 }
 
 // A harmless edit keeps its number, even beside a breaking one. So others use each item that was
@@ -237,31 +288,53 @@ fn subsets(items: [Text]) -> List<List<Text>> {
   all
 }
 
-fn new_name_in(step: Step) -> (Text, Text)? {
-  :split(from, _) = step.outcome else return none
-  (from.item, step.revision.id.item)
+fn new_name_in(item: SavedItem) -> (Text, Text)? {
+  :split(from, _) = item.outcome else return none
+  (from.item, item.id.item)
 }
 
-fn vault_of(range: Range) -> Vault {
-  var vault = Vault()
-  text = range.map((item, shape) => shape.written(item)).join("")
-  for step in plan.make(vault, work_file.parse(text)) { vault.add(step.revision) }
-  vault
+fn store_of(range: Range) -> Store {
+  var store = Store()
+  _ = saver.save(edit store, range.map((item, shape) => shape.written(item)).join(""))
+  store
 }
 
-fn check_history(seed: u64) -> List<Ending> {
-  var rng = random.new(seed), vault = vault_of(random_range(edit rng))
-  List.filled_by(8, _ => {
-    work = random_work(edit rng, vault)
-    check_save(edit vault, work)
+// Each designer keeps a work file until it's their turn to save, and then checks out another. So
+// with several designers, most files are older than somebody's save.
+fn check_history(seed: u64, designers: Size) -> List<Ending> {
+  var rng = random.new(seed), store = store_of(random_range(edit rng))
+  var desks = List.filled_by(designers, _ => random_work(edit rng, store.vault))
+  List.filled_by(8, turn => {
+    edit work = desks[rng.below(designers)]
+    work.text += "\n".repeat(turn)  // This stops it from passing for a file that was saved before.
+    ending = check_save(edit store, work)
+    work = random_work(edit rng, store.vault)
+    ending
   })
 }
 
-test "random saves keep the rules" (seed: u64) { _ = check_history(seed) }
+test "random saves keep the rules" (seed: u64) { _ = check_history(seed, designers: 1) }
+
+test "random saves from older checkouts keep the rules" (seed: u64) {
+  _ = check_history(seed, designers: each(2, 3))
+}
+
+fn endings_with(designers: Size) -> List<Ending> {
+  List.filled_by(300, seed => check_history(u64(seed), designers)).flat_map(ends => copy ends)
+}
 
 test "random saves end in each way often" {
-  endings = List.filled_by(300, seed => check_history(u64(seed))).flat_map(history => copy history)
-  expect Ending.all.all(ending => endings.count(seen => seen == ending) >= 300)
+  set_time_limit(120s)
+  endings = endings_with(designers: 1)
+  expect [Ending.misfit, :revised, :split].all(
+    ending => endings.count(seen => seen == ending) >= 300
+  )
+}
+
+test "random saves from older checkouts end in each way often" {
+  set_time_limit(120s)
+  endings = endings_with(designers: 2)
+  expect Ending.all.all(ending => endings.count(seen => seen == ending) >= 100)
 }
 
 // A part whose holes are both at x.
@@ -298,17 +371,18 @@ test "only the edits that are to blame are split, however they're nested behind 
     ("watcher", pair(watched, "still", tolerance: each(0, 9))),
   ])
 
-  vault = vault_of(was)
+  store = store_of(was)
   moves = [-1, 0, 1, 3]
   for n in 0..moves.size.pow(4) {
     x = List.filled_by(4, at => moves[n / moves.size.pow(at) % moves.size])
-    var drawn = copy was, scratch = copy vault
+    var drawn = copy was, scratch = copy store
     drawn["p"] = pin(x[0], note: 1)
     drawn["q"] = pin(x[1], note: 1)
     drawn["left"] = holder("p", x[2], note: 1)
     drawn["right"] = holder(right_pin, x[3], note: 1)
     listed: List<Text> = ["p", "q", "left", "right"]
     text = listed.map(item => drawn[item].written("{item}@1")).join("")
-    expect check_save(edit scratch, WorkFile { drawn, listed, text }) != :refused
+    expect check_save(edit scratch, WorkFile { base: was, drawn, listed, text }) is :revised
+      | :split
   }
 }
