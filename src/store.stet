@@ -8,7 +8,7 @@ import ./design { Id, Name }
 import ./journal { Batch }
 import ./plan { Outcome, Step }
 import ./sealed { Damaged }
-import ./vault { Rejection, Revision, Vault }
+import ./vault { Rejection, Revision, Vault, is_current }
 
 const head_path = "head"
 
@@ -33,6 +33,8 @@ pub type Store {
   // The files for the changes that have been made since it was loaded.
   unwritten: Batch = Batch {},
 }
+  // Each revision has reached every assembly that uses its item.
+  claim is_current(@vault)
 
 pub type WrongFolder = not_a_vault | not_empty
 
@@ -88,6 +90,7 @@ pub fn Store.add_save(edit self, work_digest: Str, steps: [Step]) -> Save {
     @unwritten.files[item_path(step.revision.id)] = sealed.encode(step.revision)
   }
 
+  if @vault.find_lagging() is some(id) { panic("the planner left {id} behind its members") }
   items = steps.map(step => SavedItem { id: step.revision.id, outcome: step.outcome })
   save = Save { work_digest, items }
   @saves[work_digest] = save
@@ -118,14 +121,15 @@ fn is_vault(folder: io.Folder) -> Bool {
 
 // Replays every change, so each revision is checked again. Files in `pending` override the disk's.
 fn load(folder: io.Folder, pending: Batch) -> Store {
-  var store = Store { change_count: read_file<Head>(folder, pending, head_path).change_count }
+  change_count = read_file<Head>(folder, pending, head_path).change_count
 
   // With an old head, as from a partial restore, the next save would overwrite real revisions.
-  if folder.exists(change_path(store.change_count + 1)) {
+  if folder.exists(change_path(change_count + 1)) {
     fail Damaged { path: head_path, problem: "it's older than the changes" }
   }
 
-  for number in 1..=store.change_count {
+  var vault = Vault(), saves = Map<Text, Save>()
+  for number in 1..=change_count {
     path = change_path(number)
     change = read_file<Change>(folder, pending, path)
     if change.number != number {
@@ -134,16 +138,20 @@ fn load(folder: io.Folder, pending: Batch) -> Store {
 
     match change.event {
       :saved(save) => {
-        for item in save.items { load_revision(folder, pending, item.id, edit store.vault) }
-        store.saves[save.work_digest] = save
+        for item in save.items { load_revision(folder, pending, item.id, edit vault) }
+        saves[save.work_digest] = save
       }
-      :released(release) => if not store.vault.release(release.label, release.id) {
+      :released(release) => if not vault.release(release.label, release.id) {
         fail Damaged { path, problem: "its label is taken, or its revision is missing" }
       }
     }
   }
 
-  store
+  if vault.find_lagging() is some(id) {
+    fail Damaged { path: item_path(id), problem: "it doesn't use its members' latest revisions" }
+  }
+
+  Store { vault, saves, change_count }
 }
 
 fn load_revision(folder: io.Folder, pending: Batch, id: Id, edit vault: Vault) {

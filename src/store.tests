@@ -85,3 +85,12 @@ test "a reader sees a commit that's only in the journal, and leaves it there" {
   update("vault", (edit _) => {})
   expect view("vault").vault.latest.has("nut") and not io.exists("vault/journal")
 }
+
+test "an assembly that has missed a member's revision is noticed, even with a good checksum" {
+  stock()
+  save_text("part plate@1\nnote zinc plated\nhole a at 100 0 diameter 8.1")
+  var lift = sealed.decode<Revision>("", io.read("vault/items/lift@2"))
+  lift.pins["plate"] = 1
+  overwrite("vault/items/lift@2", sealed.encode(lift))
+  expect damaged_path() == "items/lift@2"
+}

@@ -18,6 +18,11 @@ pub type Vault {
 }
   // No assembly refers to a missing revision, or has a mate that's out of tolerance.
   claim every _, revision in @revisions { is_sound(@revisions, revision) }
+  // Each revision is kept under its own id, and `latest` has each item's highest number.
+  claim every id, revision in @revisions {
+    revision.id == id and @latest.get(id.item) is some(highest) and id.number <= highest
+  }
+  claim every item, number in @latest { @revisions.has(Id { item, number }) }
   // No release refers to a missing revision.
   claim every _, id in @releases { @revisions.has(id) }
   // A revision or a release is never changed or removed.
@@ -39,10 +44,43 @@ pub Rejection is Shown {
 pub fn Vault.new() -> Vault { Vault {} }
 
 pub fn Vault.head(self, item: Name) -> read Revision? {
+  claim (result is not none) == @latest.has(item)
+  claim if result is some(head) { head.id.item == item and head.id.number == @latest.get(item) }
+
   @revisions.get(Id { item, number: try @latest.get(item) })
 }
 
-pub fn Vault.next_id(self, item: Name) -> Id { Id { item, number: (@latest.get(item) else 0) + 1 } }
+pub fn Vault.next_id(self, item: Name) -> Id {
+  claim result.item == item and not @revisions.has(result)
+
+  Id { item, number: (@latest.get(item) else 0) + 1 }
+}
+
+// Whether the latest revision of every assembly pins the latest revisions of its members. That
+// can't be a claim of the type, since a save adds a part before the assemblies above it.
+pub spec fn is_current(vault: Vault) -> Bool {
+  every item, _ in vault.latest { pins_latest(vault, item) }
+}
+
+spec fn pins_latest(vault: Vault, item: Name) -> Bool {
+  vault.head(item) is some(head) and every _, member in head.design.members {
+    head.pins.get(member.item) == vault.latest.get(member.item)
+  }
+}
+
+// Returns an assembly whose latest revision has an old revision of a member.
+pub fn Vault.find_lagging(self) -> Id? {
+  claim (result is none) == is_current(self)
+
+  for item, number in @latest {
+    head = @revisions[Id { item, number }]
+    if head.design.members.any((_, used) => head.pins.get(used.item) != @latest.get(used.item)) {
+      return head.id
+    }
+  }
+
+  none
+}
 
 pub fn Vault.add(edit self, take revision: Revision) fails Rejection {
   claim succeeds

@@ -51,3 +51,12 @@ test "a revision can't offer a hole that it doesn't have" {
   liar.holes[each("middle", "extra")] = Hole { x: 99, y: 0, diameter: 8 }
   expect vault.add(liar) fails :unsound(_)
 }
+
+test "an assembly lags behind until it pins its member's latest revision" {
+  var vault = with_links()
+  vault.add(pair(1))
+  expect vault.find_lagging() == id("pair", 1)
+  vault.add(link(3, 100.1))
+  vault.add(Revision { ..pair(3), id: id("pair", 2) })
+  expect vault.find_lagging() is none
+}
