@@ -4,7 +4,8 @@ import ./store { Store }
 import ./work_file
 
 fn save(edit store: Store, text: Str) -> Text {
-  saved = store.add_save(text, plan.make(store.vault, work_file.parse(text)))
+  drafts = work_file.parse(text)
+  saved = store.add_save(text, drafts, plan.make(store.vault, drafts))
   of_save(store.vault, saved)
 }
 

@@ -33,16 +33,12 @@ pub fn save(edit store: Store, work_text: Str) -> Saved {
     }
   }
 
-  added = store.add_save(digest, steps)
+  added = store.add_save(digest, drafts, steps)
   summarize(store.vault, drafts, added, :saved)
 }
 
 fn summarize(vault: Vault, drafts: Drafts, done: Save, status: Status) -> Saved {
-  var new_names = Map<Name, Name>()
-  for item in done.items {
-    if item.outcome is :split(from, _) { new_names[from.item] = item.id.item }
-  }
-
+  new_names = done.new_names()
   items = drafts.map((item, _) => copy (new_names.get(item) else item))
   Saved { status, report: report.of_save(vault, done), work_text: latest_text(vault, items) }
 }

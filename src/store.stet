@@ -4,11 +4,13 @@
 //   items/NAME@N   one revision
 import io
 import json { Json }
+import ./audit { Saving, spares_others }
 import ./design { Id, Name }
 import ./journal { Batch }
 import ./plan { Outcome, Step }
 import ./sealed { Damaged }
 import ./vault { Rejection, Revision, Vault, is_current }
+import ./work_file { Drafts }
 
 const head_path = "head"
 
@@ -25,6 +27,16 @@ data Release is Json { label: Name, id: Id }
 // `work_digest` identifies the work file, so that saving it twice doesn't split its parts twice.
 pub data Save is Json { work_digest: Text, items: List<SavedItem> }
 pub data SavedItem is Json { id: Id, outcome: Outcome }
+
+// Returns the name of the new item for each one that was split.
+pub fn Save.new_names(self) -> Map<Name, Name> {
+  var new_names = Map<Name, Name>()
+  for item in @items {
+    if item.outcome is :split(from, _) { new_names[from.item] = item.id.item }
+  }
+
+  new_names
+}
 
 pub type Store {
   pub readonly vault: Vault = Vault(),
@@ -84,7 +96,16 @@ pub fn Store.new() -> Store { Store {} }
 
 pub fn Store.find_save(self, work_digest: Str) -> read Save? { @saves.get(work_digest) }
 
-pub fn Store.add_save(edit self, work_digest: Str, steps: [Step]) -> Save {
+// `steps` are what the planner made of `drafts`. If they break a rule, that's a bug, and it panics.
+pub fn Store.add_save(edit self, work_digest: Str, drafts: Drafts, steps: [Step]) -> Save {
+  claim spares_others(Saving {
+    vault: @vault,
+    before: old @vault.latest,
+    drafts,
+    new_names: result.new_names(),
+  })
+
+  before = copy @vault.latest
   for step in steps {
     @vault.add(step.revision) catch e { panic("the planner proposed a bad revision: {e}") }
     @unwritten.files[item_path(step.revision.id)] = sealed.encode(step.revision)
@@ -93,6 +114,9 @@ pub fn Store.add_save(edit self, work_digest: Str, steps: [Step]) -> Save {
   if @vault.find_lagging() is some(id) { panic("the planner left {id} behind its members") }
   items = steps.map(step => SavedItem { id: step.revision.id, outcome: step.outcome })
   save = Save { work_digest, items }
+  new_names = save.new_names()
+  saving = Saving { vault: @vault, before, drafts, new_names }
+  if not saving.leaves_others_alone() { panic("the planner changed someone else's assembly") }
   @saves[work_digest] = save
   @log(:saved(save))
   save

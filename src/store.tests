@@ -1,14 +1,14 @@
 import system { FakeDisk }
 import ./recliners { recliners }
-import ./work_file
 
 with Fs, Disk, FileInfo, FileControl = FakeDisk.new()
 
-fn save_text(text: Str) {
-  _ = update("vault", (edit store) => {
-    store.add_save(sealed.digest(text), plan.make(store.vault, work_file.parse(text)))
-  })
+fn Store.add_text(edit self, text: Str) {
+  drafts = work_file.parse(text)
+  _ = @add_save(sealed.digest(text), drafts, plan.make(@vault, drafts))
 }
+
+fn save_text(text: Str) { update("vault", (edit store) => store.add_text(text)) }
 
 fn stock() {
   create("vault")
@@ -76,7 +76,7 @@ test "an old head isn't believed" {
 test "a reader sees a commit that's only in the journal, and leaves it there" {
   stock()
   var store = view("vault")
-  _ = store.add_save("digest", plan.make(store.vault, work_file.parse("part nut")))
+  store.add_text("part nut")
   io.save("vault/journal", sealed.encode(store.unwritten))
   io.save("vault/items/nut@1", "half")
   io.remove("vault/head")

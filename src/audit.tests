@@ -1,0 +1,49 @@
+// The audit only fails if the planner has a bug. So these tests save one work file, and have the
+// audit judge that as the save of another. Fair saves are in model.tests.
+import ./recliners { edited, recliners }
+import ./saver
+import ./sealed
+import ./store { Store }
+
+fn stocked() -> Store {
+  var store = Store()
+  _ = saver.save(edit store, recliners)
+  store
+}
+
+fn work_on(items: [Text]) -> Text { saver.check_out(stocked().vault, items) }
+
+fn judge(take store: Store, asked: Str, done: Str, rule: fn(Saving) -> Bool) -> Bool {
+  before = copy store.vault.latest
+  _ = saver.save(edit store, done)
+  new_names = store.find_save(sealed.digest(done))?.new_names() else Map<Name, Name>()
+  drafts = work_file.parse(asked)
+  rule(Saving { vault: store.vault, before, drafts, new_names })
+}
+
+fn spares(asked: Str, done: Str) -> Bool {
+  judge(stocked(), asked, done, saving => saving.leaves_others_alone())
+}
+
+test "someone else's assembly can't be changed, even to suit an edit" {
+  loosened = edited(work_on(["lift"]), "within 0.2", "within 0.4")
+  expect not spares(work_on(["rocker"]), loosened)
+  expect spares(work_on(["rocker", "lift"]), loosened)
+}
+
+test "a shared assembly can't carry a split item to someone else" {
+  carrier =
+    edited(edited(work_on(["arm"]), "link link at", "link link-alt1 at"), "link@1", "link-alt1")
+  expect not spares(work_on(["rocker"]), carrier)
+  expect spares(work_on(["rocker", "glider"]), carrier)
+  expect spares(carrier, carrier)  // A part that the designer has added isn't a split one.
+}
+
+test "an item that was split has to stay as it was" {
+  before = stocked().vault.latest
+  var store = stocked()
+  work = "part link@1\nhole a at 0 0 diameter 8\nhole b at 100.1 0 diameter 8"
+  _ = saver.save(edit store, work + "\npart link-alt1")
+  (drafts, new_names) = (work_file.parse(work), Map<Name, Name>.of_pairs([("link", "link-alt1")]))
+  expect not Saving { vault: store.vault, before, drafts, new_names }.leaves_others_alone()
+}
