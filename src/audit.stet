@@ -1,7 +1,7 @@
 // Checks a save against the rules before it's written. It shares no code with the planner, and only
 // takes its word for which new item stands in for which old one.
 import graph
-import ./design { Design, Id, Name, RevisionNumber }
+import ./design { Design, Id, Member, Name, RevisionNumber }
 import ./vault { Vault }
 import ./work_file { Draft, Drafts }
 
@@ -100,4 +100,75 @@ proof fn stays_inside(saving: Saving, items: Set<Name>, item: Name, path: [Name]
     prove saving.used_by(item).has(member.item)
     stays_inside(saving, items, member.item, path[1..])
   }
+}
+
+// No design is replaced except by a draft that started from it, and no edit is dropped. Members may
+// take their new names, which have to be unused.
+pub spec fn loses_no_work(saving: Saving) -> Bool {
+  (every item, _ in saving.before {
+    saving.now(item) == saving.was(item) or is_saved_as(saving, item, item)
+  })
+    and (every item, name in saving.new_names {
+      saving.is_split_off(name) and is_saved_as(saving, item, name)
+    })
+    and (every item, draft in saving.drafts {
+      is_saved_as(saving, item, saving.new_name(item)) and not saving.clashes(item, draft)
+    })
+}
+
+spec fn is_saved_as(saving: Saving, item: Name, name: Name) -> Bool {
+  saving.intended(item) is some(source)
+    and saving.now(name) is some(saved)
+    and saved.notes == source.notes
+    and saved.mates == source.mates
+    and saved.holes == source.holes
+    and (every member, _ in saved.members { source.members.has(member) })
+    and (every member, used in source.members {
+      saved.members.get(member) is some(now)
+        and now.placement == used.placement
+        and now.item == saving.new_name(used.item)
+    })
+}
+
+pub fn Saving.keeps_all_work(self) -> Bool {
+  claim result == loses_no_work(self)
+
+  @before.all((item, _) => @now(item) == @was(item) or @saves_as(item, item))
+    and @new_names.all((item, name) => @is_split_off(name) and @saves_as(item, name))
+    and @drafts.all((item, draft) => @saves_as(item, @new_name(item)) and not @clashes(item, draft))
+}
+
+fn Saving.saves_as(self, item: Name, name: Name) -> Bool {
+  claim result == is_saved_as(self, item, name)
+
+  source = @intended(item) else return false
+  saved = @now(name) else return false
+  saved.notes == source.notes
+    and saved.mates == source.mates
+    and saved.holes == source.holes
+    and saved.members.all((member, _) => source.members.has(member))
+    and source.members.all((member, used) => {
+      saved.members.get(member) == Member { item: @new_name(used.item), placement: used.placement }
+    })
+}
+
+// The draft, if it started from the latest design or its item is new, and otherwise that design.
+fn Saving.intended(self, item: Name) -> read Design? {
+  if @drafts.get(item) is some(draft) and @base_of(item, draft) == @was(item) {
+    return draft.design
+  }
+
+  @was(item)
+}
+
+// The designer and a colleague have both changed this item, and not in the same way.
+fn Saving.clashes(self, item: Name, draft: Draft) -> Bool {
+  base = @base_of(item, draft)
+  base != @was(item) and base != draft.design and @was(item) != draft.design
+}
+
+// A heading can't name a revision that this very save has added.
+fn Saving.base_of(self, item: Name, draft: Draft) -> read Design? {
+  number = try draft.base
+  if number <= (try @before.get(item)) { @design_at(item, number) } else { none }
 }

@@ -47,3 +47,39 @@ test "an item that was split has to stay as it was" {
   (drafts, new_names) = (work_file.parse(work), Map<Name, Name>.of_pairs([("link", "link-alt1")]))
   expect not Saving { vault: store.vault, before, drafts, new_names }.leaves_others_alone()
 }
+
+// A colleague has revised the link since `work_on` checked it out.
+fn keeps(asked: Str, done: Str) -> Bool {
+  var store = stocked()
+  _ = saver.save(edit store, edited(work_on(["link"]), "b at 100 0", "b at 100.1 0"))
+  judge(store, asked, done, saving => saving.keeps_all_work())
+}
+
+test "an old draft can't replace a colleague's design, whether it's edited or not" {
+  stale = work_on(["link"]) + each("", "note painted")
+  expect not keeps(stale, edited(stale, "link@1", "link@2"))
+  expect not keeps(edited(stale, "link@1", each("link", "link@3")), edited(stale, "@1", "@2"))
+}
+
+test "a design that the file doesn't have can't change" {
+  expect not keeps(work_on(["rail"]), work_on(["plate"]) + "note painted")
+}
+
+test "an edit can't be dropped, though an untouched draft may lag behind" {
+  other = work_on(["plate"]) + "note painted\n"
+  expect keeps(other + work_on(["link"]), other)
+  expect not keeps(other + work_on([each("link", "rail")]) + "note oiled", other)
+}
+
+test "what's saved has to be just what was drawn" {
+  work = edited(work_on(["lift"]), "lift@1", "lift@1\nnote oiled")
+  (from, to) = each(
+    ("note oiled", "note waxed"),
+    ("within 0.2", "within 0.3"),
+    ("plate at 0 0", "plate at 0 0 flipped"),
+    ("note oiled", "note oiled\nuse extra rail at 0 0"),
+    ("note oiled", "note oiled\nexpose link.a as pivot"),
+  )
+  expect keeps(work, work)
+  expect not keeps(work, edited(work, from, to)) and not keeps(edited(work, from, to), work)
+}

@@ -4,7 +4,7 @@
 //   items/NAME@N   one revision
 import io
 import json { Json }
-import ./audit { Saving, spares_others }
+import ./audit { Saving, loses_no_work, spares_others }
 import ./design { Id, Name }
 import ./journal { Batch }
 import ./plan { Outcome, Step }
@@ -98,12 +98,16 @@ pub fn Store.find_save(self, work_digest: Str) -> read Save? { @saves.get(work_d
 
 // `steps` are what the planner made of `drafts`. If they break a rule, that's a bug, and it panics.
 pub fn Store.add_save(edit self, work_digest: Str, drafts: Drafts, steps: [Step]) -> Save {
-  claim spares_others(Saving {
-    vault: @vault,
-    before: old @vault.latest,
-    drafts,
-    new_names: result.new_names(),
-  })
+  claim {
+    done = Saving {
+      vault: @vault,
+      before: old @vault.latest,
+      drafts,
+      new_names: result.new_names(),
+    }
+
+    spares_others(done) and loses_no_work(done)
+  }
 
   before = copy @vault.latest
   for step in steps {
@@ -117,6 +121,7 @@ pub fn Store.add_save(edit self, work_digest: Str, drafts: Drafts, steps: [Step]
   new_names = save.new_names()
   saving = Saving { vault: @vault, before, drafts, new_names }
   if not saving.leaves_others_alone() { panic("the planner changed someone else's assembly") }
+  if not saving.keeps_all_work() { panic("the planner undid or dropped someone's edit") }
   @saves[work_digest] = save
   @log(:saved(save))
   save
