@@ -26,9 +26,9 @@ pub fn commit(folder: io.Folder, batch: Batch) fails io.Error | Unfinished {
   claim before install(_, installed) { last record returned _ and identical(installed, batch) }
   claim before record(_, recorded) { identical(recorded, batch) }
 
-  // The journal is only removed once the files are durable.
-  claim before retire(_) { install returned _ }
-  claim if succeeds { install returned _ }
+  // The journal is only removed once every file is written in full and durable.
+  claim before retire(_) { install returned _ and is_in_place(batch) }
+  claim if succeeds { install returned _ and is_in_place(batch) }
   claim never uses files except [record, install, retire]
 
   record(folder, batch)
@@ -40,9 +40,26 @@ pub fn commit(folder: io.Folder, batch: Batch) fails io.Error | Unfinished {
   }
 }
 
+// Each file has been written, and synced along with the folders that hold its name.
+spec fn is_in_place(batch: Batch) -> Bool {
+  (every path, contents in batch.files {
+    write_unsynced(path: path, contents: contents) returned _
+  }) and any io.Folder.sync_all(_, synced) returned _ { covers(synced, batch) }
+}
+
+spec fn covers(synced: [Text], batch: Batch) -> Bool {
+  synced.has("") and every path, _ in batch.files {
+    synced.has(path)
+      and if path.cut('/') is (subfolder, some(_)) { synced.any(name => name == subfolder) }
+  }
+}
+
 // Returns a batch that's committed, but may not be in place.
 pub fn pending(folder: io.Folder) -> Batch? {
   claim never uses files except [files.read]
+  claim if succeeds and result is none {
+    any io.Folder.read(_, path) failed e { path == journal_path and e.reason is :missing }
+  }
 
   contents = folder.read(journal_path) catch io.Error { reason: :missing, .. } { return none }
   sealed.decode<Batch>(journal_path, contents)
@@ -51,8 +68,16 @@ pub fn pending(folder: io.Folder) -> Batch? {
 // Finishes a commit that was interrupted, and returns whether there was one. Everything is written
 // again, even the journal, because after a failed sync a file can read well and not be on the disk.
 pub fn recover(folder: io.Folder) -> Bool {
+  // A journal that's found is committed again as it is, and is never just thrown away.
+  claim before commit(_, again) {
+    last pending returned some(found) and identical(found, again)
+  }
+
+  claim if succeeds { last pending returned none or commit returned _ }
+  claim never uses files except [files.read, discard_draft, commit]
+
   batch = pending(folder) else {
-    if folder.exists(draft_path) { folder.remove(draft_path) }
+    discard_draft(folder)
     return false
   }
 
@@ -60,8 +85,23 @@ pub fn recover(folder: io.Folder) -> Bool {
   true
 }
 
+fn discard_draft(folder: io.Folder) {
+  claim before io.Folder.remove(_, removed) { removed == draft_path }
+  claim never uses files except [files.read, io.Folder.remove]
+
+  if folder.exists(draft_path) { folder.remove(draft_path) }
+}
+
 fn record(folder: io.Folder, batch: Batch) {
   claim if succeeds { io.Folder.rename(to: journal_path, durable: true) returned _ }
+
+  // What gets that name is the whole batch, and no other file is touched.
+  claim before io.Folder.rename(_, from, to) {
+    to == journal_path and write_unsynced(path: from, contents: sealed.encode(batch)) returned _
+  }
+
+  claim before write_unsynced(_, path, _) { path == draft_path and write_unsynced never called }
+  claim never uses files except [write_unsynced, io.Folder.rename]
 
   write_unsynced(folder, draft_path, sealed.encode(batch))
   folder.rename(draft_path, journal_path, durable: true)
@@ -69,6 +109,14 @@ fn record(folder: io.Folder, batch: Batch) {
 
 fn install(folder: io.Folder, batch: Batch) {
   claim after write_unsynced(_, _, _) returned _ { fails or io.Folder.sync_all returned _ }
+  claim if succeeds { is_in_place(batch) }
+
+  // It writes nothing but the batch, and nothing after the sync.
+  claim before write_unsynced(_, path, contents) {
+    batch.files.get(path) == contents and io.Folder.sync_all never called
+  }
+
+  claim never uses files except [io.Folder.make_folders, write_unsynced, io.Folder.sync_all]
 
   paths = batch.files.keys()
   subfolders = Set.of(paths.filter_map(path => subfolder_of(path))).keys()
@@ -77,7 +125,12 @@ fn install(folder: io.Folder, batch: Batch) {
   folder.sync_all(paths + subfolders + [""])
 }
 
-fn retire(folder: io.Folder) { folder.remove(journal_path) }
+fn retire(folder: io.Folder) {
+  claim before io.Folder.remove(_, removed) { removed == journal_path }
+  claim never uses files except [io.Folder.remove]
+
+  folder.remove(journal_path)
+}
 
 fn subfolder_of(path: Str) -> Text? {
   (subfolder, some(_)) = path.cut('/') else return none
@@ -86,6 +139,13 @@ fn subfolder_of(path: Str) -> Text? {
 
 // The files are read-only, so that an editor won't change one by accident.
 fn write_unsynced(folder: io.Folder, path: Str, contents: Str) {
+  // It touches only that file, and leaves just `contents` in it.
+  claim before io.Folder.remove(_, removed) { removed == path }
+  claim before io.Folder.create_new(_, created) { created == path }
+  claim before io.File.add(_, added) { added == contents.bytes and io.File.add never called }
+  claim if succeeds { io.File.add returned _ and io.File.close returned _ }
+  claim never uses files except [io.Folder.remove, io.Folder.create_new, io.File.add, io.File.close]
+
   folder.remove(path, durable: false)
   file = folder.create_new(path, replacing: none, mode: read_only)
   file.add(contents)
