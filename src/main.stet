@@ -9,6 +9,7 @@ import ./report
 import ./saver { BadTarget, LabelTaken }
 import ./sealed { Damaged }
 import ./store { Unconfirmed, WrongFolder }
+import ./vault { Vault }
 import ./work_file { SyntaxError }
 
 // Saves edited parts and assemblies without spoiling the other mechanisms that share them.
@@ -46,6 +47,11 @@ claim never uses files except [
   journal.recover,
   file_changes.Snapshot.replace_if_unchanged,
 ]
+
+// Nor is there a way around the store's claims.
+claim never uses journal.commit except [store.create, store.write, journal.recover]
+claim never uses Vault.add except [store.Store.add_save, store.load]
+claim never uses Vault.release except [store.Store.add_release, store.load]
 
 fn run(command: Command) {
   match command {

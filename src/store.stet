@@ -9,7 +9,7 @@ import ./design { Id, Name }
 import ./journal { Batch }
 import ./plan { Outcome, Step }
 import ./sealed { Damaged }
-import ./vault { Rejection, Revision, Vault, is_current }
+import ./vault { Rejection, Revision, Revisions, Vault, is_current }
 import ./work_file { Drafts }
 
 const head_path = "head"
@@ -44,9 +44,32 @@ pub type Store {
   change_count: Size = 0,
   // The files for the changes that have been made since it was loaded.
   unwritten: Batch = Batch {},
+  // What it had when it was loaded.
+  loaded: ProofOnly<Revisions> = proof_only(Map()),
+  loaded_count: ProofOnly<Size> = proof_only(0),
 }
   // Each revision has reached every assembly that uses its item.
   claim is_current(@vault)
+  // The batch has every revision that's been added, and names no file of one that was loaded.
+  claim every id, _ in @loaded { @vault.revisions.has(id) }
+  claim has_new_revisions(@unwritten, @vault.revisions, @loaded)
+  // The same goes for changes, and its head counts them all.
+  claim @loaded_count <= @change_count
+  claim every number in 1..=@change_count {
+    @unwritten.files.has(change_path(number)) == (number > @loaded_count)
+  }
+  claim @change_count == @loaded_count
+    or @unwritten.files.get(head_path) == sealed.encode(Head { change_count: @change_count })
+
+spec fn has_new_revisions(batch: Batch, revisions: Revisions, loaded: Revisions) -> Bool {
+  every id, revision in revisions {
+    if loaded.has(id) {
+      not batch.files.has(item_path(id))
+    } else {
+      batch.files.get(item_path(id)) == sealed.encode(revision)
+    }
+  }
+}
 
 pub type WrongFolder = not_a_vault | not_empty
 
@@ -78,6 +101,11 @@ pub fn view(path: Path) -> Store {
 
 // Recovers the vault, and commits whatever `change` does to it, while other runs wait.
 pub fn update<T: Owned, E>(path: Path, change: fn(edit Store) -> T fails E) -> T {
+  // It takes the lock, recovers and loads in that order, and only succeeds once it has written.
+  claim before journal.recover(_) { io.Folder.lock(shared: false) returned _ }
+  claim before load(_, _) { journal.recover returned _ }
+  claim if succeeds { write returned _ }
+
   folder = io.Folder.open_to_edit(path)
   _lock = folder.lock()
   if not is_vault(folder) { fail WrongFolder.not_a_vault }
@@ -85,11 +113,18 @@ pub fn update<T: Owned, E>(path: Path, change: fn(edit Store) -> T fails E) -> T
 
   var store = load(folder, Batch {})
   outcome = change(edit store)
-  if not store.unwritten.files.is_empty() {
-    journal.commit(folder, store.unwritten) catch io.Error(cause) { fail Unconfirmed { cause } }
+  write(folder, store)
+  outcome
+}
+
+fn write(folder: io.Folder, store: Store) {
+  claim before journal.commit(_, batch) { identical(batch, store.unwritten) }
+  claim if succeeds {
+    store.unwritten.files.is_empty() or journal.commit returned _
   }
 
-  outcome
+  if store.unwritten.files.is_empty() { return }
+  journal.commit(folder, store.unwritten) catch io.Error(cause) { fail Unconfirmed { cause } }
 }
 
 pub fn Store.new() -> Store { Store {} }
@@ -109,10 +144,24 @@ pub fn Store.add_save(edit self, work_digest: Str, drafts: Drafts, steps: [Step]
     spares_others(done) and loses_no_work(done)
   }
 
+  // The next change lists every revision that was added, which is how a load finds them.
+  claim has_logged(self, old self, :saved(result))
+  claim every id, _ in @vault.revisions {
+    (old @vault).revisions.has(id) or any item in result.items { item.id == id }
+  }
+
   before = copy @vault.latest
-  for step in steps {
+  for at, step in steps {
+    invariant every id, _ in @vault.revisions {
+      (old @vault).revisions.has(id) or any done in steps[..at] { done.revision.id == id }
+    }
+
+    invariant every id, _ in @loaded { @vault.revisions.has(id) }
+    invariant has_new_revisions(@unwritten, @vault.revisions, @loaded)
+    invariant has_same_changes(@unwritten, old @unwritten)
+
     @vault.add(step.revision) catch e { panic("the planner proposed a bad revision: {e}") }
-    @unwritten.files[item_path(step.revision.id)] = sealed.encode(step.revision)
+    put_revision(edit @unwritten, step.revision)
   }
 
   if @vault.find_lagging() is some(id) { panic("the planner left {id} behind its members") }
@@ -129,20 +178,67 @@ pub fn Store.add_save(edit self, work_digest: Str, drafts: Drafts, steps: [Step]
 
 // Returns false if the label is taken or the revision is unknown.
 pub fn Store.add_release(edit self, label: Name, id: Id) -> Bool {
+  claim if result { has_logged(self, old self, :released(Release { label, id })) }
+
   if not @vault.release(label, id) { return false }
   @log(:released(Release { label, id }))
   true
 }
 
+spec fn has_logged(now: Store, was: Store, event: Event) -> Bool {
+  now.change_count == was.change_count + 1
+    and now.unwritten.files.get(change_path(now.change_count))
+      == sealed.encode(Change { number: now.change_count, event })
+}
+
 fn Store.log(edit self, take event: Event) {
   @change_count += 1
-  change = Change { number: @change_count, event }
-  @unwritten.files[change_path(@change_count)] = sealed.encode(change)
-  @unwritten.files[head_path] = sealed.encode(Head { change_count: @change_count })
+  put_change(edit @unwritten, Change { number: @change_count, event })
+}
+
+fn put_revision(edit batch: Batch, revision: Revision) {
+  claim batch.files.get(item_path(revision.id)) == sealed.encode(revision)
+  claim every id: Id {
+    id == revision.id or batch.files.get(item_path(id)) == (old batch).files.get(item_path(id))
+  }
+
+  claim has_same_changes(batch, old batch)
+
+  prove every id: Id { id == revision.id or item_path(id) != item_path(revision.id) } by {
+    item_paths_differ(id, revision.id)
+  }
+
+  batch.files[item_path(revision.id)] = sealed.encode(revision)
+}
+
+spec fn has_same_changes(a: Batch, b: Batch) -> Bool {
+  a.files.get(head_path) == b.files.get(head_path) and every number: Int {
+    a.files.get(change_path(number)) == b.files.get(change_path(number))
+  }
+}
+
+fn put_change(edit batch: Batch, change: Change) {
+  claim batch.files.get(change_path(change.number)) == sealed.encode(change)
+  claim batch.files.get(head_path) == sealed.encode(Head { change_count: change.number })
+  claim every number: Int {
+    number == change.number
+      or batch.files.get(change_path(number)) == (old batch).files.get(change_path(number))
+  }
+
+  claim every id: Id {
+    batch.files.get(item_path(id)) == (old batch).files.get(item_path(id))
+  }
+
+  batch.files[change_path(change.number)] = sealed.encode(change)
+  batch.files[head_path] = sealed.encode(Head { change_count: change.number })
 }
 
 fn item_path(id: Id) -> Text { "items/{id}" }
 fn change_path(number: Int) -> Text { "changes/{number}" }
+
+proof fn item_paths_differ(a: Id, b: Id) {
+  claim if item_path(a) == item_path(b) { a == b }
+}
 
 fn is_vault(folder: io.Folder) -> Bool {
   [head_path, journal.journal_path, change_path(1)].any(path => folder.exists(path))
@@ -150,6 +246,10 @@ fn is_vault(folder: io.Folder) -> Bool {
 
 // Replays every change, so each revision is checked again. Files in `pending` override the disk's.
 fn load(folder: io.Folder, pending: Batch) -> Store {
+  claim if succeeds {
+    identical(result.loaded, result.vault.revisions) and result.loaded_count == result.change_count
+  }
+
   change_count = read_file<Head>(folder, pending, head_path).change_count
 
   // With an old head, as from a partial restore, the next save would overwrite real revisions.
@@ -180,7 +280,14 @@ fn load(folder: io.Folder, pending: Batch) -> Store {
     fail Damaged { path: item_path(id), problem: "it doesn't use its members' latest revisions" }
   }
 
-  Store { vault, saves, change_count }
+  spec revisions = vault.revisions
+  Store {
+    vault,
+    saves,
+    change_count,
+    loaded: proof_only(revisions),
+    loaded_count: proof_only(change_count),
+  }
 }
 
 fn load_revision(folder: io.Folder, pending: Batch, id: Id, edit vault: Vault) {
