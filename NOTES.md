@@ -44,4 +44,6 @@
   micrometer at each level.
 - One missing or damaged file stops every command on that vault, and is named. Restore it from a
   backup. Links inside a vault aren't followed.
+- A save that would replace a revision's file, as after a partial restore, is refused as damage.
+  Restore the changes that list that file, or move it away.
 - Commands that only read see a save that's still in the journal, and don't finish it.

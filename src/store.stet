@@ -123,7 +123,20 @@ fn write(folder: io.Folder, store: Store) {
     store.unwritten.files.is_empty() or journal.commit returned _
   }
 
+  // Whatever was loaded, it replaces no file but the head.
+  claim before journal.commit(_, batch) {
+    every path, _ in batch.files {
+      path == head_path or io.Folder.exists(path: path) returned false
+    }
+  }
+
   if store.unwritten.files.is_empty() { return }
+  for path, _ in store.unwritten.files {
+    if path != head_path and folder.exists(path) {
+      fail Damaged { path, problem: "no change lists it, and this one would replace it" }
+    }
+  }
+
   journal.commit(folder, store.unwritten) catch io.Error(cause) { fail Unconfirmed { cause } }
 }
 

@@ -94,3 +94,19 @@ test "an assembly that has missed a member's revision is noticed, even with a go
   overwrite("vault/items/lift@2", sealed.encode(lift))
   expect damaged_path() == "items/lift@2"
 }
+
+test "a save doesn't replace a revision that a partial restore has lost track of" {
+  stock()
+  head = io.read("vault/head")
+  save_text("part nut\nnote steel")
+  update("vault", (edit store) => {
+    _ = store.add_release("spring", Id { item: "nut", number: 1 })
+  })
+
+  nut = io.read("vault/items/nut@1")
+  overwrite("vault/head", head)
+  io.remove("vault/changes/2")
+
+  expect save_text("part nut\nnote brass") fails Damaged { path: "items/nut@1", .. }
+  expect io.read("vault/items/nut@1") == nut and not io.exists("vault/changes/2")
+}
