@@ -16,6 +16,11 @@ pub type BadTarget = unknown(Text) | two_revisions(Id, Id)
 pub data LabelTaken { label: Name, id: Id }
 
 pub fn save(edit store: Store, work_text: Str) -> Saved {
+  // The save is audited against the designer's own file.
+  claim before Store.add_save(_, _, audited, _) {
+    any work_file.parse(text) returned parsed { text == work_text and identical(parsed, audited) }
+  }
+
   drafts = work_file.parse(work_text)
   digest = sealed.digest(work_text)
 
