@@ -1,3 +1,5 @@
+import math
+
 fn hole(x: Millimeters, y: Millimeters, diameter: Diameter = 8) -> Hole { Hole { x, y, diameter } }
 
 const rivet = Tolerance { offset: 0.5, smallest: 8, largest: 8.2 }
@@ -24,6 +26,20 @@ test "quarter turns are exact" (x: Coordinate, y: Coordinate) {
   expect Placement { turn: 90 }.place(hole(x, y)) == hole(-y, x)
   expect Placement { turn: -180 }.place(hole(x, y)) == hole(-x, -y)
   expect Placement { turn: 270 }.place(hole(x, y)) == hole(y, -x)
+}
+
+// The planner and the vault's check both use `place`, so this works it out another way.
+test "any turn keeps a hole's radius, and adds to its bearing" (
+  x: Coordinate,
+  y: Coordinate,
+  placement: Placement,
+) {
+  (across, up) = (F64(x.units), F64(y.units))
+  bearing = up.atan2(across) * (if placement.is_flipped { -1.0 } else { 1.0 })
+    + F64(placement.turn.units) * math.tau / 360_000.0
+  placed = placement.place(hole(x, y))
+  expect (F64((placed.x - placement.x).units) - across.hypot(up) * bearing.cos()).abs() <= 0.501
+  expect (F64((placed.y - placement.y).units) - across.hypot(up) * bearing.sin()).abs() <= 0.501
 }
 
 expect distance(hole(0, 0), hole(0.3, 0.4)) == 0.5

@@ -36,6 +36,22 @@ test "after a power cut at any point, recovery leaves all the old files or all t
   expect folder.list_names() == ["a", "b", "top"]
 }
 
+test "a second power cut, during recovery, loses nothing either" {
+  _ = with_old_files()
+  Disk.power_loss_after = each(0..32)
+  is_committed = try_commit()
+  Disk.restart(each(0..3))
+  Disk.power_loss_after = each(0..32)
+  _ = recover(io.Folder.open_to_edit("vault")) catch _ { false }
+  Disk.restart(each(0..3))
+
+  folder = io.Folder.open_to_edit("vault")
+  _ = recover(folder)
+  expect on_disk(folder) == batch_of("new")
+    or (not is_committed and on_disk(folder) == batch_of("old"))
+  expect folder.list_names() == ["a", "b", "top"]
+}
+
 // Returns whether the caller was told that the batch is committed.
 fn try_commit() -> Bool {
   commit(io.Folder.open_to_edit("vault"), batch_of("new")) catch e { return e is Unfinished(_) }

@@ -110,3 +110,17 @@ test "a save doesn't replace a revision that a partial restore has lost track of
   expect save_text("part nut\nnote brass") fails Damaged { path: "items/nut@1", .. }
   expect io.read("vault/items/nut@1") == nut and not io.exists("vault/changes/2")
 }
+
+test "a change that's misplaced, or would move a label, is noticed, even with a good checksum" {
+  stock()
+  for label in ["spring", "fall"] {
+    update("vault", (edit store) => {
+      _ = store.add_release(label, Id { item: "lift", number: 1 })
+    })
+  }
+
+  (number, label, item) = each((2, "fall", "lift"), (3, "spring", "rocker"), (3, "fall", "nut"))
+  event = Event.released(Release { label, id: Id { item, number: 1 } })
+  overwrite("vault/changes/3", sealed.encode(Change { number, event }))
+  expect damaged_path() == "changes/3"
+}
