@@ -102,7 +102,7 @@ fn Scene.follow(self, end: End, withdrawn: Set<Name>) -> Route {
 
     match design.holes.get(name) else return route {
       :exposed(inner) => {
-        member = copy (design.members.get(inner.member) else return route)
+        member = copy design.members[inner.member]
         name = copy inner.hole
       }
       :drilled(drilled) => {
