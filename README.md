@@ -69,22 +69,42 @@ lets the assembly's own users mate a member's hole.
 **Proved**
 - Once a vault is loaded, no operation on it changes or removes a revision or a release, and every
   path down from a release ends at the same revision as before. Printing that as a list is only tested.
-- A commit gives the journal its name, durably, before it writes any other file, and only removes
-  it once the writing has ended with a successful sync. That the right files are written and synced
-  is only tested.
+- An item's latest revision exists, and is its highest.
+- The files that a save or a release hands to the journal include every revision that it added, a
+  change that records it, and a head that counts that change. None has the name of a loaded
+  revision's or change's file. That they read back as they were written is only tested.
+- A commit writes all of its files into the journal, and names that durably, before it touches any
+  other file. It only removes the journal once each file has been written in full, and then synced
+  along with its folder. Recovery commits the journal that it finds, and comes before any new change.
+  These are claims about the calls that are made. That they survive a crash is only tested.
 - A design in your file only counts as an edit if the one that you started from is still the latest.
-  That only those edits are saved is only tested.
 - A preview writes no file.
 
 **Checked on every save and every load**
 - Every revision that an assembly uses exists, and every mate is within its tolerance. It's proved
   that no revision gets into a loaded vault without this check, and that the comparison is exact.
   Working out where a turned hole lies is only tested.
+- The latest revision of every assembly uses the latest revisions of its members. It's proved that
+  this check can't be skipped.
 - Every file that's loaded has the right checksum. That check is only tested.
 
+**Checked on every save**
+
+It's proved that nothing is saved without passing these checks. Only a bug could fail the first two,
+and then the program stops before it writes the save. That fair saves pass is only tested.
+- An assembly that isn't yours keeps its design, and has no part that this save split off inside it,
+  at any depth.
+- A design is only replaced by one in your file that started from it, apart from members taking
+  their new names. Each of your edits is saved as you drew it, and none clashes with a colleague's.
+  Reading your file, and rewriting it afterward, are only tested.
+- No file that's about to be written exists already, except the head. A release checks this too.
+
 **Only tested**
-- The choice between a revision and a new part, and that new parts stay out of other people's
-  mechanisms: by examples, and against a slow model on random product ranges.
+- The choice between a revision and a new part, including that a harmless edit beside a breaking one
+  keeps its number, and which saves from an old checkout are refused. There are examples, and a slow
+  model on random product ranges, with quarter turns, flips, diameters, removed holes, added items
+  and up to three designers.
 - That a save happens whole or not at all, and that a release reads back from disk: with simulated
   kills, power cuts and disk faults at each file operation, and with real kills.
-- That runs take turns, that a preview matches its save, and the work file's format.
+- That runs take turns, that `init` leaves an existing vault alone, that a preview matches its save,
+  and the work file's format.
