@@ -97,7 +97,6 @@ proof fn stays_inside(saving: Saving, items: Set<Name>, item: Name, path: [Name]
   claim if descend(saving, item, path) is some(inner) { items.has(inner) }
 
   if path.first() is some(name) and saving.now(item)?.members.get(name) is some(member) {
-    prove saving.used_by(item).has(member.item)
     stays_inside(saving, items, member.item, path[1..])
   }
 }
