@@ -91,7 +91,9 @@ lets the assembly's own users mate a member's hole.
 **Checked on every save**
 
 It's proved that nothing is saved without passing these checks. Only a bug could fail the first two,
-and then the program stops before it writes the save. That fair saves pass is only tested.
+and then the program stops before it writes the save. That fair saves pass is only tested. So are
+the helpers in src/audit.stet that the checks share with their claims, such as which design a draft
+started from.
 - An assembly that isn't yours keeps its design, and has no part that this save split off inside it,
   at any depth.
 - A design is only replaced by one in your file that started from it, apart from members taking

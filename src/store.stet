@@ -104,6 +104,7 @@ pub fn update<T: Owned, E>(path: Path, change: fn(edit Store) -> T fails E) -> T
   // It takes the lock, recovers and loads in that order, and only succeeds once it has written.
   claim before journal.recover(_) { io.Folder.lock(shared: false) returned _ }
   claim before load(_, _) { journal.recover returned _ }
+  claim before write(_, _) { load returned _ }
   claim if succeeds { write returned _ }
 
   folder = io.Folder.open_to_edit(path)
