@@ -232,3 +232,37 @@ test "an assembly and its member can change places, though the old one is left b
     """)
     == "arm@1 breaks theirs: arm-alt1@1, link@1 breaks theirs: link-alt1@1"
 }
+
+// The frame is the only way from their assembly to the arm, and the lift holds the link in place.
+const framed = """
+  assembly theirs
+    use frame frame at 0 0
+    use lift lift at 0 0
+  assembly frame
+    use inner arm at 0 0
+  assembly arm
+    use link link at 0 0
+    use bracket bracket at 0 0
+    mate link.tip bracket.eye within 0.5 diameter 8 to 8
+  assembly lift
+    use link link at 0 0
+    use base plate at 0 0
+    mate link.tip base.slot within 0.2 diameter 8 to 8
+  part link
+    hole tip at 0 0 diameter 8
+  part bracket
+    hole eye at 0 0 diameter 8
+  part plate
+    hole slot at 0 0 diameter 8
+  """
+
+test "an assembly isn't shared once the same save takes it out of other people's" {
+  var vault = Vault()
+  _ = save(edit vault, framed)
+  x = each("0.3", "5")
+  var work = edited(work_on(vault, "frame"), "inner arm", "inner plate")
+  for hole in ["tip", "eye"] { work = edited(work, "{hole} at 0", "{hole} at {x}") }
+  expect save(edit vault, work)
+    == "link@1 breaks lift: link-alt1@1, revised bracket@2, revised frame@2, updated arm@2, "
+      + "updated theirs@2"
+}
