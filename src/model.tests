@@ -235,6 +235,10 @@ fn check_spread(was: Range, drawn: Range, now: Range, listed: [Text], new_names:
     expect now[item] == shape and contents(now, [item]).all(inner => drawn.has(inner))
   }
 
+  // Nothing is split unless somebody else still needs the old item.
+  needed = contents(now, was.keys().filter(item => not own.has(item)))
+  expect new_names.all((item, _) => needed.has(item))
+
   check_blame(was, drawn, own, new_names.keys())
 }
 
@@ -385,4 +389,32 @@ test "only the edits that are to blame are split, however they're nested behind 
     expect check_save(edit scratch, WorkFile { base: was, drawn, listed, text }) is :revised
       | :split
   }
+}
+
+// An assembly that fits however the holes of `item` move.
+fn loose(item: Text) -> Shape { pair(item, item, tolerance: 9) }
+
+// Random saves seldom change what a shared assembly holds while its old members are being split. So
+// this tries each way to fill two nested assemblies, with each way to move the parts.
+test "only what others still need is split, however the shared assemblies are refilled" {
+  was = Range.of_pairs([
+    ("p", pin(0)),
+    ("q", pin(0)),
+    ("still", pin(0)),
+    ("joined", pair("p", "q", tolerance: 1)),
+    ("inner", loose("joined")),
+    ("outer", loose("inner")),
+    ("theirs", pair("outer", "still", tolerance: each(0, 9))),
+    ("watcher", pair("p", "still", tolerance: each(0, 9))),
+  ])
+
+  var store = store_of(was), drawn = copy was
+  x = each(0, 1, 3)
+  drawn["p"] = pin(x, note: 1)
+  drawn["q"] = pin(x - each(0, 1), note: 1)
+  drawn["inner"] = loose(each("joined", "p", "q", "still"))
+  drawn["outer"] = loose(each("inner", "joined", "p", "still"))
+  listed: List<Text> = ["p", "q", "joined", "inner", "outer"]
+  text = listed.map(item => drawn[item].written("{item}@1")).join("")
+  expect check_save(edit store, WorkFile { base: was, drawn, listed, text }) is :revised | :split
 }
