@@ -20,24 +20,35 @@ pub type Splits = Map<Name, Cause>
 pub fn find(vault: Vault, edits: Edits, own: Trial) -> Splits {
   affected = trial.run(vault, edits, vault.latest.keys()).changed
   others = affected.filter(item => not own.offered.has(item))
-  in_others = trial.run(vault, Edits(), others).offered
 
   var splits = Splits(), kept = copy edits
   loop {
-    misfits = trial.run(vault, kept, others).misfits
-    if misfits.is_empty() { return splits }
+    theirs = trial.run(vault, kept, others)
+    split_shared_holders(vault, edits, own, theirs.offered, edit splits)
+    if theirs.misfits.is_empty() { return splits }
 
-    for (item, placed) in blame.find(vault, kept, misfits) {
+    for (item, placed) in blame.find(vault, kept, theirs.misfits) {
       if not splits.has(item) { splits[item] = :breaks(placed.assembly, placed.misfit) }
     }
 
-    split_shared_holders(vault, edits, own, in_others, edit splits)
-    kept.retain((item, _) => not splits.has(item))
+    withdrawn = with_holders(vault, edits, own, splits)
+    kept.retain((item, _) => not withdrawn.has(item))
   }
 }
 
+// Returns the split items, and all of the designer's that have one inside them.
+fn with_holders(vault: Vault, edits: Edits, own: Trial, splits: Splits) -> Set<Name> {
+  var items = Set.of(splits.keys())
+  for item in own.changed {
+    if trial.design_of(vault, edits, item).items().any(used => items.has(used)) { items.add(item) }
+  }
+
+  items
+}
+
 // Revising an assembly to hold a split item would carry that item to all of the assembly's users.
-// So if any of them isn't the designer's, which makes it one of `in_others`, it's split too.
+// So it's split too if it's one of `in_others`, which is what the others have with the edits that
+// are kept.
 fn split_shared_holders(
   vault: Vault,
   edits: Edits,
