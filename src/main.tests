@@ -76,6 +76,32 @@ test "saving the same file twice makes one new part" with scenarios {
   })
 }
 
+test "an edit that was split off is a revision if it's made again once it fits" with scenarios {
+  with_vault(() => {
+    draft("work", "link", "b at 100 0", "b at 100.3 0")
+    _ = output_of("save v work")
+    draft("work", "lift", "within 0.2", "within 0.5")
+    _ = output_of("save v work")
+
+    draft("work", "link", "b at 100 0", "b at 100.3 0")
+    expect output_of("save v work").contains("revised  link@1 -> link@2")
+    expect output_of("checkout v glider").contains("b at 100.3 0")
+  })
+}
+
+test "an edit that's made again isn't swapped for what its new part has become" with scenarios {
+  with_vault(() => {
+    draft("work", "link", "b at 100 0", "b at 120 0")
+    _ = output_of("save v work")
+    draft("work", "link-alt1", "b at 120 0", "b at 130 0")
+    _ = output_of("save v work")
+
+    draft("work", "link", "b at 100 0", "b at 120 0")
+    _ = output_of("save v work")
+    expect text_of("work").starts_with("part link-alt2@1") and text_of("work").contains("120")
+  })
+}
+
 test "a refused save says why, and leaves the vault and the file alone" with scenarios {
   with_vault(() => {
     listed = output_of("list v")
