@@ -180,8 +180,7 @@ fn check_save(edit store: Store, work: WorkFile) -> Ending {
 
   expect merged is not none
   (drawn, now) = (merged else was, range_in(store.vault))
-  items = copy (store.find_save(sealed.digest(work.text))?.items else [])
-  new_names = Map<Text, Text>.of_pairs(items.filter_map(item => new_name_in(item)))
+  new_names = new_names_for(store, work)
   check_spread(was, drawn, now, work.listed, new_names)
 
   // No colleague's design is undone: it's still there, with at most new names for its members.
@@ -292,6 +291,11 @@ fn subsets(items: [Text]) -> List<List<Text>> {
   all
 }
 
+fn new_names_for(store: Store, work: WorkFile) -> Map<Text, Text> {
+  items = copy (store.find_save(sealed.digest(work.text))?.items else [])
+  Map<Text, Text>.of_pairs(items.filter_map(item => new_name_in(item)))
+}
+
 fn new_name_in(item: SavedItem) -> (Text, Text)? {
   :split(from, _) = item.outcome else return none
   (from.item, item.id.item)
@@ -321,6 +325,50 @@ test "random saves keep the rules" (seed: u64) { _ = check_history(seed, designe
 
 test "random saves from older checkouts keep the rules" (seed: u64) {
   _ = check_history(seed, designers: each(2, 3))
+}
+
+// Saves a file that was saved before, but that a fresh checkout and the same edits would give too.
+// It has to do for everyone what a new file would, though it may use the new items from last time.
+fn check_repeat(take store: Store, work: WorkFile) {
+  was = range_in(store.vault)
+  var other = copy store
+  if check_save(edit other, WorkFile { ..work, text: work.text + " " }) is :conflict | :misfit {
+    expect saver.save(edit store, work.text) fails Refusal(_)
+    return
+  }
+
+  _ = saver.save(edit store, work.text)
+  (now, expected) = (range_in(store.vault), range_in(other.vault))
+  new_names = new_names_for(store, work)
+  expect was.all((item, _) => now[item] == expected[item])
+  for item in work.listed {
+    expect now[new_names.get(item) else item] == work.drawn[item].renamed(new_names)
+  }
+}
+
+fn is_fresh(vault: Vault, work: WorkFile) -> Bool {
+  work_file.parse(work.text).all((item, draft) => draft.base == vault.latest.get(item))
+}
+
+test "edits that are made again are judged by the range as it is now" {
+  set_time_limit(120s)
+  var repeats = 0
+  for seed in 0..400 {
+    var rng = random.new(u64(seed)), store = store_of(random_range(edit rng))
+    work = random_work(edit rng, store.vault)
+    if check_save(edit store, work) is not :split { continue }
+    for turn in 1..=8 {
+      if not is_fresh(store.vault, work) { break }
+      check_repeat(store, work)
+      repeats += 1
+
+      var next = random_work(edit rng, store.vault)
+      next.text += "\n".repeat(turn)
+      _ = check_save(edit store, next)
+    }
+  }
+
+  expect repeats >= 100
 }
 
 fn endings_with(designers: Size) -> List<Ending> {
