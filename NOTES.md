@@ -33,7 +33,9 @@
 - A save is refused if a colleague has changed a design that you edited, or has changed which items
   one of your assemblies uses. Their other changes are merged, and appear in your file.
 - A file that's byte for byte the same as one saved earlier isn't saved again, even if that edit has
-  since been reverted. The earlier report is printed.
+  since been reverted. The earlier report is printed. But if all of its headings still name the
+  latest revisions, it's judged afresh, and is only passed over if it would split the same items
+  again, and their new items haven't changed.
 - Every save brings the work file up to the latest revisions, even if there's nothing to save. If
   the file is edited during the save, it's left alone, and the exit code is 3.
 - To go back to an old design, check it out, and change its heading to the latest revision.

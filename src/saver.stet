@@ -25,7 +25,7 @@ pub fn save(edit store: Store, work_text: Str) -> Saved {
   digest = sealed.digest(work_text)
 
   // A run that was stopped after its commit has left the work file as it was.
-  if store.find_save(digest) is some(earlier) {
+  if store.find_save(digest) is some(earlier) and is_rerun(store.vault, drafts, earlier) {
     return summarize(store.vault, drafts, earlier, :saved_before)
   }
 
@@ -40,6 +40,24 @@ pub fn save(edit store: Store, work_text: Str) -> Saved {
 
   added = store.add_save(digest, drafts, steps)
   summarize(store.vault, drafts, added, :saved)
+}
+
+// Says whether a file that's the same as an earlier save's is only asking for that save again.
+// Split items keep their revisions, so it may also come from a fresh checkout. Then the earlier
+// save only stands in for this one if it split the same revisions, into items that haven't changed.
+fn is_rerun(vault: Vault, drafts: Drafts, earlier: Save) -> Bool {
+  if drafts.any((item, draft) => draft.base != vault.latest.get(item)) { return true }
+
+  var split_before = Set<Id>()
+  for item in earlier.items {
+    :split(from, _) = item.outcome else continue
+    if vault.latest[item.id.item] != item.id.number { return false }
+    split_before.add(from)
+  }
+
+  steps = plan.make(vault, drafts)
+  steps.size == split_before.size
+    and steps.all(step => step.outcome is :split(from, _) and split_before.has(from))
 }
 
 fn summarize(vault: Vault, drafts: Drafts, done: Save, status: Status) -> Saved {
