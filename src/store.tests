@@ -111,6 +111,36 @@ test "a save doesn't replace a revision that a partial restore has lost track of
   expect io.read("vault/items/nut@1") == nut and not io.exists("vault/changes/2")
 }
 
+fn release_nut(label: Name, number: Int) {
+  update("vault", (edit store) => { _ = store.add_release(label, Id { item: "nut", number }) })
+}
+
+test "a partial restore can't give a released revision's number to another design" {
+  stock()
+  head = io.read("vault/head")
+  save_text("part nut\nnote steel")
+  release_nut("spring", 1)
+  overwrite("vault/head", head)
+  io.remove("vault/changes/2")
+  io.remove("vault/items/nut@1")
+
+  expect save_text("part nut\nnote brass") fails Damaged { path: "changes/3", .. }
+  expect not io.exists("vault/items/nut@1")
+}
+
+test "an old journal from a backup doesn't replace the head" {
+  stock()
+  var store = view("vault")
+  store.add_text("part nut")
+  save_text("part nut")
+  save_text("part bolt")
+  io.save("vault/journal", sealed.encode(store.unwritten))
+
+  expect save_text("part screw") fails Damaged(_)
+  io.remove("vault/journal")
+  expect view("vault").vault.latest.has("bolt")
+}
+
 test "a change that's misplaced, or would move a label, is noticed, even with a good checksum" {
   stock()
   for label in ["spring", "fall"] {
