@@ -141,6 +141,59 @@ test "an old journal from a backup doesn't replace the head" {
   expect view("vault").vault.latest.has("bolt")
 }
 
+// The vault's files after each of its changes, and the journal that made that change.
+data Backup { files: Map<Text, Text>, journal: Batch }
+
+fn backups() -> List<Backup> {
+  create("vault")
+  var files = Map<Text, Text>(), all = List<Backup>()
+  for text in ["part bolt", "part nut", "part nut@1\nnote steel", ""] {
+    journal = update("vault", (edit store) => {
+      if text.is_empty() {
+        _ = store.add_release("spring", Id { item: "nut", number: 1 })
+      } else {
+        store.add_text(text)
+      }
+
+      copy store.unwritten
+    })
+
+    for path, contents in journal.files { files[path] = contents }
+    all.push(Backup { files, journal })
+  }
+
+  all
+}
+
+test "a mix of backups is only used if it's a vault as it once was, and is otherwise left alone" {
+  history = backups()
+  folder = io.Folder.open_to_edit("vault")
+  var files = copy history[3].files
+  files["head"] = copy history[each(0..4)].files["head"]
+  overwrite("vault/head", files["head"])
+  for path in ["changes/2", "changes/3", "changes/4", "items/nut@1", "items/nut@2"] {
+    if each(false, true) {
+      folder.remove(path)
+      _ = files.swap_remove(path)
+    }
+  }
+
+  if history.get(each(1..=4)) is some(backup) {
+    folder.save("journal", sealed.encode(backup.journal))
+    for path, contents in backup.journal.files { files[path] = contents }
+  }
+
+  if history.find_where(backup => backup.files == files) is some(at) {
+    save_text("part screw")
+    expect view("vault").change_count == at + 2
+  } else {
+    disk = copy Fs.files
+    expect view("vault") fails Damaged(_)
+    expect save_text("part screw") fails Damaged(_)
+    expect Fs.files == disk
+  }
+}
+
 test "a change that's misplaced, or would move a label, is noticed, even with a good checksum" {
   stock()
   for label in ["spring", "fall"] {
