@@ -46,6 +46,7 @@
   micrometer at each level.
 - One missing or damaged file stops every command on that vault, and is named. Restore it from a
   backup. Links inside a vault aren't followed.
-- A save that would replace a revision's file, as after a partial restore, is refused as damage.
-  Restore the changes that list that file, or move it away.
+- A revision's or a change's file that the head doesn't account for, as after a partial restore, is
+  damage too. Restore the newer head and changes, or move that file away. A journal isn't finished
+  while the vault is damaged.
 - Commands that only read see a save that's still in the journal, and don't finish it.

@@ -96,23 +96,24 @@ pub fn view(path: Path) -> Store {
   folder = io.Folder.open_to_read(path)
   _lock = folder.lock(shared: true)
   if not is_vault(folder) { fail WrongFolder.not_a_vault }
-  load(folder, journal.pending(folder) else Batch {})
+  load(folder)
 }
 
 // Recovers the vault, and commits whatever `change` does to it, while other runs wait.
 pub fn update<T: Owned, E>(path: Path, change: fn(edit Store) -> T fails E) -> T {
-  // It takes the lock, recovers and loads in that order, and only succeeds once it has written.
-  claim before journal.recover(_) { io.Folder.lock(shared: false) returned _ }
-  claim before load(_, _) { journal.recover returned _ }
-  claim before write(_, _) { load returned _ }
+  // It takes the lock, loads and recovers in that order, and only succeeds once it has written. So
+  // nothing is written to a damaged vault, even from its own journal.
+  claim before load(_) { io.Folder.lock(shared: false) returned _ }
+  claim before journal.recover(_) { load returned _ }
+  claim before write(_, _) { journal.recover returned _ }
   claim if succeeds { write returned _ }
 
   folder = io.Folder.open_to_edit(path)
   _lock = folder.lock()
   if not is_vault(folder) { fail WrongFolder.not_a_vault }
+  var store = load(folder)
   _ = journal.recover(folder)
 
-  var store = load(folder, Batch {})
   outcome = change(edit store)
   write(folder, store)
   outcome
@@ -258,12 +259,13 @@ fn is_vault(folder: io.Folder) -> Bool {
   [head_path, journal.journal_path, change_path(1)].any(path => folder.exists(path))
 }
 
-// Replays every change, so each revision is checked again. Files in `pending` override the disk's.
-fn load(folder: io.Folder, pending: Batch) -> Store {
+// Replays every change, so each revision is checked again. The journal overrides the other files.
+fn load(folder: io.Folder) -> Store {
   claim if succeeds {
     identical(result.loaded, result.vault.revisions) and result.loaded_count == result.change_count
   }
 
+  pending = journal.pending(folder) else Batch {}
   change_count = read_file<Head>(folder, pending, head_path).change_count
 
   // With an old head, as from a partial restore, the next save would overwrite real revisions.
@@ -294,6 +296,8 @@ fn load(folder: io.Folder, pending: Batch) -> Store {
     fail Damaged { path: item_path(id), problem: "it doesn't use its members' latest revisions" }
   }
 
+  check_nothing_is_lost(folder, vault, change_count)
+
   spec revisions = vault.revisions
   Store {
     vault,
@@ -302,6 +306,27 @@ fn load(folder: io.Folder, pending: Batch) -> Store {
     loaded: proof_only(revisions),
     loaded_count: proof_only(change_count),
   }
+}
+
+// A revision or a change that wasn't loaded shows that part of the history is missing, and that its
+// numbers or labels could be given out again. Files with other names, such as link@1.bak, are fine.
+fn check_nothing_is_lost(folder: io.Folder, vault: Vault, change_count: Size) {
+  for name in names_in(folder, "items") {
+    some((item, some(number))) = work_file.parse_title(name) else continue
+    if not vault.revisions.has(Id { item, number }) {
+      fail Damaged { path: "items/{name}", problem: "no change lists it" }
+    }
+  }
+
+  for name in names_in(folder, "changes") {
+    if name.parse_digits(10) is some(number) and number > change_count {
+      fail Damaged { path: "changes/{name}", problem: "the head doesn't count it" }
+    }
+  }
+}
+
+fn names_in(folder: io.Folder, subfolder: Str) -> List<Text> {
+  folder.list_names(subfolder) catch io.Error { reason: :missing, .. } { [] }
 }
 
 fn load_revision(folder: io.Folder, pending: Batch, id: Id, edit vault: Vault) {

@@ -99,10 +99,7 @@ test "a save doesn't replace a revision that a partial restore has lost track of
   stock()
   head = io.read("vault/head")
   save_text("part nut\nnote steel")
-  update("vault", (edit store) => {
-    _ = store.add_release("spring", Id { item: "nut", number: 1 })
-  })
-
+  release_nut()
   nut = io.read("vault/items/nut@1")
   overwrite("vault/head", head)
   io.remove("vault/changes/2")
@@ -111,15 +108,38 @@ test "a save doesn't replace a revision that a partial restore has lost track of
   expect io.read("vault/items/nut@1") == nut and not io.exists("vault/changes/2")
 }
 
-fn release_nut(label: Name, number: Int) {
-  update("vault", (edit store) => { _ = store.add_release(label, Id { item: "nut", number }) })
+test "a save doesn't replace a file that's restored while it runs" {
+  stock()
+  expect update("vault", (edit store) => {
+    store.add_text("part nut")
+    io.save("vault/items/nut@1", "restored")
+  }) fails Damaged { path: "items/nut@1", .. }
+
+  expect io.read_text("vault/items/nut@1") == "restored"
+}
+
+test "a file that isn't named like a revision or a change is ignored" {
+  stock()
+  for name in ["link@2.bak", "link", ".nfs0001", "2~"] {
+    io.save("vault/items/{name}", "")
+    io.save("vault/changes/{name}", "")
+  }
+
+  save_text("part nut")
+  expect view("vault").vault.latest.has("nut")
+}
+
+fn release_nut() {
+  update("vault", (edit store) => {
+    _ = store.add_release("spring", Id { item: "nut", number: 1 })
+  })
 }
 
 test "a partial restore can't give a released revision's number to another design" {
   stock()
   head = io.read("vault/head")
   save_text("part nut\nnote steel")
-  release_nut("spring", 1)
+  release_nut()
   overwrite("vault/head", head)
   io.remove("vault/changes/2")
   io.remove("vault/items/nut@1")
