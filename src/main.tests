@@ -135,6 +135,14 @@ test "unknown items, files and folders are reported" with scenarios {
   })
 }
 
+test "init doesn't take another folder for a vault because of a file's name" with scenarios {
+  scenarios.run(main, autostart: false, files: [("v/head", "a sketch")], () => {
+    write_file("v/journal.draft", "my notes")
+    expect run_command("init v") == error(2, "the vault is damaged: head: its checksum is wrong")
+    expect read_file("v/journal.draft") == "my notes"
+  })
+}
+
 test "one work file can't have two revisions of an item" with scenarios {
   with_vault(() => {
     draft("work", "link", "b at 100 0", "b at 100.1 0")
