@@ -143,6 +143,25 @@ test "init doesn't take another folder for a vault because of a file's name" wit
   })
 }
 
+test "damage stops every command, and is named" with scenarios {
+  with_vault(() => {
+    path = each("head", "changes/1", "items/link@1")
+    scenarios.remove_file("v/{path}")
+    for command in [
+      "init v",
+      "checkout v rail",
+      "preview v range",
+      "save v range",
+      "release v rail spring",
+      "parts v rail",
+      "list v",
+      "recover v",
+    ] {
+      expect run_command(command) == error(2, "the vault is damaged: {path}: it's missing")
+    }
+  })
+}
+
 test "one work file can't have two revisions of an item" with scenarios {
   with_vault(() => {
     draft("work", "link", "b at 100 0", "b at 100.1 0")

@@ -78,6 +78,19 @@ pub data Unconfirmed { cause: io.Error }
 
 // Makes an empty vault, unless there's a vault there already.
 pub fn create(path: Path) {
+  // It only succeeds once it has found a sound vault, or has made one where there was none.
+  claim if succeeds {
+    load returned _ or (is_vault returned false and journal.commit returned _)
+  }
+
+  claim before journal.recover(_) { load returned _ }
+
+  // In a vault, it commits nothing but the journal that's there.
+  claim before journal.commit(_, batch) {
+    is_vault returned false
+      or (last journal.pending returned some(found) and identical(found, batch))
+  }
+
   folder = io.Folder.open_or_create(path)
   _lock = folder.lock()
   if is_vault(folder) {
