@@ -94,6 +94,7 @@ pub fn create(path: Path) {
   folder = io.Folder.open_or_create(path)
   _lock = folder.lock()
   if is_vault(folder) {
+    _ = load(folder)
     _ = journal.recover(folder)
     return
   }
