@@ -196,6 +196,19 @@ test "whatever fails, making a vault can be tried again" with scenarios {
   })
 }
 
+test "a save whose report is lost prints it when it's run again" with scenarios {
+  with_vault(() => {
+    draft("work", "rocker", "b at 100 0", each("b at 100.1 0", "b at 100.3 0"))
+    (report, _) = output_of("preview v work").cut_text("This is a preview")
+    saving = start_command("save v work")
+    saving.close_output()
+    expect saving.wait_for_exit(1m) == 3
+    expect output_of("save v work")
+      == report + "This file was saved before. Nothing more was saved.\n"
+    expect text_of("work") == output_of("checkout v rocker")
+  })
+}
+
 // Each of these edits fits alone. The first two add up to a misfit, and the third is a rival edit.
 fn draft_rivals() {
   draft("link", "link", "b at 100 0", "b at 100.15 0")
