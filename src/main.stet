@@ -90,6 +90,11 @@ fn preview(vault: Path, file: Path) -> Text {
 }
 
 fn save(vault: Path, file: Path) {
+  // The file is all that can ask for this save or its report again, so it's replaced last.
+  claim before file_changes.Snapshot.replace_if_unchanged(_, _, _, _) {
+    store.update returned _ and io.write_stdout returned _
+  }
+
   snapshot = file_changes.snapshot(file)
   text =
     (snapshot.bytes else fail io.error(file, :missing)).utf8() else fail io.error(file, :not_utf8)
