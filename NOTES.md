@@ -37,7 +37,8 @@
   latest revisions, it's judged afresh, and is only passed over if it would split the same items
   again, and their new items haven't changed.
 - Every save brings the work file up to the latest revisions, even if there's nothing to save. If
-  the file is edited during the save, it's left alone, and the exit code is 3.
+  the file is edited during the save, or the report can't be printed, the file is left alone, and
+  the exit code is 3.
 - To go back to an old design, check it out, and change its heading to the latest revision.
 - A label is unique in its vault and never moves. Any revision can be released.
 - A save's parts lists show direct members. `parts` gives totals at every depth.

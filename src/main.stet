@@ -99,12 +99,8 @@ fn save(vault: Path, file: Path) {
   text =
     (snapshot.bytes else fail io.error(file, :missing)).utf8() else fail io.error(file, :not_utf8)
   saved = store.update(vault, (edit store) => saver.save(edit store, text))
-  snapshot.replace_if_unchanged(file, saved.work_text) catch cause {
-    print(describe(saved))
-    fail StaleWorkFile { cause }
-  }
-
   print(describe(saved))
+  snapshot.replace_if_unchanged(file, saved.work_text) catch cause { fail StaleWorkFile { cause } }
 }
 
 fn describe(saved: saver.Saved) -> Text {
@@ -151,7 +147,7 @@ fn main() -> u8 {
         (:incomplete, "{e.cause.unquoted()}: it's in the journal, so run this again to finish")
       StaleWorkFile(e) =>
         (:incomplete, "{e.cause.unquoted()}: the vault is up to date, but this file isn't")
-      LostOutput(e) => (:incomplete, "the output was lost: {e.cause.unquoted()}")
+      LostOutput(e) => (:incomplete, "{e.cause.unquoted()}: the output was lost, so run this again")
     }
 
     io.print_error("linksave: {message}")
