@@ -1,8 +1,8 @@
 // These tests run the real main on a simulated machine.
 import tasks
 import server/scenarios {
-  CommandResult, check_all_or_nothing, check_concurrent, read_file, run_command, start_command,
-  wait, write_file,
+  CommandResult, check_all_or_nothing, check_concurrent, main_host, read_file, run_command,
+  start_command, wait, write_file,
 }
 import ./recliners { edited, recliners }
 
@@ -193,6 +193,23 @@ test "whatever fails, making a vault can be tried again" with scenarios {
   scenarios.run(main, autostart: false, () => {
     simulate(() => { _ = run_command("init v") })
     expect output_of("init v") == "" and output_of("list v") == "Items\n"
+  })
+}
+
+// Runs a command on a disk that lets `count` changes through, and fails the next.
+fn run_with_fault(command: Str, count: Int) -> CommandResult {
+  main_host().edit_disk(disk => { disk.failing_changes = [count] })
+  ending = run_command(command)
+  main_host().edit_disk(disk => { disk.failing_changes = [] })
+  ending
+}
+
+test "a save that's in the journal still exits with 3 if it can't be finished" with scenarios {
+  with_vault(() => {
+    write_file("work", "part nut")
+    expect run_with_fault("save v work", 8).exit_code == 3
+    expect read_file("v/journal") is not none and output_of("list v").contains("nut@1")
+    expect run_with_fault("save v work", 0).exit_code == 3
   })
 }
 
