@@ -213,6 +213,28 @@ test "a save that's in the journal still exits with 3 if it can't be finished" w
   })
 }
 
+test "whichever writes fail, a change that's been made exits with 0 or 3" with scenarios {
+  set_time_limit(120s)
+  with_vault(() => {
+    write_file("work", "part nut")
+    (command, listing, sign) = each(
+      ("save v work", "list v", "nut@1"),
+      ("release v lift spring", "list v", "spring"),
+      ("init w", "list w", "Items"),
+    )
+
+    // Each later run gets one change further than the last, until one of them finishes.
+    for count in [each(0..32)] + List.filled_by(64, n => n) {
+      exit_code = run_with_fault(command, count).exit_code
+      is_made = run_command(listing).stdout.contains(sign)
+      expect if is_made { exit_code is 0 | 3 } else { exit_code is 2 | 3 }
+      if exit_code == 0 { return }
+    }
+
+    panic("the command never finished")
+  })
+}
+
 test "a save whose report is lost prints it when it's run again" with scenarios {
   with_vault(() => {
     draft("work", "rocker", "b at 100 0", each("b at 100.1 0", "b at 100.3 0"))
