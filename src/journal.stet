@@ -17,11 +17,14 @@ const read_only = 0o444
 pub data Batch { files: Map<Text, Text> = Map() }
 pub Batch is Json { is_saved = true }
 
+// Writing the journal failed. If it was only the last sync, the batch is committed all the same.
+pub data Unconfirmed { cause: io.Error }
+
 // The batch is committed, but its files aren't all in place until `recover` succeeds.
 pub data Unfinished { cause: io.Error }
 
 // Call `recover` first, since this replaces any journal that's there.
-pub fn commit(folder: io.Folder, batch: Batch) fails io.Error | Unfinished {
+pub fn commit(folder: io.Folder, batch: Batch) fails Unconfirmed | Unfinished {
   // No file is touched until the journal with that very batch is durable.
   claim before install(_, installed) { last record returned _ and identical(installed, batch) }
   claim before record(_, recorded) { identical(recorded, batch) }
@@ -31,7 +34,7 @@ pub fn commit(folder: io.Folder, batch: Batch) fails io.Error | Unfinished {
   claim if succeeds { install returned _ and is_in_place(batch) }
   claim never uses files except [record, install, retire]
 
-  record(folder, batch)
+  record(folder, batch) catch cause { fail Unconfirmed { cause } }
   {
     install(folder, batch)
     retire(folder)
@@ -81,7 +84,7 @@ pub fn recover(folder: io.Folder) -> Bool {
     return false
   }
 
-  commit(folder, batch) catch Unfinished(unfinished) { fail unfinished.cause }
+  commit(folder, batch) catch Unconfirmed(e) { fail Unfinished { cause: e.cause } }
   true
 }
 

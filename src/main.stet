@@ -3,12 +3,12 @@ import cli
 import file_changes
 import io
 import ./design { Name }
-import ./journal { Unfinished }
+import ./journal { Unconfirmed, Unfinished }
 import ./plan { Refusal }
 import ./report
 import ./saver { BadTarget, LabelTaken }
 import ./sealed { Damaged }
-import ./store { Unconfirmed, WrongFolder }
+import ./store { WrongFolder }
 import ./vault { Vault }
 import ./work_file { SyntaxError }
 
@@ -144,7 +144,7 @@ fn main() -> u8 {
       Unconfirmed(e) =>
         (:incomplete, "{e.cause.unquoted()}: it may not be saved, so run this again")
       Unfinished(e) =>
-        (:incomplete, "{e.cause.unquoted()}: it's in the journal, so run this again to finish")
+        (:incomplete, "{e.cause.unquoted()}: a change is in the journal, so run this again")
       StaleWorkFile(e) =>
         (:incomplete, "{e.cause.unquoted()}: the vault is up to date, but this file isn't")
       LostOutput(e) => (:incomplete, "{e.cause.unquoted()}: the output was lost, so run this again")

@@ -73,9 +73,6 @@ spec fn has_new_revisions(batch: Batch, revisions: Revisions, loaded: Revisions)
 
 pub type WrongFolder = not_a_vault | not_empty
 
-// Writing the journal failed. If it was only the last sync, the change is there all the same.
-pub data Unconfirmed { cause: io.Error }
-
 // Makes an empty vault, unless there's a vault there already.
 pub fn create(path: Path) {
   // It only succeeds once it has found a sound vault, or has made one where there was none.
@@ -91,7 +88,12 @@ pub fn create(path: Path) {
       or (last journal.pending returned some(found) and identical(found, batch))
   }
 
-  folder = io.Folder.open_or_create(path)
+  // This syncs, so a failing disk can stop it after an earlier run has made the vault.
+  folder = io.Folder.open_or_create(path) catch cause {
+    if cause.reason is :full | :other { fail journal.Unconfirmed { cause } }
+    fail cause
+  }
+
   _lock = folder.lock()
   if is_vault(folder) {
     _ = load(folder)
@@ -153,7 +155,7 @@ fn write(folder: io.Folder, store: Store) {
     }
   }
 
-  journal.commit(folder, store.unwritten) catch io.Error(cause) { fail Unconfirmed { cause } }
+  journal.commit(folder, store.unwritten)
 }
 
 pub fn Store.new() -> Store { Store {} }
