@@ -171,6 +171,25 @@ test "one work file can't have two revisions of an item" with scenarios {
   })
 }
 
+// Runs a scene with a part in the vault v, on a disk that may take Nut and nut for one name.
+fn with_case_rule(ignores_case: Bool, scene: fn()) {
+  scenarios.run(main, autostart: false, () => {
+    main_host().edit_disk(disk => { disk.ignores_case = ignores_case })
+    write_file("work", "part nut")
+    expect output_of("init v") == "" and output_of("save v work").ends_with("Saved.\n")
+    scene()
+  })
+}
+
+test "on a disk that ignores case, one new part doesn't overwrite another" with scenarios {
+  with_case_rule(ignores_case: true, () => {
+    write_file("work", "part LK-1a\npart LK-1A")
+    ending = run_command("save v work")
+    expect output_of("list v") == "Items\n  nut@1  part\n"
+    expect ending == error(1, "this vault's disk can't tell LK-1A from LK-1a: choose another name")
+  })
+}
+
 const state: List<Text> = ["list v", "checkout v rocker glider lift"]
 
 test "whatever fails, a save that splits happens once or not at all" with scenarios {
