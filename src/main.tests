@@ -190,6 +190,23 @@ test "on a disk that ignores case, one new part doesn't overwrite another" with 
   })
 }
 
+test "new items are saved if the disk can tell their names apart, and are otherwise refused"
+    with scenarios {
+  ignores_case = each(false, true)
+  with_case_rule(ignores_case, () => {
+    names = [each("NUT", "bolt"), each("Nut", "Bolt", "pin")]
+    write_file("work", "part {names[0]}\nassembly {names[1]}\nuse x nut at 0 0")
+    are_distinct = Set.of(names.map(name => name.lower_ascii()) + ["nut"]).size == 3
+    is_fair = are_distinct or not ignores_case
+    for command in ["preview v work", "save v work"] {
+      expect run_command(command).exit_code == if is_fair { 0 } else { 1 }
+    }
+
+    listed = output_of("list v")
+    expect names.all(name => listed.contains("{name}@1") == is_fair)
+  })
+}
+
 const state: List<Text> = ["list v", "checkout v rocker glider lift"]
 
 test "whatever fails, a save that splits happens once or not at all" with scenarios {
