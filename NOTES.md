@@ -45,6 +45,8 @@
 - Names are case-sensitive, and are up to 200 of A-Z, a-z, 0-9, _ and -, with no - in front. Lengths
   are up to a kilometer, and turns up to 360 degrees either way. A turned hole is rounded to a
   micrometer at each level.
+- If the vault's disk ignores case, a new item is refused if its name differs from another's only
+  in case.
 - One missing or damaged file stops every command on that vault, and is named. Restore it from a
   backup. Links inside a vault aren't followed.
 - A revision's or a change's file that the head doesn't account for, as after a partial restore, is

@@ -6,7 +6,7 @@ import ./design { Name }
 import ./journal { Unconfirmed, Unfinished }
 import ./plan { Refusal }
 import ./report
-import ./saver { BadTarget, LabelTaken }
+import ./saver { BadTarget, CaseClash, LabelTaken }
 import ./sealed { Damaged }
 import ./store { WrongFolder }
 import ./vault { Vault }
@@ -137,6 +137,8 @@ fn main() -> u8 {
       BadTarget(:unknown(target)) => (:refused, "{target} isn't in this vault")
       BadTarget(:two_revisions(a, b)) => (:refused, "{a} and {b} can't be in one work file")
       LabelTaken(e) => (:refused, "{e.label} is the label of {e.id} already")
+      CaseClash(e) =>
+        (:refused, "this vault's disk can't tell {e.other} from {e.item}: choose another name")
       WrongFolder(:not_a_vault) => (:unusable, "that folder isn't a vault")
       WrongFolder(:not_empty) => (:unusable, "a new vault needs an empty folder")
       Damaged(e) => (:unusable, "the vault is damaged: {e.path}: {e.problem}")

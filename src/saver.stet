@@ -1,6 +1,6 @@
 // What the commands do to a vault that's in memory. Nothing here touches a file.
 import ./design { Id, Name }
-import ./plan
+import ./plan { Step }
 import ./report
 import ./sealed
 import ./store { Save, Store }
@@ -14,6 +14,9 @@ pub type Status = saved | saved_before | unchanged
 pub type BadTarget = unknown(Text) | two_revisions(Id, Id)
 
 pub data LabelTaken { label: Name, id: Id }
+
+// A new item would have the same files as another, on a disk that ignores case.
+pub data CaseClash { item: Name, other: Name }
 
 pub fn save(edit store: Store, work_text: Str) -> Saved {
   // The save is audited against the designer's own file.
@@ -38,6 +41,7 @@ pub fn save(edit store: Store, work_text: Str) -> Saved {
     }
   }
 
+  if store.ignores_case { check_case(store.vault, steps) }
   added = store.add_save(digest, drafts, steps)
   summarize(store.vault, drafts, added, :saved)
 }
@@ -58,6 +62,16 @@ fn is_rerun(vault: Vault, drafts: Drafts, earlier: Save) -> Bool {
   steps = plan.make(vault, drafts)
   steps.size == split_before.size
     and steps.all(step => step.outcome is :split(from, _) and split_before.has(from))
+}
+
+fn check_case(vault: Vault, steps: [Step]) {
+  var items = Map.of(vault.latest.keys(), item => (item.lower_ascii(), copy item))
+  for step in steps {
+    item = step.revision.id.item
+    if items.put(item.lower_ascii(), item) is some(other) and other != item {
+      fail CaseClash { item, other }
+    }
+  }
 }
 
 fn summarize(vault: Vault, drafts: Drafts, done: Save, status: Status) -> Saved {

@@ -40,6 +40,8 @@ pub fn Save.new_names(self) -> Map<Name, Name> {
 
 pub type Store {
   pub readonly vault: Vault = Vault(),
+  // Whether its disk takes names that differ only in case for one file.
+  pub readonly ignores_case: Bool = false,
   saves: Map<Text, Save> = Map(),
   change_count: Size = 0,
   // The files for the changes that have been made since it was loaded.
@@ -317,6 +319,7 @@ fn load(folder: io.Folder) -> Store {
   spec revisions = vault.revisions
   Store {
     vault,
+    ignores_case: folder.exists(head_path.upper_ascii()),
     saves,
     change_count,
     loaded: proof_only(revisions),
