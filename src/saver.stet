@@ -1,4 +1,5 @@
 // What the commands do to a vault that's in memory. Nothing here touches a file.
+import ./audit { Saving, loses_no_work }
 import ./design { Id, Name }
 import ./plan { Step }
 import ./report
@@ -24,6 +25,18 @@ pub fn save(edit store: Store, work_text: Str) -> Saved {
     any work_file.parse(text) returned parsed { text == work_text and identical(parsed, audited) }
   }
 
+  // The file is rewritten even if there's nothing to save, so then it has no edit to lose.
+  claim if succeeds and result.status is :unchanged {
+    any work_file.parse(text) returned drafts {
+      text == work_text and loses_no_work(Saving {
+        vault: store.vault,
+        before: store.vault.latest,
+        drafts,
+        new_names: Map<Name, Name>(),
+      })
+    }
+  }
+
   drafts = work_file.parse(work_text)
   digest = sealed.digest(work_text)
 
@@ -34,6 +47,9 @@ pub fn save(edit store: Store, work_text: Str) -> Saved {
 
   steps = plan.make(store.vault, drafts)
   if steps.is_empty() {
+    new_names = Map<Name, Name>()
+    saving = Saving { vault: store.vault, before: store.vault.latest, drafts, new_names }
+    if not saving.keeps_all_work() { panic("the planner dropped every edit") }
     return Saved {
       status: :unchanged,
       report: "",
