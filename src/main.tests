@@ -102,6 +102,21 @@ test "an edit that's made again isn't swapped for what its new part has become" 
   })
 }
 
+test "an edit that's made again doesn't bring back a split that it no longer needs" with scenarios {
+  with_vault(() => {
+    work = edited(output_of("checkout v link"), "b at 100 0", "b at 100.3 0")
+      + "assembly plate@1\nuse x arm at 0 0\n"
+    write_file("work", work)
+    expect output_of("save v work").contains("arm@1 -> arm-alt1@1")
+    draft("work", "arm", "use link link ", "use link link-alt1 ")
+    _ = output_of("save v work")
+
+    write_file("work", work)
+    _ = output_of("save v work")
+    expect text_of("work").contains("use x arm at")
+  })
+}
+
 test "a refused save says why, and leaves the vault and the file alone" with scenarios {
   with_vault(() => {
     listed = output_of("list v")
