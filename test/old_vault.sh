@@ -1,0 +1,9 @@
+#!/bin/sh
+# Reads a vault that an earlier build wrote. A load works out every hole again, and this one's lies
+# halfway between two micrometers, so even a change in rounding would make such a vault unusable.
+set -eu
+
+here=$(dirname "$0")
+cp -R "$here/old_vault" vault
+"$PROGRAM" recover vault > out
+"$PROGRAM" checkout vault release:spring | diff "$here/old_vault.txt" -
