@@ -5,11 +5,20 @@
   its own revisions, so an edit is compared with the latest revision of each assembly.
 - **Is an edit compatible if its mate is edited to suit it in the same save?** Here it is, provided
   that every assembly still fits afterward. So two revisions of a part may not be interchangeable
-  as spares. For the same reason, loosening a tolerance in a shared assembly is an ordinary revision.
+  as spares.
+- **May one designer loosen or delete a mate in a shared subassembly?** Here they may, and it's an
+  ordinary revision. So someone who checks out the example's rocker can delete the arm's mate and move
+  the bracket's hole by 20 mm, and the glider gets both. The alternative is to hold edits to a shared
+  assembly's old mates, and split it if they break one.
+- **Does a mechanism become yours just because your file uses it?** Here it does. If a new assembly
+  of yours uses the glider, the glider takes in your split parts as long as they fit it, though you
+  never checked it out. The alternative is to split any assembly that isn't in the file.
 - **May a shared subassembly take in a new part that was split off, if it would still fit
   everywhere?** Here it may not, since the breaking edit would then reach other mechanisms. It
   becomes a new assembly too. To roll the new part out, edit the shared one to use it.
 - **Are parts flat?** Here they are: a hole has an x, a y and a diameter.
+- **How long a history must stay quick?** Here every command reads and checks all of it, which takes
+  about 0.6 s for each 100,000 revisions. The alternative is to check old revisions only in `recover`.
 
 ## What must always hold
 1. A released mechanism always resolves to exactly the part revisions it was released with.
@@ -31,7 +40,7 @@
   freely.
 - A new part is named NAME-alt1, NAME-alt2 and so on, and starts at revision 1. Nothing is deleted.
 - A save is refused if a colleague has changed a design that you edited, or has changed which items
-  one of your assemblies uses. Their other changes are merged, and appear in your file.
+  an assembly in your file uses. Their other changes are merged, and appear in your file.
 - A file that's byte for byte the same as one saved earlier isn't saved again, even if that edit has
   since been reverted. The earlier report is printed. But if all of its headings still name the
   latest revisions, it's judged afresh, and is only passed over if it would split the same items

@@ -6,7 +6,8 @@ the *vault*, after comparing hole positions and sizes with every place where eac
 - An edit that fits everywhere is a **revision**, and every assembly above it is updated to use it.
 - An edit that would break someone else's assembly is a **new part**. Each parent that others also
   use becomes a new assembly too, so only your own mechanism gets the change.
-- An edit that doesn't fit your own assemblies, which are those in your file, is refused.
+- An edit that doesn't fit your own assemblies, which are those in your file and everything inside
+  them, is refused.
 
 ## Try it
 
@@ -75,8 +76,12 @@ lets the assembly's own users mate a member's hole.
   revision's or change's file. That they read back as they were written is only tested.
 - A commit writes all of its files into the journal, and names that durably, before it touches any
   other file. It only removes the journal once each file has been written in full, and then synced
-  along with its folder. Recovery commits the journal that it finds, and comes before any new change.
-  These are claims about the calls that are made. That they survive a crash is only tested.
+  along with its folder. Recovery commits the journal that it finds. It comes after the vault has
+  loaded, and before any new change. These are claims about the calls that are made. That they
+  survive a crash is only tested.
+- `init` only succeeds once it has loaded a vault or made one. In a folder that it takes for a vault,
+  it commits nothing but the journal that's there. Telling a vault from another folder is only tested.
+- Your file is only rewritten once the vault is up to date and the report has been printed.
 - A design in your file only counts as an edit if the one that you started from is still the latest.
 - A preview writes no file.
 
@@ -86,7 +91,8 @@ lets the assembly's own users mate a member's hole.
   Working out where a turned hole lies is only tested.
 - The latest revision of every assembly uses the latest revisions of its members. It's proved that
   this check can't be skipped.
-- Every file that's loaded has the right checksum. That check is only tested.
+- Every file that's loaded has the right checksum, and every revision's or change's file is
+  accounted for by the head. Those checks are only tested.
 
 **Checked on every save**
 
@@ -98,7 +104,8 @@ started from.
   at any depth.
 - A design is only replaced by one in your file that started from it, apart from members taking
   their new names. Each of your edits is saved as you drew it, and none clashes with a colleague's.
-  Reading your file, and rewriting it afterward, are only tested.
+  That's also checked before you're told that there's nothing to save, but not for a file that was
+  saved before. Reading your file, and what it's rewritten to, are only tested.
 - No file that's about to be written exists already, except the head. A release checks this too.
 
 **Only tested**
@@ -106,7 +113,7 @@ started from.
   keeps its number, and which saves from an old checkout are refused. There are examples, and a slow
   model on random product ranges, with quarter turns, flips, diameters, removed holes, added items
   and up to three designers.
+- Which files count as saved before, and the refusal of names that a disk can't tell apart.
 - That a save happens whole or not at all, and that a release reads back from disk: with simulated
   kills, power cuts and disk faults at each file operation, and with real kills.
-- That runs take turns, that `init` leaves an existing vault alone, that a preview matches its save,
-  and the work file's format.
+- That runs take turns, that a preview matches its save, the exit codes, and the work file's format.
