@@ -80,8 +80,10 @@ lets the assembly's own users mate a member's hole.
   loaded, and before any new change. These are claims about the calls that are made. That they
   survive a crash is only tested.
 - `init` only succeeds once it has loaded a vault or made one. In a folder that it takes for a vault,
-  it commits nothing but the journal that's there. Telling a vault from another folder is only tested.
-- Your file is only rewritten once the vault is up to date and the report has been printed.
+  it commits nothing but the journal that's there. Telling a vault from another folder, and what a
+  new one holds, are only tested.
+- Your file is only rewritten once the vault is up to date and the output has been written. What that
+  output says is only tested.
 - A design in your file only counts as an edit if the one that you started from is still the latest.
 - A preview writes no file.
 
