@@ -1,8 +1,6 @@
 # Notes
 
 ## Open questions
-- **Do released mechanisms count as places where a part is used?** Here they don't. A release keeps
-  its own revisions, so an edit is compared with the latest revision of each assembly.
 - **Is an edit compatible if its mate is edited to suit it in the same save?** Here it is, provided
   that every assembly still fits afterward. So two revisions of a part may not be interchangeable
   as spares.
@@ -10,15 +8,6 @@
   ordinary revision. So someone who checks out the example's rocker can delete the arm's mate and move
   the bracket's hole by 20 mm, and the glider gets both. The alternative is to hold edits to a shared
   assembly's old mates, and split it if they break one.
-- **Does a mechanism become yours just because your file uses it?** Here it does. If a new assembly
-  of yours uses the glider, the glider takes in your split parts as long as they fit it, though you
-  never checked it out. The alternative is to split any assembly that isn't in the file.
-- **May a shared subassembly take in a new part that was split off, if it would still fit
-  everywhere?** Here it may not, since the breaking edit would then reach other mechanisms. It
-  becomes a new assembly too. To roll the new part out, edit the shared one to use it.
-- **Are parts flat?** Here they are: a hole has an x, a y and a diameter.
-- **How long a history must stay quick?** Here every command reads and checks all of it, which takes
-  about 0.6 s for each 100,000 revisions. The alternative is to check old revisions only in `recover`.
 
 ## What must always hold
 1. A released mechanism always resolves to exactly the part revisions it was released with.
@@ -30,8 +19,14 @@
 6. A preview changes nothing, and shows what the save would do.
 
 ## Other rules
-- "Your own" items are those in the work file, and everything inside them. Check several mechanisms
-  out together to give all of them a breaking edit.
+- Whatever your file uses is yours: "your own" items are those in the work file, and everything
+  inside them, even a mechanism that you never checked out. Check several mechanisms out together to
+  give all of them a breaking edit.
+- Releases aren't places where a part is used. An edit is compared with the latest revision of each
+  assembly.
+- A shared subassembly never takes in a part that the same save split off, even if it would fit. To
+  roll the new part out, edit the shared one to use it.
+- Parts are flat: a hole has an x, a y and a diameter.
 - If edits at the two ends of someone's mate each fit alone but together break it, both become new
   parts, unless one has to for another reason. If one edit is inside the other, and withdrawing the
   outer one is enough, only that one does.
@@ -56,6 +51,7 @@
   micrometer at each level.
 - If the vault's disk ignores case, a new item is refused if its name differs from another's only
   in case.
+- Every command checks the whole history, which takes about 0.6 s for each 100,000 revisions.
 - One missing or damaged file stops every command on that vault, and is named. Restore it from a
   backup. Links inside a vault aren't followed.
 - A revision's or a change's file that the head doesn't account for, as after a partial restore, is
