@@ -1,0 +1,162 @@
+// Saves edits to the range in README.md's example, without its lift, and reads the reports.
+import ./recliners { edited }
+
+const example = """
+  assembly arm
+    note the scissor arm, which the rocker and the glider share
+    use link link at 0 0
+    use bracket bracket at 100 0 turn 90
+    mate link.tip bracket.rivet within 0.5 diameter 8 to 8.5
+    expose link.pivot as pivot
+  assembly rocker
+    use arm arm at 40 0 turn 30
+    use base rail at 0 0
+    mate arm.pivot base.front within 0.5 diameter 8 to 8.5
+  assembly glider
+    use left arm at 40 0 turn 15
+    use right arm at 40 0 turn -15 flipped
+    use base rail at 0 0
+    mate left.pivot base.front within 0.3 diameter 8 to 8.5
+    mate right.pivot base.front within 0.3 diameter 8 to 8.5
+  part link
+    note 3 mm steel
+    hole pivot at 0 0 diameter 8
+    hole tip at 100 0 diameter 8
+  part bracket
+    hole rivet at 0 0 diameter 8.1
+  part rail
+    hole front at 40 0 diameter 8.2
+  """
+
+const arm_mate = "mate link.tip bracket.rivet within 0.5 diameter 8 to 8.5"
+
+fn stocked() -> Store {
+  var store = Store()
+  _ = save(edit store, example)
+  store
+}
+
+// Checks the items out, replaces each first text with its second, and returns the save's report.
+fn save_edits(edit store: Store, items: [Text], edits: [(Text, Text)]) -> Text {
+  var work = check_out(store.vault, items)
+  for (from, to) in edits { work = edited(work, from, to) }
+  save(edit store, work).report
+}
+
+fn report_of(items: [Text], edits: [(Text, Text)]) -> Text {
+  var store = stocked()
+  save_edits(edit store, items, edits)
+}
+
+test "a shared mate can't be deleted to let its hole move" {
+  expect report_of(["rocker"], [(arm_mate, ""), ("rivet at 0 0", "rivet at 20 0")]) == """
+    Spread
+      new part      bracket@1 -> bracket-alt1@1
+                    it would break arm: link.tip and bracket.rivet are 20 mm apart, and may be 0.5
+                    bracket stays in arm
+      new assembly  arm@1 -> arm-alt1@1
+                    it's shared, and drops or loosens the mate of link.tip and bracket.rivet
+                    arm stays in glider
+      updated       rocker@1 -> rocker@2
+
+    Parts list of arm-alt1@1
+      -  1  bracket@1
+      +  1  bracket-alt1@1
+         1  link@1
+
+    Parts list of rocker@2
+      -  1  arm@1
+      +  1  arm-alt1@1
+         1  rail@1
+
+    """
+}
+
+test "a shared mate can't be loosened in one save to let its hole move in the next" {
+  var store = stocked()
+  glider = check_out(store.vault, ["glider"])
+  _ = save_edits(edit store, ["rocker"], [("rivet within 0.5", "rivet within 25")])
+  _ = save_edits(edit store, ["rocker"], [("rivet at 0 0", "rivet at 20 0")])
+  expect check_out(store.vault, ["glider"]) == glider
+}
+
+test "an assembly is new if it has no mate as tight as a shared one" {
+  mates = each(
+    "",
+    "mate link.tip bracket.rivet within 0.5 diameter 8 to 8.501",
+    "mate link.tip bracket.rivet within 0.5 diameter 7.999 to 8.5",
+    "mate bracket.rivet link.tip within 0.501 diameter 8 to 8.1",
+    "mate link.tip link.tip within 0.5 diameter 8 to 8.5",
+    "mate link.tip bracket.rivet within 0.5 diameter 8 to 9\n"
+      + "mate link.tip bracket.rivet within 1 diameter 8 to 8.5",
+  )
+  expect report_of(["rocker"], [(arm_mate, mates)]) == """
+    Spread
+      new assembly  arm@1 -> arm-alt1@1
+                    it's shared, and drops or loosens the mate of link.tip and bracket.rivet
+                    arm stays in glider
+      updated       rocker@1 -> rocker@2
+
+    Parts list of rocker@2
+      -  1  arm@1
+      +  1  arm-alt1@1
+         1  rail@1
+
+    """
+}
+
+test "a shared mate may be tightened, turned around or joined by another" {
+  mates = each(
+    "mate bracket.rivet link.tip within 0.4 diameter 8 to 8.5",
+    "mate bracket.rivet link.tip within 0.5 diameter 8 to 8.5",
+    "mate link.tip bracket.rivet within 0.5 diameter 8 to 8.1",
+    "mate link.tip bracket.rivet within 9 diameter 1 to 9\n{arm_mate}",
+  )
+  expect report_of(["rocker"], [(arm_mate, mates)]) == """
+    Spread
+      revised  arm@1 -> arm@2
+      updated  glider@1 -> glider@2
+      updated  rocker@1 -> rocker@2
+
+    Parts list of glider@2
+      -  2  arm@1
+      +  2  arm@2
+         1  rail@1
+
+    Parts list of rocker@2
+      -  1  arm@1
+      +  1  arm@2
+         1  rail@1
+
+    """
+}
+
+test "a lost mate is the reason that's given, whatever else is wrong" {
+  loosened: (Text, Text) = ("rivet within 0.5", "rivet within 5")
+  edits: List<(Text, Text)> = each(
+    [("use bracket", "use clip"), ("bracket.rivet", "clip.rivet")],
+    [loosened, ("use link link at 0 0", "use link link at 0 0.4")],
+    [loosened, ("pivot at 0 0", "pivot at 0 0.4")],
+  )
+  expect report_of(["rocker"], edits).contains(
+    "arm@1 -> arm-alt1@1\n"
+      + "                it's shared, and drops or loosens the mate of link.tip and bracket.rivet\n"
+  )
+}
+
+test "the first mate that's lost is named, as it was saved" {
+  var store = stocked()
+  _ = save(edit store, "assembly pair\nuse x glider at 0 0")
+  right = ("right.pivot base.front within 0.3", "base.front right.pivot within 0.4")
+  left = ("left.pivot base.front within 0.3", "base.front left.pivot within 0.4")
+  expect save_edits(edit store, ["glider"], [right]).contains("of right.pivot and base.front\n")
+  expect save_edits(edit store, ["glider"], [left, right])
+    .contains("of left.pivot and base.front\n")
+}
+
+test "a mate that only my own mechanisms have may be loosened" {
+  expect report_of(["rocker"], [("base.front within 0.5", "base.front within 5")])
+    == "Spread\n  revised  rocker@1 -> rocker@2\n"
+  expect report_of(["rocker", "glider"], [(arm_mate, "")])
+    .starts_with("Spread\n  revised  arm@1 -> arm@2\n")
+}
