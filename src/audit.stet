@@ -1,7 +1,7 @@
 // Checks a save against the rules before it's written. It shares no code with the planner, and only
 // takes its word for which new item stands in for which old one.
 import graph
-import ./design { Design, Id, Member, Name, RevisionNumber }
+import ./design { Design, Id, Member, Name, RevisionNumber, keeps_mates }
 import ./vault { Vault }
 import ./work_file { Draft, Drafts }
 
@@ -20,6 +20,15 @@ fn Saving.design_at(self, item: Name, number: RevisionNumber?) -> read Design? {
 fn Saving.was(self, item: Name) -> read Design? { @design_at(item, @before.get(item)) }
 fn Saving.now(self, item: Name) -> read Design? { @design_at(item, @vault.latest.get(item)) }
 
+type Time = before | after
+
+fn Saving.design(self, time: Time, item: Name) -> read Design? {
+  match time {
+    :before => @was(item)
+    :after => @now(item)
+  }
+}
+
 fn Saving.new_name(self, item: Name) -> Name { @new_names.get(item) else item }
 
 // An item that the save made up, since neither the vault nor the file had it.
@@ -29,75 +38,100 @@ fn Saving.is_split_off(self, item: Name) -> Bool { not @before.has(item) and not
 // it at any depth. That's said of every set that has all the designer's items, and so of the least.
 pub spec fn spares_others(saving: Saving) -> Bool {
   every own: Set<Name> {
-    if is_closed(saving, own)
-        and every item, _ in saving.drafts { own.has(saving.new_name(item)) } {
+    if has_own_items(saving, own) {
       every item, _ in saving.vault.latest { own.has(item) or is_spared(saving, item) }
     }
   }
 }
 
+spec fn has_own_items(saving: Saving, items: Set<Name>) -> Bool {
+  is_closed(saving, :after, items)
+    and every item, _ in saving.drafts { items.has(saving.new_name(item)) }
+}
+
 spec fn is_spared(saving: Saving, item: Name) -> Bool {
   saving.now(item) == saving.was(item) and every path: List<Name> {
-    if descend(saving, item, path) is some(inner) { not saving.is_split_off(inner) }
+    if descend(saving, :after, item, path) is some(inner) { not saving.is_split_off(inner) }
+  }
+}
+
+// An assembly that others used before the save, and still use after it, keeps all of its mates.
+pub spec fn spares_mates(saving: Saving) -> Bool {
+  every own: Set<Name> {
+    if has_own_items(saving, own) {
+      every item: Name {
+        if is_in_others(saving, :before, own, item)
+            and is_in_others(saving, :after, own, item)
+            and saving.was(item) is some(saved) {
+          saving.now(item) is some(now) and keeps_mates(now, saved)
+        }
+      }
+    }
+  }
+}
+
+spec fn is_in_others(saving: Saving, time: Time, own: Set<Name>, item: Name) -> Bool {
+  any other, _ in saving.vault.latest {
+    not own.has(other) and any path: List<Name> { descend(saving, time, other, path) == item }
   }
 }
 
 // The item that's reached by going down through the members that `path` names.
-spec fn descend(saving: Saving, item: Name, path: [Name]) -> Name? {
+spec fn descend(saving: Saving, time: Time, item: Name, path: [Name]) -> Name? {
   member = path.first() else return item
-  descend(saving, (try saving.now(item)?.members.get(member)).item, path[1..])
+  descend(saving, time, (try saving.design(time, item)?.members.get(member)).item, path[1..])
 }
 
 // Whether `items` has everything that any of them uses.
-spec fn is_closed(saving: Saving, items: Set<Name>) -> Bool {
+spec fn is_closed(saving: Saving, time: Time, items: Set<Name>) -> Bool {
   every item in items {
-    every used in saving.used_by(item) { items.has(used) }
+    every used in saving.used_by(time, item) { items.has(used) }
   }
 }
 
 pub fn Saving.leaves_others_alone(self) -> Bool {
   claim if result { spares_others(self) }
 
-  own = @inside(@drafts.keys().map(item => @new_name(item)))
+  own = @inside(:after, @drafts.keys().map(item => @new_name(item)))
   others = @vault.latest.keys().filter(item => not own.has(item))
-  in_others = @inside(others)
+  in_others = @inside(:after, others)
   if others.any(item => @now(item) != @was(item)) { return false }
   if in_others.any(item => @is_split_off(item)) { return false }
 
   prove every item in others {
     every path: List<Name> {
-      if descend(self, item, path) is some(inner) { in_others.has(inner) }
+      if descend(self, :after, item, path) is some(inner) { in_others.has(inner) }
     }
   } by {
-    stays_inside(self, in_others, item, path)
+    stays_inside(self, :after, in_others, item, path)
   }
 
   true
 }
 
-// Returns `roots` and everything that's now inside them, and nothing else.
-fn Saving.inside(self, roots: [Name]) -> Set<Name> {
-  claim is_closed(self, result) and every root in roots { result.has(root) }
+// Returns `roots` and everything that's inside them at that time, and nothing else.
+fn Saving.inside(self, time: Time, roots: [Name]) -> Set<Name> {
+  claim is_closed(self, time, result) and every root in roots { result.has(root) }
   claim every bound: Set<Name> {
-    if is_closed(self, bound) and every root in roots { bound.has(root) } {
+    if is_closed(self, time, bound) and every root in roots { bound.has(root) } {
       every item in result { bound.has(item) }
     }
   }
 
-  graph.reachable(roots, item => @used_by(item))
+  graph.reachable(roots, item => @used_by(time, item))
 }
 
-fn Saving.used_by(self, item: Name) -> List<Name> {
-  design = @now(item) else return []
+fn Saving.used_by(self, time: Time, item: Name) -> List<Name> {
+  design = @design(time, item) else return []
   design.members.values().map(member => copy member.item)
 }
 
-proof fn stays_inside(saving: Saving, items: Set<Name>, item: Name, path: [Name]) {
-  require is_closed(saving, items), items.has(item)
-  claim if descend(saving, item, path) is some(inner) { items.has(inner) }
+proof fn stays_inside(saving: Saving, time: Time, items: Set<Name>, item: Name, path: [Name]) {
+  require is_closed(saving, time, items), items.has(item)
+  claim if descend(saving, time, item, path) is some(inner) { items.has(inner) }
 
-  if path.first() is some(name) and saving.now(item)?.members.get(name) is some(member) {
-    stays_inside(saving, items, member.item, path[1..])
+  if path.first() is some(name) and saving.design(time, item)?.members.get(name) is some(member) {
+    stays_inside(saving, time, items, member.item, path[1..])
   }
 }
 

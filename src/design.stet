@@ -1,7 +1,7 @@
 // What a designer says about a part or an assembly, and whether an assembly fits together.
 // An *item* is a part or an assembly. A *member* is one place where an assembly uses an item.
 import json { Json }
-import ./geometry { Hole, Placement, Tolerance, short }
+import ./geometry { Hole, Placement, Tolerance, is_within, short }
 
 // An item's name is part of a file's name, which Linux limits to 255 bytes.
 pub const max_name_size = 200
@@ -53,6 +53,25 @@ pub fn Design.is_part(self) -> Bool { @members.is_empty() }
 // Returns the items that it uses directly, once each and sorted.
 pub fn Design.items(self) -> List<Name> {
   Set.of(@members.map((_, member) => copy member.item)).keys().sorted()
+}
+
+// Each saved mate is still there, between the same two ends and at least as tight.
+pub spec fn keeps_mates(now: Design, saved: Design) -> Bool {
+  every was in saved.mates { any mate in now.mates { is_as_tight(mate, was) } }
+}
+
+spec fn is_as_tight(mate: Mate, was: Mate) -> Bool {
+  ((mate.first == was.first and mate.second == was.second)
+    or (mate.first == was.second and mate.second == was.first))
+    and mate.tolerance.offset <= was.tolerance.offset
+    and was.tolerance.smallest <= mate.tolerance.smallest
+    and mate.tolerance.largest <= was.tolerance.largest
+}
+
+// Holes that pass for a kept mate would have passed for the saved one, whichever is first.
+pub proof fn a_kept_mate_lets_nothing_more_through(mate: Mate, was: Mate, a: Hole, b: Hole) {
+  require is_as_tight(mate, was), is_within(mate.tolerance, a, b)
+  claim is_within(was.tolerance, a, b) and is_within(was.tolerance, b, a)
 }
 
 // Returns where a member's hole lies in this assembly. `offered` has the holes of each item.

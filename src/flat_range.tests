@@ -59,6 +59,12 @@ pub fn Shape.members(self) -> List<Text> {
   [joint.left.item, joint.right.item]
 }
 
+// Whether it holds its joint at least as tightly as `saved` did.
+pub fn Shape.keeps_mate_of(self, saved: Shape) -> Bool {
+  :assembly(was, _) = saved.body else return true
+  @body is :assembly(now, _) and now.tolerance <= was.tolerance and now.largest <= was.largest
+}
+
 // Returns `roots` and everything inside them, once each.
 pub fn contents(range: Range, roots: [Text]) -> List<Text> {
   var found = Set<Text>(), waiting = copy roots

@@ -216,7 +216,6 @@ fn check_refusal(refusal: Refusal, merged: Range?, listed: [Text]) -> Ending {
 fn check_spread(was: Range, drawn: Range, now: Range, listed: [Text], new_names: Map<Text, Text>) {
   // Everything fits, and the designer has got exactly what they drew.
   own = contents(drawn, listed)
-  expect now.all((item, _) => fits(now, item))
   for item in own {
     expect now[new_names.get(item) else item] == drawn[item].renamed(new_names)
   }
@@ -224,8 +223,9 @@ fn check_spread(was: Range, drawn: Range, now: Range, listed: [Text], new_names:
   // Nothing else is added, and a split takes a name that's free.
   expect now.size == drawn.size + new_names.size
 
-  // There's a new item if and only if revising in place would have broken something.
-  expect new_names.is_empty() == drawn.all((item, _) => fits(drawn, item))
+  // There's a new item if and only if revising in place would have done harm.
+  expect is_harmless(was, now, own)
+  expect new_names.is_empty() == is_harmless(was, drawn, own)
 
   // Other people's assemblies, and the items that were split, are as they were, and hold nothing
   // that was split off.
@@ -241,9 +241,23 @@ fn check_spread(was: Range, drawn: Range, now: Range, listed: [Text], new_names:
   check_blame(was, drawn, own, new_names.keys())
 }
 
+// Everything fits, and what others still use has kept its mates.
+fn is_harmless(was: Range, now: Range, own: [Text]) -> Bool {
+  shared = still_used(was, now, own)
+  now.all((item, _) => fits(now, item)) and shared.all(item => now[item].keeps_mate_of(was[item]))
+}
+
+// What's in other people's assemblies in both ranges.
+fn still_used(was: Range, now: Range, own: [Text]) -> List<Text> {
+  others = was.keys().filter(item => not own.has(item))
+  had = contents(was, others)
+  contents(now, others).filter(item => had.has(item))
+}
+
 // A harmless edit keeps its number, even beside a breaking one. So others use each item that was
-// split, and either it holds a split item, or its own edit makes the difference to one of their
-// joints. It may take other split edits to do that, but not ones that had to go in any case.
+// split, and it holds a split item, or loosens its mate, or its own edit makes the difference to
+// one of their joints. It may take other split edits to do that, but not ones that had to go in any
+// case.
 fn check_blame(was: Range, drawn: Range, own: [Text], split: [Text]) {
   others = was.keys().filter(item => not own.has(item))
   edits = was.keys().filter(item => was[item] != drawn[item])
@@ -252,6 +266,7 @@ fn check_blame(was: Range, drawn: Range, own: [Text], split: [Text]) {
   for item in split {
     expect contents(was, others).has(item)
     if contents(drawn, drawn[item].members()).any(inner => split.has(inner)) { continue }
+    if not drawn[item].keeps_mate_of(was[item]) { continue }
     if (others + split).any(user => with_edits.is_broken_by(item, user, kept)) { continue }
 
     doubtful = split.filter(other => {

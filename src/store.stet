@@ -4,7 +4,7 @@
 //   items/NAME@N   one revision
 import io
 import json { Json }
-import ./audit { Saving, loses_no_work, spares_others }
+import ./audit { Saving, loses_no_work, spares_mates, spares_others }
 import ./design { Id, Name }
 import ./journal { Batch }
 import ./plan { Outcome, Step }
@@ -174,7 +174,7 @@ pub fn Store.add_save(edit self, work_digest: Str, drafts: Drafts, steps: [Step]
       new_names: result.new_names(),
     }
 
-    spares_others(done) and loses_no_work(done)
+    spares_others(done) and spares_mates(done) and loses_no_work(done)
   }
 
   // The next change lists every revision that was added, which is how a load finds them.
