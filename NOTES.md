@@ -4,19 +4,20 @@
 - **Is an edit compatible if its mate is edited to suit it in the same save?** Here it is, provided
   that every assembly still fits afterward. So two revisions of a part may not be interchangeable
   as spares.
-- **May one designer loosen or delete a mate in a shared subassembly?** Here they may, and it's an
-  ordinary revision. So someone who checks out the example's rocker can delete the arm's mate and move
-  the bracket's hole by 20 mm, and the glider gets both. The alternative is to hold edits to a shared
-  assembly's old mates, and split it if they break one.
+- **Is a subassembly shared if the same save gives it to others for the first time?** Here it isn't,
+  since they have no old one to keep. So you may loosen your own subassembly and put it into a shared
+  one at once, just as you could in two saves. The alternative is to make both of them new.
 
 ## What must always hold
 1. A released mechanism always resolves to exactly the part revisions it was released with.
 2. An edit that breaks a mating hole's tolerance never reaches another assembly.
 3. After recovery, no assembly refers to a missing or half-saved part. A save happens whole or not
    at all.
-4. An edit that fits everywhere keeps its part number, and reaches every assembly that uses it.
+4. An edit that fits everywhere, and breaks no other rule here, keeps its part number, and reaches
+   every assembly that uses it.
 5. My save never silently undoes a colleague's.
 6. A preview changes nothing, and shows what the save would do.
+7. In an assembly that someone else's mechanism still uses, my save never drops or loosens a mate.
 
 ## Other rules
 - Whatever your file uses is yours: "your own" items are those in the work file, and everything
@@ -27,6 +28,12 @@
 - A shared subassembly never takes in a part that the same save split off, even if it would fit. To
   roll the new part out, edit the shared one to use it.
 - Parts are flat: a hole has an x, a y and a diameter.
+- A saved mate is kept if the edited design has one between the same two ends, in either order, whose
+  distance is no greater and whose diameter range lies within the old one. So removing or renaming a
+  mated member drops its mates. The first mate that's lost is named as it was saved, in place of any
+  other reason.
+- An item that nobody else uses once the save is done keeps its number. If a shared assembly would
+  have brought its breaking edit back to them, that assembly is the one that's new.
 - If edits at the two ends of someone's mate each fit alone but together break it, both become new
   parts, unless one has to for another reason. If one edit is inside the other, and withdrawing the
   outer one is enough, only that one does.

@@ -6,6 +6,8 @@ the *vault*, after comparing hole positions and sizes with every place where eac
 - An edit that fits everywhere is a **revision**, and every assembly above it is updated to use it.
 - An edit that would break someone else's assembly is a **new part**. Each parent that others also
   use becomes a new assembly too, so only your own mechanism gets the change.
+- Dropping or loosening a mate in an assembly that others use is a breaking edit too. To do it for
+  everyone, check out all of their mechanisms together.
 - An edit that doesn't fit your own assemblies, which are those in your file and everything inside
   them, is refused.
 
@@ -98,12 +100,14 @@ lets the assembly's own users mate a member's hole.
 
 **Checked on every save**
 
-It's proved that nothing is saved without passing these checks. Only a bug could fail the first two,
-and then the program stops before it writes the save. That fair saves pass is only tested. So are
-the helpers in src/audit.stet that the checks share with their claims, such as which design a draft
-started from.
+It's proved that nothing is saved without passing these checks. Only a bug could fail the first
+three, and then the program stops before it writes the save. That fair saves pass is only tested. So
+are the helpers in src/audit.stet that the checks share with their claims, such as which design a
+draft started from.
 - An assembly that isn't yours keeps its design, and has no part that this save split off inside it,
   at any depth.
+- An assembly that's inside someone else's, both before the save and after it, keeps each of its
+  mates, at least as tight. It's proved that such a mate accepts no holes that the old one refused.
 - A design is only replaced by one in your file that started from it, apart from members taking
   their new names. Each of your edits is saved as you drew it, and none clashes with a colleague's.
   That's also checked before you're told that there's nothing to save, but not for a file that was

@@ -1,5 +1,5 @@
-// Checks a save against the rules before it's written. It shares no code with the planner, and only
-// takes its word for which new item stands in for which old one.
+// Checks a save against the rules before it's written. It shares no unproved code with the planner,
+// and only takes its word for which new item stands in for which old one.
 import graph
 import ./design { Design, Id, Member, Name, RevisionNumber, keeps_mates }
 import ./vault { Vault }
@@ -60,14 +60,17 @@ pub spec fn spares_mates(saving: Saving) -> Bool {
   every own: Set<Name> {
     if has_own_items(saving, own) {
       every item: Name {
-        if is_in_others(saving, :before, own, item)
-            and is_in_others(saving, :after, own, item)
-            and saving.was(item) is some(saved) {
-          saving.now(item) is some(now) and keeps_mates(now, saved)
+        if is_in_others(saving, :before, own, item) and is_in_others(saving, :after, own, item) {
+          has_its_mates(saving, item)
         }
       }
     }
   }
+}
+
+spec fn has_its_mates(saving: Saving, item: Name) -> Bool {
+  saved = saving.was(item) else return true
+  saving.now(item) is some(now) and keeps_mates(now, saved)
 }
 
 spec fn is_in_others(saving: Saving, time: Time, own: Set<Name>, item: Name) -> Bool {
@@ -92,8 +95,7 @@ spec fn is_closed(saving: Saving, time: Time, items: Set<Name>) -> Bool {
 pub fn Saving.leaves_others_alone(self) -> Bool {
   claim if result { spares_others(self) }
 
-  own = @inside(:after, @drafts.keys().map(item => @new_name(item)))
-  others = @vault.latest.keys().filter(item => not own.has(item))
+  others = @others()
   in_others = @inside(:after, others)
   if others.any(item => @now(item) != @was(item)) { return false }
   if in_others.any(item => @is_split_off(item)) { return false }
@@ -107,6 +109,49 @@ pub fn Saving.leaves_others_alone(self) -> Bool {
   }
 
   true
+}
+
+pub fn Saving.keeps_shared_mates(self) -> Bool {
+  claim if result { spares_mates(self) }
+
+  (had, have) = (@in_others(:before), @in_others(:after))
+  had.all(item => not have.has(item) or @keeps_mates_of(item))
+}
+
+fn Saving.keeps_mates_of(self, item: Name) -> Bool {
+  claim result == has_its_mates(self, item)
+
+  saved = @was(item) else return true
+  @now(item) is some(now) and now.lost_mate(saved) is none
+}
+
+// Returns the items that aren't the designer's, and everything that's inside them at that time.
+fn Saving.in_others(self, time: Time) -> Set<Name> {
+  claim every own: Set<Name> {
+    if has_own_items(self, own) {
+      every item: Name {
+        if is_in_others(self, time, own, item) { result.has(item) }
+      }
+    }
+  }
+
+  others = @others()
+  found = @inside(time, others)
+  prove every item in others {
+    every path: List<Name> {
+      if descend(self, time, item, path) is some(inner) { found.has(inner) }
+    }
+  } by {
+    stays_inside(self, time, found, item, path)
+  }
+
+  found
+}
+
+// Returns the items that aren't the designer's.
+fn Saving.others(self) -> List<Name> {
+  own = @inside(:after, @drafts.keys().map(item => @new_name(item)))
+  @vault.latest.keys().filter(item => not own.has(item))
 }
 
 // Returns `roots` and everything that's inside them at that time, and nothing else.

@@ -83,3 +83,11 @@ test "what's saved has to be just what was drawn" {
   expect keeps(work, work)
   expect not keeps(work, edited(work, from, to)) and not keeps(edited(work, from, to), work)
 }
+
+test "a mate can only be dropped or loosened where nobody else uses it" {
+  mate = "mate link.b bracket.a within 0.5 diameter 8 to 8.5"
+  changed = each("", edited(mate, "0.5", "0.6"), edited(mate, "8 to", "7 to"))
+  done = edited(work_on(["rocker", "glider"]), mate, changed)
+  expect not judge(stocked(), work_on(["rocker"]), done, saving => saving.keeps_shared_mates())
+  expect judge(stocked(), done, done, saving => saving.keeps_shared_mates())
+}

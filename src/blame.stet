@@ -8,10 +8,11 @@ import ./geometry { Hole, Placement }
 import ./trial { Edits, PlacedMisfit }
 import ./vault { Vault }
 
-// Returns the edits that have to go whatever else is withdrawn. If there are none, then small
-// changes have added up, and both ends of those mates are to blame. That comes last, because
-// withdrawing the clear cases may mend the others.
-pub fn find(vault: Vault, edits: Edits, misfits: [PlacedMisfit]) -> List<(Name, PlacedMisfit)> {
+// `clear` has the edits that have to go whatever else is withdrawn. Where small changes have added
+// up, both ends of the mate are to blame, and their edits are in `together`.
+pub data Culprits { clear: List<(Name, PlacedMisfit)>, together: List<(Name, PlacedMisfit)> }
+
+pub fn find(vault: Vault, edits: Edits, misfits: [PlacedMisfit]) -> Culprits {
   var clear = List<(Name, PlacedMisfit)>(), together = List<(Name, PlacedMisfit)>()
   for placed in misfits {
     design = (vault.head(placed.assembly) else panic("only saved assemblies can break")).design
@@ -28,7 +29,7 @@ pub fn find(vault: Vault, edits: Edits, misfits: [PlacedMisfit]) -> List<(Name, 
     }
   }
 
-  if clear.is_empty() { together } else { clear }
+  Culprits { clear, together }
 }
 
 // A saved assembly, whose members may have edits.

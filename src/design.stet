@@ -57,15 +57,36 @@ pub fn Design.items(self) -> List<Name> {
 
 // Each saved mate is still there, between the same two ends and at least as tight.
 pub spec fn keeps_mates(now: Design, saved: Design) -> Bool {
-  every was in saved.mates { any mate in now.mates { is_as_tight(mate, was) } }
+  every was in saved.mates {
+    any mate in now.mates { is_as_tight(mate, was) }
+  }
 }
 
 spec fn is_as_tight(mate: Mate, was: Mate) -> Bool {
   ((mate.first == was.first and mate.second == was.second)
-    or (mate.first == was.second and mate.second == was.first))
+      or (mate.first == was.second and mate.second == was.first))
     and mate.tolerance.offset <= was.tolerance.offset
     and was.tolerance.smallest <= mate.tolerance.smallest
     and mate.tolerance.largest <= was.tolerance.largest
+}
+
+// Returns the first of the saved mates that this design drops or loosens.
+pub fn Design.lost_mate(self, saved: Design) -> Mate? {
+  claim (result is none) == keeps_mates(self, saved)
+
+  by_ends = @mates.group_by(mate => (copy mate.first, copy mate.second))
+  saved.mates.first_where(was => {
+    not has_as_tight(by_ends, was.first, was.second, was.tolerance)
+      and not has_as_tight(by_ends, was.second, was.first, was.tolerance)
+  })
+}
+
+fn has_as_tight(by_ends: Map<(End, End), List<Mate>>, a: End, b: End, limit: Tolerance) -> Bool {
+  mates = by_ends.get((a, b)) else return false
+  mates.any(mate => {
+    Tolerance { offset, smallest, largest } = mate.tolerance
+    offset <= limit.offset and limit.smallest <= smallest and largest <= limit.largest
+  })
 }
 
 // Holes that pass for a kept mate would have passed for the saved one, whichever is first.

@@ -255,18 +255,19 @@ fn still_used(was: Range, now: Range, own: [Text]) -> List<Text> {
 }
 
 // A harmless edit keeps its number, even beside a breaking one. So others use each item that was
-// split, and it holds a split item, or loosens its mate, or its own edit makes the difference to
-// one of their joints. It may take other split edits to do that, but not ones that had to go in any
-// case.
+// split, and it holds a split item, or would bring them a loosened mate, or its own edit makes the
+// difference to one of their joints. It may take other split edits to do that, but not ones that
+// had to go in any case.
 fn check_blame(was: Range, drawn: Range, own: [Text], split: [Text]) {
   others = was.keys().filter(item => not own.has(item))
   edits = was.keys().filter(item => was[item] != drawn[item])
   kept = edits.filter(item => not split.has(item))
   with_edits = Variants { was, drawn }
+  unfit = contents(was, others).filter(item => not drawn[item].keeps_mate_of(was[item]))
   for item in split {
     expect contents(was, others).has(item)
     if contents(drawn, drawn[item].members()).any(inner => split.has(inner)) { continue }
-    if not drawn[item].keeps_mate_of(was[item]) { continue }
+    if contents(drawn, [item]).any(inner => unfit.has(inner)) { continue }
     if (others + split).any(user => with_edits.is_broken_by(item, user, kept)) { continue }
 
     doubtful = split.filter(other => {

@@ -8,6 +8,7 @@ fn Step.summary(self) -> Text {
     :updated => "updated {@revision.id}"
     :split(from, :breaks(assembly, _)) => "{from} breaks {assembly}: {@revision.id}"
     :split(from, :holds(item)) => "{from} holds {item}: {@revision.id}"
+    :split(from, :loosens(_)) => "{from} loosens a mate: {@revision.id}"
   }
 }
 
@@ -265,4 +266,41 @@ test "an assembly isn't shared once the same save takes it out of other people's
   expect save(edit vault, work)
     == "link@1 breaks lift: link-alt1@1, revised bracket@2, revised frame@2, updated arm@2, "
       + "updated theirs@2"
+}
+
+test "an edit isn't blamed for a misfit that a loosened assembly takes away with it" {
+  mated = edited(nested, "expose", "mate inner.tip inner.tip within 1 diameter 8 to 8\nexpose")
+  edits: List<Text> = ["within 1 > within 3", "link at 0 > link at 1.5", "eye at 0 > eye at -1.5"]
+  expect save_edits(mated, edits)
+    == "arm@1 loosens a mate: arm-alt1@1, revised plate@2, updated theirs@2"
+}
+
+fn loosened_arm(vault: Vault) -> Text { edited(work_on(vault, "arm"), "within 0.", "within 1.") }
+
+test "a mate may be loosened in an assembly that others are losing, or didn't have" {
+  var vault = Vault()
+  _ = save(edit vault, framed)
+  expect save(edit vault, loosened_arm(vault) + "assembly frame@1\nuse inner plate at 0 0")
+    == "revised arm@2, revised frame@2, updated theirs@2"
+
+  looser = edited(work_on(vault, "arm"), "within 1.", "within 2.")
+  expect save(edit vault, looser + "assembly frame@2\nuse inner arm at 0 0")
+    == "revised arm@3, revised frame@3, updated theirs@3"
+}
+
+test "a loosened assembly can't get back to the others inside a new one" {
+  var vault = Vault()
+  _ = save(edit vault, framed)
+  wrapped = "assembly frame@1\nuse inner wrap at 0 0\nassembly wrap\nuse x arm at 0 0"
+  expect save(edit vault, loosened_arm(vault) + wrapped)
+    == "added wrap@1, arm@1 loosens a mate: arm-alt1@1, frame@1 holds arm: frame-alt1@1"
+}
+
+test "a loosened assembly can't get back to the others through another of theirs" {
+  var vault = Vault()
+  _ = save(edit vault, framed)
+  lift = "assembly lift@1\nuse link link at 0 0\nuse base plate at 0 0\nuse x arm at 0 0\n"
+    + "mate link.tip base.slot within 0.2 diameter 8 to 8\n"
+  expect save(edit vault, loosened_arm(vault) + lift + "assembly frame@1\nuse inner plate at 0 0")
+    == "lift@1 holds arm: lift-alt1@1, revised arm@2, revised frame@2, updated theirs@2"
 }

@@ -25,6 +25,8 @@ fn spread_rows(vault: Vault, item: SavedItem, users: Map<Name, List<Name>>) -> L
       why = match cause {
         :breaks(assembly, misfit) => "it would break {assembly}: {misfit.describe()}"
         :holds(inner) => "it's shared, and would carry the changed {inner} to others"
+        :loosens(mate) =>
+          "it's shared, and drops or loosens the mate of {mate.first} and {mate.second}"
       }
 
       var rows: List<List<Text>> = [["new {kind}", change], ["", why]]

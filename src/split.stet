@@ -2,12 +2,13 @@
 // under a new name, while everyone else keeps the old item.
 import json { Json }
 import ./blame
-import ./design { Holes, Misfit, Name }
-import ./trial { Edits, Trial }
+import ./design { Holes, Mate, Misfit, Name }
+import ./trial { Edits, PlacedMisfit, Trial }
 import ./vault { Vault }
 
-// An item is split because it would break an assembly, or holds another item that was split.
-pub type Cause = breaks(assembly: Name, misfit: Misfit) | holds(Name)
+// An item is split because it would break an assembly, holds another item that others mustn't get,
+// or drops or loosens one of its saved mates.
+pub type Cause = breaks(assembly: Name, misfit: Misfit) | holds(Name) | loosens(Mate)
 pub Cause is Json
 
 pub type Splits = Map<Name, Cause>
@@ -20,20 +21,52 @@ pub type Splits = Map<Name, Cause>
 pub fn find(vault: Vault, edits: Edits, own: Trial) -> Splits {
   affected = trial.run(vault, edits, vault.latest.keys()).changed
   others = affected.filter(item => not own.offered.has(item))
+  used_before = trial.bottom_up(vault, Edits(), others)
 
   var splits = Splits(), kept = copy edits
   loop {
     theirs = trial.run(vault, kept, others)
     split_shared_holders(vault, edits, own, theirs.offered, edit splits)
-    if theirs.misfits.is_empty() { return splits }
+    blamed = next_to_withdraw(vault, kept, theirs, used_before)
+    if blamed.is_empty() {
+      // An item may have been reaching the others only through an edit that's now withdrawn.
+      splits.retain((item, _) => theirs.offered.has(item))
 
-    for (item, placed) in blame.find(vault, kept, theirs.misfits) {
-      if not splits.has(item) { splits[item] = :breaks(placed.assembly, placed.misfit) }
+      // A lost mate is given in place of any other cause.
+      for item, edit cause in splits { cause = loosening(vault, edits, item) else continue }
+      return splits
+    }
+
+    for (item, cause) in blamed {
+      if not splits.has(item) { splits[item] = cause }
     }
 
     withdrawn = with_holders(vault, edits, own, splits)
     kept.retain((item, _) => not withdrawn.has(item))
   }
+}
+
+// Edits that only add up to a misfit come last, because withdrawing the others may mend it.
+fn next_to_withdraw(
+  vault: Vault,
+  kept: Edits,
+  theirs: Trial,
+  used_before: [Name],
+) -> List<(Name, Cause)> {
+  culprits = blame.find(vault, kept, theirs.misfits)
+  if not culprits.clear.is_empty() { return breaking(culprits.clear) }
+
+  still_used = used_before.filter(item => theirs.offered.has(item))
+  unfit = still_used.filter_map(item => (copy item, try loosening(vault, kept, item)))
+  if unfit.is_empty() { breaking(culprits.together) } else { unfit }
+}
+
+fn breaking(culprits: [(Name, PlacedMisfit)]) -> List<(Name, Cause)> {
+  culprits.map(((item, placed)) => (copy item, Cause.breaks(placed.assembly, placed.misfit)))
+}
+
+fn loosening(vault: Vault, edits: Edits, item: Name) -> Cause? {
+  :loosens(try (try edits.get(item)).lost_mate(try vault.head(item)?.design))
 }
 
 // Returns the split items, and all of the designer's that have one inside them.

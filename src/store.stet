@@ -203,6 +203,7 @@ pub fn Store.add_save(edit self, work_digest: Str, drafts: Drafts, steps: [Step]
   new_names = save.new_names()
   saving = Saving { vault: @vault, before, drafts, new_names }
   if not saving.leaves_others_alone() { panic("the planner changed someone else's assembly") }
+  if not saving.keeps_shared_mates() { panic("the planner dropped or loosened a shared mate") }
   if not saving.keeps_all_work() { panic("the planner undid or dropped someone's edit") }
   @saves[work_digest] = save
   @log(:saved(save))

@@ -45,7 +45,7 @@ pub fn run(vault: Vault, edits: Edits, roots: [Name]) -> Trial fails BadStructur
 }
 
 // Returns `roots` and everything inside them, with each item after those that it uses.
-fn bottom_up(vault: Vault, edits: Edits, roots: [Name]) -> List<Name> fails BadStructure {
+pub fn bottom_up(vault: Vault, edits: Edits, roots: [Name]) -> List<Name> fails BadStructure {
   var items = Set.of(roots), waiting = items.keys(), edges = List<(Name, Name)>()
   while waiting.pop() is some(item) {
     for used in design_of(vault, edits, item).items() {
