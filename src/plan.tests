@@ -304,3 +304,33 @@ test "a loosened assembly can't get back to the others through another of theirs
   expect save(edit vault, loosened_arm(vault) + lift + "assembly frame@1\nuse inner plate at 0 0")
     == "lift@1 holds arm: lift-alt1@1, revised arm@2, revised frame@2, updated theirs@2"
 }
+
+test "two edits that only fit beside each other are both new parts" {
+  expect save_edits(nested, ["tip at 0 > tip at 5", "eye at 0 > eye at 5"])
+    == "arm@1 holds link: arm-alt1@1, link@1 breaks theirs: link-alt1@1, "
+      + "plate@1 breaks theirs: plate-alt1@1"
+}
+
+test "an assembly can't make up for a hole that has moved or been renamed inside it" {
+  (inner, outer, user) = each(
+    ("tip at 0 > tip at 5", "link at 0 > link at -5", "theirs"),
+    ("hole tip > hole end", "inner.tip > inner.end", "arm"),
+  )
+  expect save_edits(nested, [inner, outer])
+    == "arm@1 holds link: arm-alt1@1, link@1 breaks {user}: link-alt1@1"
+}
+
+test "a subassembly is tried with the edits inside it, but not with those beside it" {
+  expect save_edits(nested, ["tip at 0 > tip at -2", "link at 0 > link at 4"])
+    == "revised arm@2, revised link@2, updated theirs@2"
+  expect save_edits(nested, ["tip at 0 > tip at 2", "link at 0 > link at 1", "eye at 0 > eye at 2"])
+    == "arm@1 breaks theirs: arm-alt1@1, revised link@2, revised plate@2, updated arm@2, "
+      + "updated theirs@2"
+}
+
+test "a subassembly whose edit moves no hole isn't blamed for a part that's no replacement" {
+  edits: List<Text> = ["arm@1 > arm@1\nnote painted", "tip at 0 > tip at 3", "eye at 0 > eye at 2"]
+  expect save_edits(nested, edits)
+    == "arm@1 holds link: arm-alt1@1, link@1 breaks theirs: link-alt1@1, revised plate@2, "
+      + "updated theirs@2"
+}

@@ -160,3 +160,59 @@ test "a mate that only my own mechanisms have may be loosened" {
   expect report_of(["rocker", "glider"], [(arm_mate, "")])
     .starts_with("Spread\n  revised  arm@1 -> arm@2\n")
 }
+
+const longer_link: List<(Text, Text)> = [
+  ("tip at 100 0", "tip at 120 0"),
+  ("bracket at 100 0", "bracket at 120 0"),
+]
+
+test "a longer link is a new part, though the shared arm is edited to suit it" {
+  expect report_of(["rocker"], longer_link) == """
+    Spread
+      new part      link@1 -> link-alt1@1
+                    it would break arm: link.tip and bracket.rivet are 20 mm apart, and may be 0.5
+                    link stays in arm
+      new assembly  arm@1 -> arm-alt1@1
+                    it's shared, and would carry the changed link to others
+                    arm stays in glider
+      updated       rocker@1 -> rocker@2
+
+    Parts list of arm-alt1@1
+         1  bracket@1
+      -  1  link@1
+      +  1  link-alt1@1
+
+    Parts list of rocker@2
+      -  1  arm@1
+      +  1  arm-alt1@1
+         1  rail@1
+
+    """
+}
+
+test "a longer link and a looser mate are revisions if every mechanism is checked out" {
+  expect report_of(["rocker", "glider"], longer_link + [("rivet within 0.5", "rivet within 0.8")])
+    == """
+      Spread
+        revised  link@1 -> link@2
+        revised  arm@1 -> arm@2
+        updated  glider@1 -> glider@2
+        updated  rocker@1 -> rocker@2
+
+      Parts list of arm@2
+           1  bracket@1
+        -  1  link@1
+        +  1  link@2
+
+      Parts list of glider@2
+        -  2  arm@1
+        +  2  arm@2
+           1  rail@1
+
+      Parts list of rocker@2
+        -  1  arm@1
+        +  1  arm@2
+           1  rail@1
+
+      """
+}
