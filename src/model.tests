@@ -238,13 +238,28 @@ fn check_spread(was: Range, drawn: Range, now: Range, listed: [Text], new_names:
   needed = contents(now, was.keys().filter(item => not own.has(item)))
   expect new_names.all((item, _) => needed.has(item))
 
-  check_blame(was, drawn, own, new_names.keys())
+  check_blame(was, drawn, now, own, new_names.keys())
 }
 
-// Everything fits, and what others still use has kept its mates.
+// Everything fits, and each edit of what others still use is a replacement.
 fn is_harmless(was: Range, now: Range, own: [Text]) -> Bool {
-  shared = still_used(was, now, own)
-  now.all((item, _) => fits(now, item)) and shared.all(item => now[item].keeps_mate_of(was[item]))
+  now.all((item, _) => fits(now, item)) and unfit(was, now, still_used(was, now, own)).is_empty()
+}
+
+// The shared items whose edits loosen their mates, or don't fit in place of the old item.
+fn unfit(was: Range, now: Range, shared: [Text]) -> List<Text> {
+  shared.filter(item => now[item] != was[item]).filter(item => {
+    above = shared.filter(user => contents(was, was[user].members()).has(item))
+    not now[item].keeps_mate_of(was[item]) or above.any(user => not drops_in(was, now, item, user))
+  })
+}
+
+// Whether the old design of `user` holds with just the edits of `item` and of what's inside it.
+fn drops_in(was: Range, now: Range, item: Text, user: Text) -> Bool {
+  var alone = copy was
+  for inner in contents(now, [item]) { alone[inner] = now[inner] }
+  alone["tried"] = was[user]
+  joint_fits(alone, "tried")
 }
 
 // What's in other people's assemblies in both ranges.
@@ -255,23 +270,25 @@ fn still_used(was: Range, now: Range, own: [Text]) -> List<Text> {
 }
 
 // A harmless edit keeps its number, even beside a breaking one. So others use each item that was
-// split, and it holds a split item, or would bring them a loosened mate, or its own edit makes the
-// difference to one of their joints. It may take other split edits to do that, but not ones that
-// had to go in any case.
-fn check_blame(was: Range, drawn: Range, own: [Text], split: [Text]) {
+// split, and it holds a split item, or would bring them one that's no replacement, or its own edit
+// makes the difference to one of their joints. It may take other split edits to do that, but not
+// ones that had to go in any case.
+fn check_blame(was: Range, drawn: Range, now: Range, own: [Text], split: [Text]) {
   others = was.keys().filter(item => not own.has(item))
   edits = was.keys().filter(item => was[item] != drawn[item])
   kept = edits.filter(item => not split.has(item))
   with_edits = Variants { was, drawn }
-  unfit = contents(was, others).filter(item => not drawn[item].keeps_mate_of(was[item]))
+  barred = unfit(was, drawn, still_used(was, drawn, own))
+  culprits = unfit(was, drawn, still_used(was, drawn, own) + still_used(was, now, own))
   for item in split {
     expect contents(was, others).has(item)
     if contents(drawn, drawn[item].members()).any(inner => split.has(inner)) { continue }
-    if contents(drawn, [item]).any(inner => unfit.has(inner)) { continue }
+    if contents(drawn, [item]).any(inner => culprits.has(inner)) { continue }
     if (others + split).any(user => with_edits.is_broken_by(item, user, kept)) { continue }
 
     doubtful = split.filter(other => {
-      not others.any(user => with_edits.is_always_broken_by(other, user, edits))
+      not barred.has(other)
+        and not others.any(user => with_edits.is_always_broken_by(other, user, edits))
     })
 
     expect subsets(doubtful).any(more => {
