@@ -1,9 +1,6 @@
 # Notes
 
 ## Open questions
-- **Is an edit compatible if its mate is edited to suit it in the same save?** Here it is, provided
-  that every assembly still fits afterward. So two revisions of a part may not be interchangeable
-  as spares.
 - **Is a subassembly shared if the same save gives it to others for the first time?** Here it isn't,
   since they have no old one to keep. So you may loosen your own subassembly and put it into a shared
   one at once, just as you could in two saves. The alternative is to make both of them new.
@@ -18,6 +15,8 @@
 5. My save never silently undoes a colleague's.
 6. A preview changes nothing, and shows what the save would do.
 7. In an assembly that someone else's mechanism still uses, my save never drops or loosens a mate.
+8. An item that I edited only reaches someone else's mechanism if it fits in place of the revision
+   before it.
 
 ## Other rules
 - Whatever your file uses is yours: "your own" items are those in the work file, and everything
@@ -32,6 +31,11 @@
   distance is no greater and whose diameter range lies within the old one. So removing or renaming a
   mated member drops its mates. The first mate that's lost is named as it was saved, in place of any
   other reason.
+- To fit in place of its old revision, an edited item is tried alone, with the edits inside it, in the
+  saved designs of the assemblies above it that others would still use. Edits beside it or above it
+  can't make up for a misfit there. An edit inside it applies wherever that inner item is used.
+- An assembly whose own edit moves no hole isn't said to break anything that a split item inside it
+  breaks. It's said to carry that item.
 - An item that nobody else uses once the save is done keeps its number. If a shared assembly would
   have brought its breaking edit back to them, that assembly is the one that's new.
 - If edits at the two ends of someone's mate each fit alone but together break it, both become new

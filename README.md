@@ -6,7 +6,8 @@ the *vault*, after comparing hole positions and sizes with every place where eac
 - An edit that fits everywhere is a **revision**, and every assembly above it is updated to use it.
 - An edit that would break someone else's assembly is a **new part**. Each parent that others also
   use becomes a new assembly too, so only your own mechanism gets the change.
-- Dropping or loosening a mate in an assembly that others use is a breaking edit too. To do it for
+- What others use only keeps its number if it's a drop-in replacement. It has to fit their
+  assemblies as those were saved, and can't drop or loosen a mate. To make such a change for
   everyone, check out all of their mechanisms together.
 - An edit that doesn't fit your own assemblies, which are those in your file and everything inside
   them, is refused.
@@ -115,10 +116,11 @@ draft started from.
 - No file that's about to be written exists already, except the head. A release checks this too.
 
 **Only tested**
-- The choice between a revision and a new part, including that a harmless edit beside a breaking one
-  keeps its number, and which saves from an old checkout are refused. There are examples, and a slow
-  model on random product ranges, with quarter turns, flips, diameters, removed holes, added items
-  and up to three designers.
+- The choice between a revision and a new part, including that an edit only reaches others if it
+  fits in place of the revision before it, that a harmless edit beside a breaking one keeps its
+  number, and which saves from an old checkout are refused. There are examples, and a slow model on
+  random product ranges, with quarter turns, flips, diameters, removed holes, added items and up to
+  three designers.
 - Which files count as saved before, and the refusal of names that a disk can't tell apart.
 - That a save happens whole or not at all, and that a release reads back from disk: with simulated
   kills, power cuts and disk faults at each file operation, and with real kills.

@@ -97,7 +97,7 @@ fn Scene.follow(self, end: End, withdrawn: Set<Name>) -> Route {
     if withdrawn.has(item) and route.first_edit is not none { return route }
 
     design = if withdrawn.has(item) { @saved(item) } else { @latest(item) }
-    if route.first_edit is none and not has_same_source(design, @saved(item), name) {
+    if route.first_edit is none and not design.has_same_source(@saved(item), name) {
       route.first_edit = item
     }
 
@@ -120,11 +120,3 @@ fn Scene.saved(self, item: Name) -> read Design {
 }
 
 fn Scene.latest(self, item: Name) -> read Design { @edits.get(item) else @saved(item) }
-
-fn has_same_source(design: Design, saved: Design, hole: Name) -> Bool {
-  source = saved.holes.get(hole)
-  design.holes.get(hole) == source and match source {
-    some(:exposed(end)) => design.members.get(end.member) == saved.members.get(end.member)
-    else => true
-  }
-}

@@ -114,23 +114,39 @@ pub fn Design.offered_holes(self, offered: Map<Name, Holes>) -> Holes {
   holes
 }
 
-pub fn Design.misfits(self, offered: Map<Name, Holes>) -> List<Misfit> {
-  var misfits = List<Misfit>()
-  for mate in @mates {
-    match (@locate(mate.first, offered), @locate(mate.second, offered)) {
-      (some(first), some(second)) => if not mate.tolerance.accepts(first, second) {
-        misfits.push(:out_of_tolerance(mate, first, second))
-      }
-      (none, _) => misfits.push(:no_hole(mate.first))
-      (_, none) => misfits.push(:no_hole(mate.second))
-    }
+// Whether it drills this hole as `saved` does, or exposes it from the same member in the same
+// place.
+pub fn Design.has_same_source(self, saved: Design, hole: Name) -> Bool {
+  source = saved.holes.get(hole)
+  @holes.get(hole) == source and match source {
+    some(:exposed(end)) => @members.get(end.member) == saved.members.get(end.member)
+    else => true
   }
+}
+
+pub fn Design.misfits(self, offered: Map<Name, Holes>) -> List<Misfit> {
+  var misfits = @mates.filter_map(mate => {
+    mate.misfit(@locate(mate.first, offered), @locate(mate.second, offered))
+  })
 
   for _, source in @holes {
     if source is :exposed(end) and @locate(end, offered) is none { misfits.push(:no_hole(end)) }
   }
 
   misfits
+}
+
+// Says what's wrong, if anything, given the holes that were found at its two ends.
+pub fn Mate.misfit(self, first: Hole?, second: Hole?) -> Misfit? {
+  match (first, second) {
+    (some(a), some(b)) => if @tolerance.accepts(a, b) {
+      none
+    } else {
+      :out_of_tolerance(self, a, b)
+    }
+    (none, _) => :no_hole(@first)
+    (_, none) => :no_hole(@second)
+  }
 }
 
 pub fn Misfit.describe(self) -> Text {

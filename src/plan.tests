@@ -205,7 +205,7 @@ test "an edited assembly doesn't take the blame for the part inside it" {
 }
 
 test "two edits that suit each other aren't blamed for a third" {
-  expect save_edits(nested, ["tip at 0 > tip at 5", "eye at 0 > eye at 5", "link at 0 > link at 9"])
+  expect save_edits(nested, ["tip at 0 > tip at 2", "eye at 0 > eye at 2", "link at 0 > link at 9"])
     == "arm@1 breaks theirs: arm-alt1@1, revised link@2, revised plate@2, updated arm@2, "
       + "updated theirs@2"
 }
@@ -333,4 +333,35 @@ test "a subassembly whose edit moves no hole isn't blamed for a part that's no r
   expect save_edits(nested, edits)
     == "arm@1 holds link: arm-alt1@1, link@1 breaks theirs: link-alt1@1, revised plate@2, "
       + "updated theirs@2"
+}
+
+test "an edit isn't blamed for adding up with one that's no replacement" {
+  held = edited(
+    nested,
+    "expose",
+    "use pin pin at 0 0\nmate inner.tip pin.a within 1 diameter 8 to 8\nexpose",
+  )
+  range = held + "\npart pin\nhole a at 0 0 diameter 8"
+  expect save_edits(range, ["tip at 0 > tip at 2", "pin at 0 > pin at 2", "eye at 0 > eye at -2"])
+    == "arm@1 holds link: arm-alt1@1, link@1 breaks arm: link-alt1@1, revised plate@2, "
+      + "updated theirs@2"
+}
+
+test "a subassembly isn't tried in its own old design" {
+  var vault = Vault()
+  _ = save(edit vault, framed)
+  var work = edited(work_on(vault, "arm"), "bracket at 0", "bracket at 0.8")
+  work = edited(edited(work, "tip at 0", "tip at 0.2"), "eye at 0", "eye at -0.5")
+  expect save(edit vault, work)
+    == "revised arm@2, revised bracket@2, revised link@2, updated frame@2, updated lift@2, "
+      + "updated theirs@2"
+}
+
+test "a part needn't be a replacement in an assembly that only I use" {
+  var vault = Vault()
+  _ = save(edit vault, framed)
+  _ = save(edit vault, "assembly frame@1\nuse inner bracket at 0 0")
+  work = edited(work_on(vault, "arm"), "bracket at 0", "bracket at -5")
+  expect save(edit vault, edited(work, "eye at 0", "eye at 5"))
+    == "revised arm@2, revised bracket@2, updated frame@3, updated theirs@3"
 }

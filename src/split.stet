@@ -3,6 +3,7 @@
 import json { Json }
 import ./blame
 import ./design { Holes, Mate, Misfit, Name }
+import ./drop_in
 import ./trial { Edits, PlacedMisfit, Trial }
 import ./vault { Vault }
 
@@ -58,6 +59,7 @@ fn next_to_withdraw(
 
   still_used = used_before.filter(item => theirs.offered.has(item))
   unfit = still_used.filter_map(item => (copy item, try loosening(vault, kept, item)))
+    + breaking(drop_in.find_unfit(vault, kept, theirs, used_before))
   if unfit.is_empty() { breaking(culprits.together) } else { unfit }
 }
 

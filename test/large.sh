@@ -33,3 +33,9 @@ move_tip mine 100.1 120
 test "$(grep -c '^  new assembly' out)" = 10000
 "$PROGRAM" parts vault theirs | grep -q ' link@2 '
 "$PROGRAM" parts vault mine | grep -q ' link-alt1@1 '
+
+# Every assembly of a shared chain is edited along with its link, and each is a replacement.
+"$PROGRAM" checkout vault n10000 > work
+sed -i -e 's/tip at 100.1 /tip at 100.2 /' -e '/^assembly/a note painted' work
+"$PROGRAM" save vault work > out
+test "$(grep -c '^  revised' out)" = 10001
