@@ -16,8 +16,18 @@ refuses() {
   "$PROGRAM" list vault | diff before -
 }
 
-cat work | refuses /dev/stdin
-cat work | "$PROGRAM" preview vault /dev/stdin | grep -q 'added  nut@1'
+# A descriptor can't be rewritten, even if it was opened from a regular file.
+for name in /dev/stdin /dev/fd/0 /proc/self/fd/0; do
+  cat work | refuses "$name"
+  refuses "$name" < work
+  cat work | "$PROGRAM" preview vault "$name" > out
+  grep -q 'added  nut@1' out
+done
+
+mkfifo pipe
+ln -s pipe link_to_pipe
+ln -s /dev/stdin link_to_input
+for name in pipe link_to_pipe link_to_input /dev/null; do cat work | refuses "$name"; done
 
 ln -s work link
 "$PROGRAM" save vault link > out
