@@ -54,6 +54,8 @@
 - Every save brings the work file up to the latest revisions, even if there's nothing to save. If
   the file is edited during the save, or the report can't be printed, the file is left alone, and
   the exit code is 3.
+- A save refuses a pipe, a socket or a device with exit code 2, before it opens the vault. It also
+  refuses /dev/stdin and /dev/fd/N when they lead to a regular file, since it can't rewrite those.
 - To go back to an old design, check it out, and change its heading to the latest revision.
 - A label is unique in its vault and never moves. Any revision can be released.
 - A save's parts lists show direct members. `parts` gives totals at every depth.

@@ -44,7 +44,8 @@ The preview and the save both print the spread, and then each parts list that ch
       +  1  link-alt1@1
     ...
 
-A save rewrites your file with its new names and revisions, so you can go on editing it.
+A save rewrites your file with its new names and revisions, so you can go on editing it. That has to
+be a regular file or a link to one, though `preview` also reads a pipe.
 `linksave list vault` shows what's used where. After a crash, the next command that writes finishes
 the save from the journal, and `linksave recover vault` does just that. To share a vault, make its
 folder setgid for your group, and work with umask 002.
@@ -124,4 +125,5 @@ draft started from.
 - Which files count as saved before, and the refusal of names that a disk can't tell apart.
 - That a save happens whole or not at all, and that a release reads back from disk: with simulated
   kills, power cuts and disk faults at each file operation, and with real kills.
-- That runs take turns, that a preview matches its save, the exit codes, and the work file's format.
+- That runs take turns, that a preview matches its save, the exit codes, the work file's format,
+  and that a save refuses a pipe.

@@ -37,6 +37,9 @@ table Exit   | code: u8 {
 data StaleWorkFile { cause: io.Error }
 data LostOutput { cause: io.Error }
 
+// A save couldn't rewrite this work file, however often it was run.
+data NotRegularFile { name: Text }
+
 // The only ways to write are the journal's, making the vault's folder, and updating the work file.
 claim never uses files except [
   files.read,
@@ -59,7 +62,10 @@ fn run(command: Command) {
     :init(vault) => store.create(vault.path())
     :checkout(vault, targets) => print(saver.check_out(store.view(vault.path()).vault, targets))
     :preview(vault, file) => print(preview(vault.path(), file.path()))
-    :save(vault, file) => save(vault.path(), file.path())
+    :save(vault, file) => {
+      if is_stream(file) { fail NotRegularFile { name: file.text() } }
+      save(vault.path(), file.path())
+    }
     :release(vault, target, label) => {
       id = store.update(vault.path(), (edit store) => saver.release(edit store, target, label))
       print("{id} is released as {label}.\n")
@@ -87,6 +93,16 @@ fn preview(vault: Path, file: Path) -> Text {
   } else {
     describe(saved)
   }
+}
+
+// Whether it's a pipe, a socket or a device, or names a descriptor. One that the shell opened from
+// a regular file looks just like a link to that file, so only its name gives it away.
+fn is_stream(file: cli.File) -> Bool {
+  name = file.text()
+  name == "/dev/stdin"
+    or name.starts_with("/dev/fd/")
+    or name.starts_with("/proc/self/fd/")
+    or (io.stat(file.path()) is some(stat) and stat.kind is not :file | :folder)
 }
 
 fn save(vault: Path, file: Path) {
@@ -142,6 +158,8 @@ fn main() -> u8 {
       WrongFolder(:not_a_vault) => (:unusable, "that folder isn't a vault")
       WrongFolder(:not_empty) => (:unusable, "a new vault needs an empty folder")
       Damaged(e) => (:unusable, "the vault is damaged: {e.path}: {e.problem}")
+      NotRegularFile(e) =>
+        (:unusable, "{e.name}: the work file must be a regular file, since a save rewrites it")
       io.Error(e) => (:unusable, e.unquoted())
       Unconfirmed(e) =>
         (:incomplete, "{e.cause.unquoted()}: it may not be saved, so run this again")
