@@ -76,6 +76,17 @@ test "saving the same file twice makes one new part" with scenarios {
   })
 }
 
+test "a split for a loosened mate reads back from the vault, with its reason" with scenarios {
+  with_vault(() => {
+    draft("work", "arm", "within 0.5", "within 0.6")
+    write_file("twin", text_of("work"))
+    (report, _) = output_of("save v work").cut_text("Saved.")
+    expect report.contains("drops or loosens the mate of link.b and bracket.a")
+    expect output_of("save v twin")
+      == report + "This file was saved before. Nothing more was saved.\n"
+  })
+}
+
 test "an edit that was split off is a revision if it's made again once it fits" with scenarios {
   with_vault(() => {
     draft("work", "link", "b at 100 0", "b at 100.3 0")
