@@ -1,9 +1,12 @@
 # Notes
 
 ## Open questions
-- **Is a subassembly shared if the same save gives it to others for the first time?** Here it isn't,
-  since they have no old one to keep. So you may loosen your own subassembly and put it into a shared
-  one at once, just as you could in two saves. The alternative is to make both of them new.
+- **May a save roll an item out to others, and also reuse it?** Say that you edit the shared arm to
+  use LK-200 by name, and your link is reused as LK-200 in the same save. Here rule 9 wins, so the arm
+  is split, and the roll-out takes a save of its own. The alternative is to revise the arm, since you
+  named the item yourself.
+- **May two headings reuse one item with `as`?** Here they're refused, as a name that's asked for
+  twice. The alternative is to count that as part of the exception for reuse.
 
 ## What must always hold
 1. A released mechanism always resolves to exactly the part revisions it was released with.
@@ -17,6 +20,9 @@
 7. In an assembly that someone else's mechanism still uses, my save never drops or loosens a mate.
 8. An item that I edited only reaches someone else's mechanism if it fits in place of the revision
    before it.
+9. My save never puts an item that it splits off or reuses into someone else's mechanism.
+10. A save never makes up a name for a design that its family already has.
+11. A reused item has exactly the design that I drew.
 
 ## Other rules
 - Whatever your file uses is yours: "your own" items are those in the work file, and everything
@@ -24,8 +30,11 @@
   give all of them a breaking edit.
 - Releases aren't places where a part is used. An edit is compared with the latest revision of each
   assembly.
-- A shared subassembly never takes in a part that the same save split off, even if it would fit. To
-  roll the new part out, edit the shared one to use it.
+- A shared subassembly never takes in a part that the same save split off or reused, even if it would
+  fit. It may keep one where it had it already. To roll the part out, edit the shared one to use it in
+  a later save.
+- A subassembly isn't shared in the save that first gives it to others, since they have no old one to
+  keep. So you may loosen your own subassembly and put it into a shared one at once.
 - Parts are flat: a hole has an x, a y and a diameter.
 - A saved mate is kept if the edited design has one between the same two ends, in either order, whose
   distance is no greater and whose diameter range lies within the old one. So removing or renaming a
@@ -44,13 +53,31 @@
 - An edit also has to fit the old assembly that's left behind when that assembly is split.
 - Removing a hole that an assembly mates or exposes breaks it. A hole that nothing mates may move
   freely.
-- A new part is named NAME-alt1, NAME-alt2 and so on, and starts at revision 1. Nothing is deleted.
+- Unless you name it with `as`, a new part is named NAME-alt1, NAME-alt2 and so on, avoiding the names
+  that you ask for. It starts at revision 1. Nothing is deleted.
+- A heading with `as` is always split, and its reason is `you asked for it`, in place of any other.
+  The old item keeps its design, and counts as someone else's even if nothing uses it.
+- `as` is refused if the heading has no revision, or the name is the item's own, is asked for twice,
+  or is taken in the vault or the file. But it reuses another item of the family that has the same
+  design. With a free name it always makes a new item.
+- An item's family is itself and all that are joined to it by splits, in either direction and at any
+  remove, whichever build made them. Names don't decide it.
+- A split reuses the first item of its family, in `list`'s order, that will have the same design once
+  the save is done. That may be one that the save revises or makes, or even the split item itself.
+- Designs are the same if saving one over the other would be no edit, once members have their new
+  names. So notes count, and so does the order of mates, but not that of holes or members.
+- Of splits that come out alike, the first in `list`'s order makes the new item and is its origin. The
+  others are shown as reusing it.
+- Being reused gives an item no revision and no parts list, and its row comes where a new item of
+  that name would. An assembly that reuse leaves as it was gets no revision either. If nothing is
+  left to write, the spread is printed, and then `There is nothing to save.`
 - A save is refused if a colleague has changed a design that you edited, or has changed which items
-  an assembly in your file uses. Their other changes are merged, and appear in your file.
+  an assembly in your file uses. Their other changes are merged, and appear in your file. A heading
+  with `as` counts as an edit. Like any edit, it's accepted if it's just what the colleague saved.
 - A file that's byte for byte the same as one saved earlier isn't saved again, even if that edit has
   since been reverted. The earlier report is printed. But if all of its headings still name the
   latest revisions, it's judged afresh, and is only passed over if it would split the same items
-  again, and their new items haven't changed.
+  again, and the items that it made or reused haven't changed.
 - Every save brings the work file up to the latest revisions, even if there's nothing to save. If
   the file is edited during the save, or the report can't be printed, the file is left alone, and
   the exit code is 3.
