@@ -55,6 +55,7 @@ claim never uses files except [
 claim never uses journal.commit except [store.create, store.write, journal.recover]
 claim never uses store.write except [store.update]
 claim never uses Vault.add except [store.Store.add_save, store.load]
+claim never uses Vault.add_origin except [store.Store.add_save, store.load]
 claim never uses Vault.release except [store.Store.add_release, store.load]
 
 fn run(command: Command) {

@@ -96,17 +96,19 @@ fn total_quantities(vault: Vault, root: Id) -> Map<Id, Nat> {
 }
 
 // Lists the latest revision of each item, and the assemblies that use it directly, and then the
-// releases.
+// origins and the releases.
 pub fn catalog(vault: Vault) -> Text {
   users = users_by_item(vault)
-  var rows = List<List<Text>>()
+  var rows = List<List<Text>>(), origins = List<List<Text>>()
   for id in in_order(vault.latest.map((item, number) => Id { item, number })) {
     var row: List<Text> = ["{id}", kind_of(vault.revisions[id])]
     if users.get(id.item) is some(names) { row.push("in {names.join(", ")}") }
     rows.push(row)
+    if vault.origins.get(id.item) is some(origin) { origins.push([id.item, "from {origin.from}"]) }
   }
 
   var text = "Items\n" + indented(rows, []), releases = List<List<Text>>()
+  if not origins.is_empty() { text += "\nOrigins\n" + indented(origins, []) }
   for label, id in vault.releases { releases.push(["{label}", "{id}"]) }
   if not releases.is_empty() { text += "\nReleases\n" + indented(releases, []) }
   text

@@ -80,3 +80,20 @@ test "the catalog says where each item is used" {
   expect catalog(store.vault)
     == "Items\n  a@1    assembly\n  b@1    assembly\n  nut@1  part      in a, b\n"
 }
+
+test "the catalog says where each item that was split off came from" {
+  var store = stocked()
+  _ = save(edit store, edited(rocker_file(store), "b at 100 0", "b at 100.3 0"))
+  _ = store.add_release("spring", Id { item: "lift", number: 1 })
+  expect catalog(store.vault).ends_with("""
+    rocker@2     assembly
+
+    Origins
+      arm-alt1   from arm@1
+      link-alt1  from link@1
+
+    Releases
+      spring  lift@1
+
+    """)
+}

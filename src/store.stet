@@ -194,6 +194,7 @@ pub fn Store.add_save(edit self, work_digest: Str, drafts: Drafts, steps: [Step]
     invariant has_same_changes(@unwritten, old @unwritten)
 
     @vault.add(step.revision) catch e { panic("the planner proposed a bad revision: {e}") }
+    if step.outcome is :split(from, _) { @vault.add_origin(step.revision.id.item, from) }
     put_revision(edit @unwritten, step.revision)
   }
 
@@ -302,7 +303,11 @@ fn load(folder: io.Folder) -> Store {
 
     match change.event {
       :saved(save) => {
-        for item in save.items { load_revision(folder, pending, item.id, edit vault) }
+        for item in save.items {
+          load_revision(folder, pending, item.id, edit vault)
+          if item.outcome is :split(from, _) { vault.add_origin(item.id.item, from) }
+        }
+
         saves[save.work_digest] = save
       }
       :released(release) => if not vault.release(release.label, release.id) {

@@ -227,3 +227,15 @@ test "a change that's misplaced, or would move a label, is noticed, even with a 
   overwrite("vault/changes/3", sealed.encode(Change { number, event }))
   expect damaged_path() == "changes/3"
 }
+
+test "families read back, at any remove, whatever their names" {
+  stock()
+  save_text("part link@1\npart rail-alt1")
+  save_text("part link-alt1@1\nhole a at 0 0 diameter 8")
+  save_text("assembly holder\nuse x link-alt1 at 0 0\nexpose x.a as a")
+  save_text("part link-alt1@2")
+  vault = view("vault").vault
+  expect vault.origins["link-alt2"].from == Id { item: "link-alt1", number: 2 }
+  expect vault.founder(each("link", "link-alt1", "link-alt2")) == "link"
+  expect vault.founder("rail-alt1") == "rail-alt1"
+}

@@ -10,11 +10,15 @@ pub data Revision is Json { id: Id, design: Design, pins: Map<Name, RevisionNumb
 
 pub type Revisions = Map<Id, Revision>
 
+// An item was split off `from`. Going back through every such split leads to `founder`.
+pub data Origin { from: Id, founder: Name }
+
 pub type Vault {
   pub readonly revisions: Revisions = Map(),
   pub readonly latest: Map<Name, RevisionNumber> = Map(),
   // The revision that each label names.
   pub readonly releases: Map<Name, Id> = Map(),
+  pub readonly origins: Map<Name, Origin> = Map(),
 }
   // No assembly refers to a missing revision, or has a mate that's out of tolerance.
   claim every _, revision in @revisions { is_sound(@revisions, revision) }
@@ -99,6 +103,14 @@ pub fn Vault.add(edit self, take revision: Revision) fails Rejection {
   @latest[id.item] = id.number
   @revisions[id] = revision
 }
+
+// Records that an item, which has just been added, was split off `from`.
+pub fn Vault.add_origin(edit self, item: Name, from: Id) {
+  @origins[item] = Origin { from, founder: @founder(from.item) }
+}
+
+// A *family* is all the items that are joined by splits. They're the ones with the same founder.
+pub fn Vault.founder(self, item: Name) -> Name { @origins.get(item)?.founder else item }
 
 // Gives a revision a label for good. Returns false if the label is taken or the revision is
 // unknown.

@@ -7,3 +7,8 @@ here=$(dirname "$0")
 cp -R "$here/old_vault" vault
 "$PROGRAM" recover vault > out
 "$PROGRAM" checkout vault release:spring | diff "$here/old_vault.txt" -
+
+# In this one, the same file was saved twice, and split p each time.
+cp -R "$here/old_splits" splits
+test "$("$PROGRAM" list splits | sed '1,/^Origins$/d')" = '  p-alt1  from p@1
+  p-alt2  from p@1'
