@@ -1,5 +1,5 @@
 // Checks a save against the rules before it's written. It shares no unproved code with the planner,
-// and only takes its word for which new item stands in for which old one.
+// and only takes its word for which item stands in for which old one.
 import graph
 import ./design { Design, Id, Member, Name, RevisionNumber, keeps_mates }
 import ./vault { Vault }
@@ -180,14 +180,19 @@ proof fn stays_inside(saving: Saving, time: Time, items: Set<Name>, item: Name, 
   }
 }
 
-// No design is replaced except by a draft that started from it, and no edit is dropped. Members may
-// take their new names, which have to be unused.
+// A split item's new name has to be unused, or be that of an item in its family.
+fn Saving.may_become(self, item: Name, name: Name) -> Bool {
+  (@is_split_off(name) or @before.has(name)) and @vault.founder(name) == @vault.founder(item)
+}
+
+// No design is replaced except by a draft that started from it, and no edit is dropped, apart from
+// members taking their new names. So a reused item has just the design that was drawn.
 pub spec fn loses_no_work(saving: Saving) -> Bool {
   (every item, _ in saving.before {
     saving.now(item) == saving.was(item) or is_saved_as(saving, item, item)
   })
     and (every item, name in saving.new_names {
-      saving.is_split_off(name) and is_saved_as(saving, item, name)
+      saving.may_become(item, name) and is_saved_as(saving, item, name)
     })
     and (every item, draft in saving.drafts {
       is_saved_as(saving, item, saving.new_name(item)) and not saving.clashes(item, draft)
@@ -212,7 +217,7 @@ pub fn Saving.keeps_all_work(self) -> Bool {
   claim result == loses_no_work(self)
 
   @before.all((item, _) => @now(item) == @was(item) or @saves_as(item, item))
-    and @new_names.all((item, name) => @is_split_off(name) and @saves_as(item, name))
+    and @new_names.all((item, name) => @may_become(item, name) and @saves_as(item, name))
     and @drafts.all((item, draft) => @saves_as(item, @new_name(item)) and not @clashes(item, draft))
 }
 

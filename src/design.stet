@@ -55,6 +55,16 @@ pub fn Design.items(self) -> List<Name> {
   Set.of(@members.map((_, member) => copy member.item)).keys().sorted()
 }
 
+// Returns the design with each member's item replaced by its new name, if it has one.
+pub fn Design.renamed(self, new_names: Map<Name, Name>) -> Design {
+  var design = copy self
+  for _, edit member in design.members {
+    if new_names.get(member.item) is some(name) { member.item = name }
+  }
+
+  design
+}
+
 // Each saved mate is still there, between the same two ends and at least as tight.
 pub spec fn keeps_mates(now: Design, saved: Design) -> Bool {
   every was in saved.mates {

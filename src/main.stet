@@ -124,7 +124,8 @@ fn describe(saved: saver.Saved) -> Text {
   match saved.status {
     :saved => saved.report + "\nSaved.\n"
     :saved_before => saved.report + "\nThis file was saved before. Nothing more was saved.\n"
-    :unchanged => "There is nothing to save.\n"
+    :unchanged if saved.report.is_empty() => "There is nothing to save.\n"
+    :unchanged => saved.report + "\nThere is nothing to save.\n"
   }
 }
 

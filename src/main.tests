@@ -76,6 +76,42 @@ test "saving the same file twice makes one new part" with scenarios {
   })
 }
 
+test "a reuse that leaves nothing to write is shown, and still rewrites the file" with scenarios {
+  with_vault(() => {
+    draft("work", "link", "b at 100 0", "b at 120 0")
+    write_file("twin", text_of("work") + "\n")
+    _ = output_of("save v work")
+    head = text_of("v/head")
+    for command in ["preview v twin", "save v twin"] {
+      expect output_of(command) == """
+        Spread
+          reused  link@1 -> link-alt1@1
+                  it would break arm: link.b and bracket.a are 20 mm apart, and may be 0.5
+                  link stays in arm, lift
+
+        There is nothing to save.
+
+        """
+    }
+
+    expect text_of("twin") == text_of("work") and text_of("v/head") == head
+  })
+}
+
+test "a save that reused an item reads back, and isn't made again" with scenarios {
+  with_vault(() => {
+    draft("work", "link", "b at 100 0", "b at 100.3 0")
+    _ = output_of("save v work")
+    draft("work", each("arm", "rocker"), "b at 100 0", "b at 100.3 0")
+    write_file("twin", text_of("work"))
+    (report, _) = output_of("save v work").cut_text("Saved.")
+    expect report.contains("reused        link@1 -> link-alt1@1")
+    expect output_of("save v twin")
+      == report + "This file was saved before. Nothing more was saved.\n"
+    expect text_of("twin") == text_of("work")
+  })
+}
+
 test "a split for a loosened mate reads back from the vault, with its reason" with scenarios {
   with_vault(() => {
     draft("work", "arm", "within 0.5", "within 0.6")

@@ -6,8 +6,7 @@ import ./flat_range {
 }
 import ./plan { Refusal }
 import ./saver
-import ./sealed
-import ./store { SavedItem, Store }
+import ./store { Store }
 import ./vault { Vault }
 import ./work_file
 
@@ -180,7 +179,7 @@ fn check_save(edit store: Store, work: WorkFile) -> Ending {
 
   expect merged is not none
   (drawn, now) = (merged else was, range_in(store.vault))
-  new_names = new_names_for(store, work)
+  new_names = new_names_in(saved)
   check_spread(was, drawn, now, work.listed, new_names)
 
   // No colleague's design is undone: it's still there, with at most new names for its members.
@@ -220,8 +219,8 @@ fn check_spread(was: Range, drawn: Range, now: Range, listed: [Text], new_names:
     expect now[new_names.get(item) else item] == drawn[item].renamed(new_names)
   }
 
-  // Nothing else is added, and a split takes a name that's free.
-  expect now.size == drawn.size + new_names.size
+  // Nothing else is added, and a split takes a name that's free unless it reuses an item.
+  expect now.size == drawn.size + Set.of(new_names.values()).count(name => not was.has(name))
 
   // There's a new item if and only if revising in place would have done harm.
   expect is_harmless(was, now, own)
@@ -324,14 +323,8 @@ fn subsets(items: [Text]) -> List<List<Text>> {
   all
 }
 
-fn new_names_for(store: Store, work: WorkFile) -> Map<Text, Text> {
-  items = copy (store.find_save(sealed.digest(work.text))?.items else [])
-  Map<Text, Text>.of_pairs(items.filter_map(item => new_name_in(item)))
-}
-
-fn new_name_in(item: SavedItem) -> (Text, Text)? {
-  :split(from, _) = item.outcome else return none
-  (from.item, item.id.item)
+fn new_names_in(saved: saver.Saved) -> Map<Text, Text> {
+  Map.of_pairs(saved.new_names.map((item, name) => (Text(item), Text(name))))
 }
 
 fn store_of(range: Range) -> Store {
@@ -370,9 +363,8 @@ fn check_repeat(take store: Store, work: WorkFile) {
     return
   }
 
-  _ = saver.save(edit store, work.text)
+  new_names = new_names_in(saver.save(edit store, work.text))
   (now, expected) = (range_in(store.vault), range_in(other.vault))
-  new_names = new_names_for(store, work)
   expect was.all((item, _) => now[item] == expected[item])
   for item in work.listed {
     expect now[new_names.get(item) else item] == work.drawn[item].renamed(new_names)

@@ -1,14 +1,32 @@
 // Decides which revisions and new items a work file turns into.
 import json { Json }
-import ./design { Design, Id, Name, RevisionNumber }
-import ./split { Cause, Splits }
+import ./design { Id, Name, RevisionNumber }
+import ./reuse { Naming }
+import ./split { Cause }
 import ./trial { BadStructure, Edits, PlacedMisfit }
 import ./vault { Revision, Vault }
 import ./work_file { Draft, Drafts }
 
 // `updated` is for an assembly that wasn't edited, and only takes in what became of its members.
-pub type Outcome = added | revised | updated | split(from: Id, cause: Cause)
+// `reused` is a split that takes a revision which is there without it.
+pub type Outcome =
+  | added
+  | revised
+  | updated
+  | split(from: Id, cause: Cause)
+  | reused(from: Id, cause: Cause)
+
 pub Outcome is Json
+
+pub fn Outcome.is_reuse(self) -> Bool { self is :reused(_, _) }
+
+// Returns the revision that was split, whether that made an item or reused one.
+pub fn Outcome.split_from(self) -> Id? {
+  match self {
+    :split(from, _) | :reused(from, _) => from
+    :added | :revised | :updated => none
+  }
+}
 
 // Each step comes after the steps for the items that it uses.
 pub data Step { revision: Revision, outcome: Outcome }
@@ -64,48 +82,46 @@ fn steps_for(vault: Vault, edits: Edits, listed: [Name]) -> List<Step> {
   if not own.misfits.is_empty() { fail Refusal.misfits(own.misfits) }
 
   splits = split.find(vault, edits, own)
-  new_names = name_splits(vault, edits, splits)
-  var designs = Edits(), outcomes = Map<Name, Outcome>()
-  for item in own.changed {
+  Naming { new_names, reusing } = reuse.name_splits(vault, edits, own, splits)
+  var designs = Edits(), outcomes = Map<Name, Outcome>(), reuses = Map<Name, List<Outcome>>()
+  for item in own.changed.sorted() {
     name = new_names.get(item) else item
-    designs[name] = renamed(trial.design_of(vault, edits, item), new_names)
+    design = trial.design_of(vault, edits, item).renamed(new_names)
     if splits.get(item) is some(cause) {
-      outcomes[name] = :split(Id { item, number: vault.latest[item] }, cause)
+      from = Id { item, number: vault.latest[item] }
+      if reusing.has(item) {
+        reuses.get_or_insert(name, []).push(:reused(from, cause))
+        continue
+      }
+
+      outcomes[name] = :split(from, cause)
+    } else if vault.head(item)?.design == design {
+      continue  // Even an edit ends here, if reuse gives it back the members that it had.
     } else if edits.has(item) {
       outcomes[name] = if vault.latest.has(item) { :revised } else { :added }
     }
+
+    designs[name] = design
   }
 
   whole = trial.run(vault, designs, vault.latest.keys() + designs.keys())
+  changed = Set.of(whole.changed)
   var steps = List<Step>(), numbers = copy vault.latest
-  for item in whole.changed {
-    id = vault.next_id(item)
+  for item, holes in whole.offered {
+    if not changed.has(item) and not reuses.has(item) { continue }
+    id = if changed.has(item) { vault.next_id(item) } else { Id { item, number: numbers[item] } }
     numbers[item] = id.number
     design = trial.design_of(vault, designs, item)
     pins = Map<Name, RevisionNumber>.of(design.items(), used => (used, numbers[used]))
-    revision = Revision { id, design, pins, holes: whole.offered[item] }
-    steps.push(Step { revision, outcome: outcomes.get(item) else :updated })
+    revision = Revision { id, design, pins, holes }
+    if changed.has(item) {
+      steps.push(Step { revision, outcome: outcomes.get(item) else :updated })
+    }
+
+    for outcome in reuses.get(item) else continue { steps.push(Step { revision, outcome }) }
   }
 
   steps
-}
-
-fn name_splits(vault: Vault, edits: Edits, splits: Splits) -> Map<Name, Name> {
-  var new_names = Map<Name, Name>(), taken = Set.of(vault.latest.keys() + edits.keys())
-  for item in splits.keys().sorted() {
-    new_names[item] = split.new_name(item, name => taken.has(name))
-    taken.add(new_names[item])
-  }
-
-  new_names
-}
-
-fn renamed(take design: Design, new_names: Map<Name, Name>) -> Design {
-  for _, edit member in design.members {
-    if new_names.get(member.item) is some(name) { member.item = name }
-  }
-
-  design
 }
 
 // Returns these revisions and all that they use, as drafts to edit.

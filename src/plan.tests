@@ -9,6 +9,7 @@ fn Step.summary(self) -> Text {
     :split(from, :breaks(assembly, _)) => "{from} breaks {assembly}: {@revision.id}"
     :split(from, :holds(item)) => "{from} holds {item}: {@revision.id}"
     :split(from, :loosens(_)) => "{from} loosens a mate: {@revision.id}"
+    :reused(from, _) => "{from} reuses {@revision.id}"
   }
 }
 

@@ -21,7 +21,7 @@ fn spread_rows(vault: Vault, item: SavedItem, users: Map<Name, List<Name>>) -> L
     :added => [["added", change]]
     :revised => [["revised", change]]
     :updated => [["updated", change]]
-    :split(from, cause) => {
+    :split(from, cause) | :reused(from, cause) => {
       why = match cause {
         :breaks(assembly, misfit) => "it would break {assembly}: {misfit.describe()}"
         :holds(inner) => "it's shared, and would carry the changed {inner} to others"
@@ -29,7 +29,8 @@ fn spread_rows(vault: Vault, item: SavedItem, users: Map<Name, List<Name>>) -> L
           "it's shared, and drops or loosens the mate of {mate.first} and {mate.second}"
       }
 
-      var rows: List<List<Text>> = [["new {kind}", change], ["", why]]
+      label: Text = if item.outcome.is_reuse() { "reused" } else { "new {kind}" }
+      var rows: List<List<Text>> = [[label, change], ["", why]]
       if users.get(from.item) is some(names) {
         rows.push(["", "{from.item} stays in {names.join(", ")}"])
       }
@@ -43,12 +44,13 @@ fn previous(item: SavedItem) -> Id? {
   match item.outcome {
     :added => none
     :revised | :updated => Id { item: item.id.item, number: item.id.number - 1 }
-    :split(from, _) => from
+    :split(from, _) | :reused(from, _) => from
   }
 }
 
 // Lists an assembly's direct members, with + and - for what differs. It's none if nothing does.
 fn changed_list(vault: Vault, item: SavedItem) -> Text? {
+  if item.outcome.is_reuse() { return none }
   now = vault.revisions[item.id].quantities()
   was = if previous(item) is some(id) { vault.revisions[id].quantities() } else { Map<Id, Int>() }
   if now == was { return none }

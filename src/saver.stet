@@ -9,7 +9,7 @@ import ./vault { Vault }
 import ./work_file { Drafts }
 
 // `work_text` is the work file as it should be afterward, with its new names and revisions.
-pub data Saved { status: Status, report: Text, work_text: Text }
+pub data Saved { status: Status, report: Text, work_text: Text, new_names: Map<Name, Name> }
 pub type Status = saved | saved_before | unchanged
 
 pub type BadTarget = unknown(Text) | two_revisions(Id, Id)
@@ -32,7 +32,7 @@ pub fn save(edit store: Store, work_text: Str) -> Saved {
         vault: store.vault,
         before: store.vault.latest,
         drafts,
-        new_names: Map<Name, Name>(),
+        new_names: result.new_names,
       })
     }
   }
@@ -46,15 +46,12 @@ pub fn save(edit store: Store, work_text: Str) -> Saved {
   }
 
   steps = plan.make(store.vault, drafts)
-  if steps.is_empty() {
-    new_names = Map<Name, Name>()
+  if steps.all(step => step.outcome.is_reuse()) {
+    unwritten = Save(digest, steps)
+    new_names = unwritten.new_names()
     saving = Saving { vault: store.vault, before: store.vault.latest, drafts, new_names }
     if not saving.keeps_all_work() { panic("the planner dropped every edit") }
-    return Saved {
-      status: :unchanged,
-      report: "",
-      work_text: latest_text(store.vault, drafts.keys()),
-    }
+    return summarize(store.vault, drafts, unwritten, :unchanged)
   }
 
   if store.ignores_case { check_case(store.vault, steps) }
@@ -70,14 +67,14 @@ fn is_rerun(vault: Vault, drafts: Drafts, earlier: Save) -> Bool {
 
   var split_before = Set<Id>()
   for item in earlier.items {
-    :split(from, _) = item.outcome else continue
+    from = item.outcome.split_from() else continue
     if vault.latest[item.id.item] != item.id.number { return false }
     split_before.add(from)
   }
 
   steps = plan.make(vault, drafts)
   steps.size == split_before.size
-    and steps.all(step => step.outcome is :split(from, _) and split_before.has(from))
+    and steps.all(step => step.outcome.split_from() is some(from) and split_before.has(from))
 }
 
 fn check_case(vault: Vault, steps: [Step]) {
@@ -93,7 +90,12 @@ fn check_case(vault: Vault, steps: [Step]) {
 fn summarize(vault: Vault, drafts: Drafts, done: Save, status: Status) -> Saved {
   new_names = done.new_names()
   items = drafts.map((item, _) => copy (new_names.get(item) else item))
-  Saved { status, report: report.of_save(vault, done), work_text: latest_text(vault, items) }
+  Saved {
+    status,
+    report: if done.items.is_empty() { "" } else { report.of_save(vault, done) },
+    work_text: latest_text(vault, items),
+    new_names,
+  }
 }
 
 fn latest_text(vault: Vault, items: [Name]) -> Text {

@@ -106,7 +106,7 @@ fn split_shared_holders(
 
 // Returns the first free name of link-alt1, link-alt2 and so on, for link or any of those.
 pub fn new_name(item: Name, is_taken: fn(Name) -> Bool) -> Name {
-  stem = family_of(item)
+  stem = stem_of(item)
   var number = 0
   loop {
     number += 1
@@ -116,7 +116,7 @@ pub fn new_name(item: Name, is_taken: fn(Name) -> Bool) -> Name {
   }
 }
 
-fn family_of(item: Str) -> Str {
+fn stem_of(item: Str) -> Str {
   (stem, some(suffix)) = item.cut_last('-') else return item
   if suffix.strip_prefix("alt")?.parse_digits(10) is none { item } else { stem }
 }

@@ -28,11 +28,18 @@ data Release is Json { label: Name, id: Id }
 pub data Save is Json { work_digest: Text, items: List<SavedItem> }
 pub data SavedItem is Json { id: Id, outcome: Outcome }
 
-// Returns the name of the new item for each one that was split.
+pub fn Save.new(work_digest: Str, steps: [Step]) -> Save {
+  Save {
+    work_digest,
+    items: steps.map(step => SavedItem { id: step.revision.id, outcome: step.outcome }),
+  }
+}
+
+// Returns the name of the new or reused item for each one that was split.
 pub fn Save.new_names(self) -> Map<Name, Name> {
   var new_names = Map<Name, Name>()
   for item in @items {
-    if item.outcome is :split(from, _) { new_names[from.item] = item.id.item }
+    if item.outcome.split_from() is some(from) { new_names[from.item] = item.id.item }
   }
 
   new_names
@@ -180,27 +187,29 @@ pub fn Store.add_save(edit self, work_digest: Str, drafts: Drafts, steps: [Step]
   // The next change lists every revision that was added, which is how a load finds them.
   claim has_logged(self, old self, :saved(result))
   claim every id, _ in @vault.revisions {
-    (old @vault).revisions.has(id) or any item in result.items { item.id == id }
+    (old @vault).revisions.has(id)
+      or any item in result.items { item.id == id and not item.outcome.is_reuse() }
   }
 
   before = copy @vault.latest
   for at, step in steps {
     invariant every id, _ in @vault.revisions {
-      (old @vault).revisions.has(id) or any done in steps[..at] { done.revision.id == id }
+      (old @vault).revisions.has(id)
+        or any done in steps[..at] { done.revision.id == id and not done.outcome.is_reuse() }
     }
 
     invariant every id, _ in @loaded { @vault.revisions.has(id) }
     invariant has_new_revisions(@unwritten, @vault.revisions, @loaded)
     invariant has_same_changes(@unwritten, old @unwritten)
 
+    if step.outcome.is_reuse() { continue }
     @vault.add(step.revision) catch e { panic("the planner proposed a bad revision: {e}") }
     if step.outcome is :split(from, _) { @vault.add_origin(step.revision.id.item, from) }
     put_revision(edit @unwritten, step.revision)
   }
 
   if @vault.find_lagging() is some(id) { panic("the planner left {id} behind its members") }
-  items = steps.map(step => SavedItem { id: step.revision.id, outcome: step.outcome })
-  save = Save { work_digest, items }
+  save = Save(work_digest, steps)
   new_names = save.new_names()
   saving = Saving { vault: @vault, before, drafts, new_names }
   if not saving.leaves_others_alone() { panic("the planner changed someone else's assembly") }
@@ -304,6 +313,7 @@ fn load(folder: io.Folder) -> Store {
     match change.event {
       :saved(save) => {
         for item in save.items {
+          if item.outcome.is_reuse() { continue }
           load_revision(folder, pending, item.id, edit vault)
           if item.outcome is :split(from, _) { vault.add_origin(item.id.item, from) }
         }

@@ -9,7 +9,7 @@ pub type Edits = Map<Name, Design>
 pub data Trial {
   // The items that are edited or have an edit inside them, each after those that it uses.
   changed: List<Name> = [],
-  // The holes of every item that was tried, whether it changed or not.
+  // The holes of every item that was tried, whether it changed or not, in the same order.
   offered: Map<Name, Holes> = Map(),
   misfits: List<PlacedMisfit> = [],
 }

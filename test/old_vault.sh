@@ -12,3 +12,5 @@ cp -R "$here/old_vault" vault
 cp -R "$here/old_splits" splits
 test "$("$PROGRAM" list splits | sed '1,/^Origins$/d')" = '  p-alt1  from p@1
   p-alt2  from p@1'
+printf 'part p@1\nnote painted\n' > work
+"$PROGRAM" save splits work | grep -q 'reused  p@1 -> p-alt1@2'

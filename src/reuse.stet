@@ -1,0 +1,88 @@
+// Decides what each split item is saved as. That's an item of its family that has the same design,
+// if there is one, and otherwise a new item.
+import ./design { Design, Name }
+import ./split { Splits }
+import ./trial { Edits, Trial }
+import ./vault { Vault }
+
+// Each split item has a new name. Those in `reusing` take an item that's there without them.
+pub data Naming { new_names: Map<Name, Name> = Map(), reusing: Set<Name> = Set() }
+
+// `own` is the trial of the designer's items.
+pub fn name_splits(vault: Vault, edits: Edits, own: Trial, splits: Splits) -> Naming {
+  if splits.is_empty() { return Naming {} }
+
+  var families = Families(vault, splits.keys())
+  changed = Set.of(own.changed)
+  for item, _ in vault.latest {
+    if splits.has(item) or not changed.has(item) {
+      families.add(item, item, trial.design_of(vault, Edits(), item))
+    }
+  }
+
+  // Until it's known which splits need a name, each has a draft of one.
+  drafted = made_up_names(vault, edits, splits.keys())
+  var new_names = copy drafted, reusing = Set<Name>()
+  for level in levels(vault, edits, own) {
+    for item in level.filter(item => not splits.has(item)) {
+      families.add(item, item, trial.design_of(vault, edits, item).renamed(new_names))
+    }
+
+    for item in level.filter(item => splits.has(item)) {
+      design = trial.design_of(vault, edits, item).renamed(new_names)
+      if families.first_with(item, design) is some(twin) {
+        new_names[item] = twin
+        reusing.add(item)
+      } else {
+        families.add(item, new_names[item], design)
+      }
+    }
+  }
+
+  made_up = made_up_names(vault, edits, splits.keys().filter(item => not reusing.has(item)))
+  for_draft = Map.of_pairs(made_up.map((item, name) => (copy drafted[item], copy name)))
+  for _, edit name in new_names { name = for_draft.get(name) else continue }
+  Naming { new_names, reusing }
+}
+
+// Groups the designer's changed items by how deep they go, with parts first. Items that come out
+// alike are equally deep, so by then the members of both have their new names.
+fn levels(vault: Vault, edits: Edits, own: Trial) -> List<List<Name>> {
+  var depths = Map<Name, Int>()
+  for item, _ in own.offered {
+    depths[item] =
+      trial.design_of(vault, edits, item).items().map(used => depths[used] + 1).max() else 0
+  }
+
+  by_depth = own.changed.sorted().group_by(item => depths[item])
+  by_depth.keys().sorted().map(depth => copy by_depth[depth])
+}
+
+fn made_up_names(vault: Vault, edits: Edits, items: [Name]) -> Map<Name, Name> {
+  var new_names = Map<Name, Name>(), taken = Set.of(vault.latest.keys() + edits.keys())
+  for item in items.sorted() {
+    new_names[item] = split.new_name(item, name => taken.has(name))
+    taken.add(new_names[item])
+  }
+
+  new_names
+}
+
+// The designs that some families will have once the save is done.
+data Families { vault: read Vault, by_founder: Map<Name, List<Relative>> }
+data Relative { name: Name, design: Design }
+
+fn Families.new(vault: Vault, items: [Name]) -> Families {
+  Families { vault, by_founder: Map.of(items, item => (vault.founder(item), List<Relative>())) }
+}
+
+// Adds `name` to the family of `item`, if that's one of these.
+fn Families.add(edit self, item: Name, name: Name, design: Design) {
+  edit family = @by_founder.get(@vault.founder(item)) else return
+  family.push(Relative { name, design })
+}
+
+fn Families.first_with(self, item: Name, design: Design) -> Name? {
+  alike = @by_founder[@vault.founder(item)].filter(relative => relative.design == design)
+  alike.map(relative => copy relative.name).min()
+}

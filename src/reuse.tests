@@ -1,0 +1,159 @@
+// Saves edits to the recliners, and reads the reports. A link of 100.3 breaks only the lift.
+import ./recliners { edited, recliners }
+import ./saver { Saved }
+import ./store { Store }
+
+fn stocked() -> Store {
+  var store = Store()
+  _ = saver.save(edit store, recliners)
+  store
+}
+
+// Checks the items out, makes each edit, which is written as "from > to", and saves the file.
+fn save_edits(edit store: Store, items: [Text], edits: [Text]) -> Saved {
+  var work = saver.check_out(store.vault, items)
+  for change in edits {
+    (from, some(to)) = change.cut_text(" > ") else panic("an edit is written as from > to")
+    work = edited(work, from, to)
+  }
+
+  // The blank lines stop it from passing for a file that was saved before.
+  saver.save(edit store, work + "\n".repeat(store.vault.revisions.size))
+}
+
+// Returns the first line of each row in the spread.
+fn rows(saved: Saved) -> Text {
+  (spread, _) = saved.report.cut_text("\n\n")
+  lines = spread.lines().filter(line => line.contains("@"))
+  lines.map(line => line.words().list().join(" ")).join(", ")
+}
+
+const longer = "b at 100 0 > b at 100.3 0"
+
+// The rocker has link-alt1 in arm-alt1, and a spare mechanism keeps the arm shared.
+fn with_longer_rocker() -> Store {
+  var store = stocked()
+  _ = saver.save(edit store, "assembly spare\nuse x arm at 0 0")
+  _ = save_edits(edit store, ["rocker"], [longer])
+  store
+}
+
+test "a reused link leads to a reused arm, and neither gets a revision or a parts list" {
+  var store = with_longer_rocker()
+  saved = save_edits(edit store, ["glider"], [longer])
+  expect saved.report == """
+    Spread
+      reused   link@1 -> link-alt1@1
+               it would break lift: link.b and base.a are 0.3 mm apart, and may be 0.2
+               link stays in arm, lift
+      reused   arm@1 -> arm-alt1@1
+               it's shared, and would carry the changed link to others
+               arm stays in spare
+      updated  glider@1 -> glider@2
+
+    Parts list of glider@2
+      -  2  arm@1
+      +  2  arm-alt1@1
+         1  rail@1
+
+    """
+  expect saved.work_text == saver.check_out(store.vault, ["glider"])
+}
+
+test "notes count, but the order of holes and the spelling of numbers don't" {
+  var store = with_longer_rocker()
+  (lines, row) = each(
+    ("hole b at 100.300 0 diameter 8.0\nhole a at 0 0 diameter 8", "reused link@1 -> link-alt1@1"),
+    (
+      "note steel\nhole a at 0 0 diameter 8\nhole b at 100.3 0 diameter 8",
+      "new part link@1 -> link-alt2@1",
+    ),
+  )
+  expect rows(saver.save(edit store, "part link@1\n{lines}")) == row
+}
+
+test "an item outside the family isn't reused, whatever its name" {
+  var store = stocked()
+  _ = saver.save(edit store, "part link-alt1")
+  expect rows(saver.save(edit store, "part link@1")) == "new part link@1 -> link-alt2@1"
+}
+
+test "a family goes both ways, at any remove" {
+  var store = with_longer_rocker()
+  _ = save_edits(edit store, ["link"], ["b at 100 > b at 120"])
+  _ = saver.save(edit store, "assembly s\nuse x link-alt2 at 0 0\nexpose x.b as b")
+  _ = save_edits(edit store, ["link-alt2"], ["hole b > hole c"])
+  expect rows(save_edits(edit store, ["link-alt1"], ["b at 100.3 > c at 120"]))
+    == "reused link-alt1@1 -> link-alt3@1"
+}
+
+test "of several, the first in the list is reused, at its latest revision" {
+  var store = stocked()
+  for x in 1..=10 {
+    _ = save_edits(edit store, ["link"], ["b at 100 > b at {110 + x}"])
+  }
+
+  _ = save_edits(edit store, ["link-alt10"], ["b at 120 > b at 112"])
+  expect rows(save_edits(edit store, ["link"], ["b at 100 > b at 112"]))
+    == "reused link@1 -> link-alt10@2"
+}
+
+test "an item is compared as it will be once the save is done" {
+  var store = with_longer_rocker()
+  (x, start) = each(
+    ("100.4", "revised link-alt1@1 -> link-alt1@2, reused link@1 -> link-alt1@2, "),
+    ("100.3", "revised link-alt1@1 -> link-alt1@2, updated arm-alt1@1 -> arm-alt1@2, new part"),
+  )
+  edits: List<Text> = ["b at 100.3 > b at 100.4", "b at 100 0 > b at {x} 0"]
+  expect rows(save_edits(edit store, ["link", "link-alt1"], edits)).starts_with(start)
+}
+
+test "someone else's assembly is reused with the revision that the same save gives it" {
+  var store = with_longer_rocker()
+  expect rows(save_edits(edit store, ["glider"], [longer, "diameter 8.1 > diameter 8.15"]))
+    .contains("updated arm-alt1@1 -> arm-alt1@2, reused arm@1 -> arm-alt1@2, updated glider@1")
+}
+
+test "two splits that come out alike make one item, and use up one name" {
+  var store = with_longer_rocker()
+  edits: List<Text> = ["b at 100.3 > b at 120", "b at 100 > b at 120"]
+  expect rows(save_edits(edit store, ["link", "link-alt1"], edits))
+    == "new part link@1 -> link-alt2@1, reused link-alt1@1 -> link-alt2@1"
+  expect store.vault.origins["link-alt2"].from.item == "link"
+}
+
+test "a split that reuses an item doesn't use up a name" {
+  var store = with_longer_rocker()
+  expect rows(save_edits(edit store, ["link", "link-alt1"], ["b at 100.3 > b at 120", longer]))
+    == "reused link@1 -> link-alt1@1, new part link-alt1@1 -> link-alt2@1"
+}
+
+// The lift can't take link-alt1's design, and a holder keeps link-alt1 from taking the link's.
+fn with_both_held() -> Store {
+  var store = with_longer_rocker()
+  _ = saver.save(edit store, """
+    assembly holder
+      use x link-alt1 at 0 0
+      use y plate at 0.3 0
+      mate x.b y.a within 0 diameter 8 to 9
+    """)
+  store
+}
+
+test "two items that swap designs reuse each other, and nothing is written" {
+  var store = with_both_held()
+  before = copy store.vault.latest
+  work = "part link@1\nhole a at 0 0 diameter 8\nhole b at 100.3 0 diameter 8\n"
+    + "part link-alt1@1\nhole a at 0 0 diameter 8\nhole b at 100 0 diameter 8\n"
+  saved = saver.save(edit store, work)
+  expect rows(saved) == "reused link-alt1@1 -> link@1, reused link@1 -> link-alt1@1"
+  expect saved.status is :unchanged and store.vault.latest == before
+}
+
+test "an assembly that reuse leaves as it was gets no revision, and if it's shared reuses itself" {
+  var store = with_both_held()
+  (mine, more) = each(("rocker", ""), ("arm-alt1", ", reused arm-alt1@1 -> arm-alt1@1"))
+  saved = save_edits(edit store, [mine, "link"], ["link link-alt1 at > link link at", longer])
+  expect rows(saved) == "reused link@1 -> link-alt1@1" + more and saved.status is :unchanged
+  expect saved.work_text == saver.check_out(store.vault, [mine])
+}
