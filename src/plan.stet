@@ -81,7 +81,9 @@ fn steps_for(vault: Vault, edits: Edits, listed: [Name]) -> List<Step> {
   own = trial.run(vault, edits, listed)
   if not own.misfits.is_empty() { fail Refusal.misfits(own.misfits) }
 
-  splits = split.find(vault, edits, own)
+  splits =
+    split.find(vault, edits, own, found => { reuse.name_splits(vault, edits, own, found).reused() })
+
   Naming { new_names, reusing } = reuse.name_splits(vault, edits, own, splits)
   var designs = Edits(), outcomes = Map<Name, Outcome>(), reuses = Map<Name, List<Outcome>>()
   for item in own.changed.sorted() {

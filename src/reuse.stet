@@ -8,6 +8,8 @@ import ./vault { Vault }
 // Each split item has a new name. Those in `reusing` take an item that's there without them.
 pub data Naming { new_names: Map<Name, Name> = Map(), reusing: Set<Name> = Set() }
 
+pub fn Naming.reused(self) -> Set<Name> { Set.of(@reusing.map(item => copy @new_names[item])) }
+
 // `own` is the trial of the designer's items.
 pub fn name_splits(vault: Vault, edits: Edits, own: Trial, splits: Splits) -> Naming {
   if splits.is_empty() { return Naming {} }

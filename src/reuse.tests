@@ -157,3 +157,23 @@ test "an assembly that reuse leaves as it was gets no revision, and if it's shar
   expect rows(saved) == "reused link@1 -> link-alt1@1" + more and saved.status is :unchanged
   expect saved.work_text == saver.check_out(store.vault, [mine])
 }
+
+test "a shared assembly doesn't take in a reused item, even by its name" {
+  var store = with_longer_rocker()
+  others = saver.check_out(store.vault, ["glider"])
+  (used, name) = each(("link-alt1", "arm-alt1"), ("wrap", "arm-alt2"))
+  wrap = "assembly wrap\nuse x link-alt1 at 0 0\nexpose x.a as a\nexpose x.b as b"
+  edits: List<Text> = [longer, "link link at > link {used} at", "as pivot > as pivot\n{wrap}"]
+  saved = save_edits(edit store, ["arm"], edits)
+  expect saved.new_names["link"] == "link-alt1" and saved.new_names["arm"] == name
+  expect saved.report.contains("it's shared, and would carry the changed link-alt1 to others")
+  expect saver.check_out(store.vault, ["glider"]) == others
+}
+
+test "a shared assembly may take in an item that isn't being reused, and keep one that is" {
+  var store = with_longer_rocker()
+  expect rows(save_edits(edit store, ["arm"], ["link link at > link link-alt1 at"]))
+    .starts_with("revised arm@1 -> arm@2, updated glider@1 -> glider@2")
+  expect rows(save_edits(edit store, ["arm", "link"], ["arm@2 > arm@2\nnote oiled", longer]))
+    .starts_with("reused link@1 -> link-alt1@1, revised arm@2 -> arm@3")
+}

@@ -19,7 +19,14 @@ pub type Splits = Map<Name, Cause>
 // It tries the edits in everyone else's assemblies, withdraws those that are to blame, and repeats.
 // One round isn't enough: a split assembly leaves its old design behind, which is one more place
 // for the remaining edits to fit, and an edit may have fitted only beside one that's now withdrawn.
-pub fn find(vault: Vault, edits: Edits, own: Trial) -> Splits {
+//
+// `reused_by` returns the items that some splits would reuse.
+pub fn find<E>(
+  vault: Vault,
+  edits: Edits,
+  own: Trial,
+  reused_by: fn(Splits) -> Set<Name> fails E,
+) -> Splits {
   affected = trial.run(vault, edits, vault.latest.keys()).changed
   others = affected.filter(item => not own.offered.has(item))
   used_before = trial.bottom_up(vault, Edits(), others)
@@ -28,14 +35,16 @@ pub fn find(vault: Vault, edits: Edits, own: Trial) -> Splits {
   loop {
     theirs = trial.run(vault, kept, others)
     split_shared_holders(vault, edits, own, theirs.offered, edit splits)
-    blamed = next_to_withdraw(vault, kept, theirs, used_before)
+    var blamed = next_to_withdraw(vault, kept, theirs, used_before)
     if blamed.is_empty() {
       // An item may have been reaching the others only through an edit that's now withdrawn.
-      splits.retain((item, _) => theirs.offered.has(item))
+      var needed = copy splits
+      needed.retain((item, _) => theirs.offered.has(item))
 
       // A lost mate is given in place of any other cause.
-      for item, edit cause in splits { cause = loosening(vault, edits, item) else continue }
-      return splits
+      for item, edit cause in needed { cause = loosening(vault, edits, item) else continue }
+      blamed = taking_in(vault, kept, theirs, used_before, reused_by(needed))
+      if blamed.is_empty() { return needed }
     }
 
     for (item, cause) in blamed {
@@ -61,6 +70,35 @@ fn next_to_withdraw(
   unfit = still_used.filter_map(item => (copy item, try loosening(vault, kept, item)))
     + breaking(drop_in.find_unfit(vault, kept, theirs, used_before))
   if unfit.is_empty() { breaking(culprits.together) } else { unfit }
+}
+
+// A reused item has a name already, so an edit can bring it to the others without going through the
+// item that was split. Returns their assemblies that would have one in a place where they didn't.
+fn taking_in(
+  vault: Vault,
+  kept: Edits,
+  theirs: Trial,
+  used_before: [Name],
+  reused: Set<Name>,
+) -> List<(Name, Cause)> {
+  if reused.is_empty() { return [] }
+
+  // For each item that's reused or has a reused item inside it, the nearest such item.
+  var nearest = Map.of(reused.keys(), item => (copy item, copy item))
+  for item, _ in theirs.offered {
+    held = trial.design_of(vault, kept, item).items().filter_map(used => copy nearest.get(used))
+    if not reused.has(item) { nearest[item] = held.first() else continue }
+  }
+
+  used_before.filter(item => theirs.offered.has(item)).filter_map(item => {
+    saved = try vault.head(item)
+    taken = (try kept.get(item)).members.filter_map((name, member) => {
+      if saved.design.members.get(name)?.item == member.item { return none }
+      copy nearest.get(member.item)
+    })
+
+    (copy item, Cause.holds(try taken.first()))
+  })
 }
 
 fn breaking(culprits: [(Name, PlacedMisfit)]) -> List<(Name, Cause)> {
