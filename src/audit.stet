@@ -20,11 +20,13 @@ fn Saving.design_at(self, item: Name, number: RevisionNumber?) -> read Design? {
 fn Saving.was(self, item: Name) -> read Design? { @design_at(item, @before.get(item)) }
 fn Saving.now(self, item: Name) -> read Design? { @design_at(item, @vault.latest.get(item)) }
 
-type Time = before | after
+// `drawn` is with the designer's edits, before anything is split.
+type Time = before | drawn | after
 
 fn Saving.design(self, time: Time, item: Name) -> read Design? {
   match time {
     :before => @was(item)
+    :drawn => @intended(item)
     :after => @now(item)
   }
 }
@@ -34,8 +36,18 @@ fn Saving.new_name(self, item: Name) -> Name { @new_names.get(item) else item }
 // An item that the save made up, since neither the vault nor the file had it.
 fn Saving.is_split_off(self, item: Name) -> Bool { not @before.has(item) and not @drafts.has(item) }
 
+// Whether it was split, and gave way to an item that the vault had already.
+fn Saving.reuses(self, item: Name) -> Bool {
+  @new_names.get(item) is some(name) and @before.has(name)
+}
+
+spec fn is_reused(saving: Saving, name: Name) -> Bool {
+  any item, new_name in saving.new_names { new_name == name and saving.reuses(item) }
+}
+
 // An assembly that isn't the designer's keeps its design, and has nothing that was split off inside
-// it at any depth. That's said of every set that has all the designer's items, and so of the least.
+// it at any depth. It only has a reused item where it had that item before. That's said of every
+// set that has all the designer's items, and so of the least.
 pub spec fn spares_others(saving: Saving) -> Bool {
   every own: Set<Name> {
     if has_own_items(saving, own) {
@@ -44,14 +56,32 @@ pub spec fn spares_others(saving: Saving) -> Bool {
   }
 }
 
+// The designer's items are those in the file and all that's inside them, under their new names.
+// Reusing an item doesn't make it theirs.
 spec fn has_own_items(saving: Saving, items: Set<Name>) -> Bool {
-  is_closed(saving, :after, items)
-    and every item, _ in saving.drafts { items.has(saving.new_name(item)) }
+  any drawn: Set<Name> {
+    has_drawn_items(saving, drawn)
+      and every item in drawn { saving.reuses(item) or items.has(saving.new_name(item)) }
+  }
+}
+
+spec fn has_drawn_items(saving: Saving, items: Set<Name>) -> Bool {
+  is_closed(saving, :drawn, items) and every item, _ in saving.drafts { items.has(item) }
 }
 
 spec fn is_spared(saving: Saving, item: Name) -> Bool {
-  saving.now(item) == saving.was(item) and every path: List<Name> {
-    if descend(saving, :after, item, path) is some(inner) { not saving.is_split_off(inner) }
+  saving.now(item) == saving.was(item)
+    and gains_nothing_reused(saving, item)
+    and every path: List<Name> {
+      if descend(saving, :after, item, path) is some(inner) { not saving.is_split_off(inner) }
+    }
+}
+
+spec fn gains_nothing_reused(saving: Saving, item: Name) -> Bool {
+  every path: List<Name> {
+    if descend(saving, :after, item, path) is some(inner) and is_reused(saving, inner) {
+      descend(saving, :before, item, path) == inner
+    }
   }
 }
 
@@ -99,6 +129,7 @@ pub fn Saving.leaves_others_alone(self) -> Bool {
   in_others = @inside(:after, others)
   if others.any(item => @now(item) != @was(item)) { return false }
   if in_others.any(item => @is_split_off(item)) { return false }
+  if not @brings_nothing_reused(in_others) { return false }
 
   prove every item in others {
     every path: List<Name> {
@@ -109,6 +140,64 @@ pub fn Saving.leaves_others_alone(self) -> Bool {
   }
 
   true
+}
+
+fn Saving.brings_nothing_reused(self, items: Set<Name>) -> Bool {
+  proved require is_closed(self, :after, items)
+  claim if result {
+    every item in items { gains_nothing_reused(self, item) }
+  }
+
+  arrivals = @inside(:after, items.keys().flat_map(item => @newly_used_by(item)))
+  if @new_names.any((item, name) => @reuses(item) and arrivals.has(name)) { return false }
+
+  prove every item in items {
+    every path: List<Name> { has_arrived_or_was_there(self, arrivals, item, path) }
+  } by {
+    arrives_or_was_there(self, items, arrivals, item, path)
+  }
+
+  true
+}
+
+// Returns the items of the members that are new, or had another item before.
+fn Saving.newly_used_by(self, item: Name) -> List<Name> {
+  design = @now(item) else return []
+  design.members.filter_map((name, member) => {
+    if @was(item)?.members.get(name)?.item == member.item { none } else { copy member.item }
+  })
+}
+
+spec fn has_arrived_or_was_there(
+  saving: Saving,
+  arrivals: Set<Name>,
+  item: Name,
+  path: [Name],
+) -> Bool {
+  inner = descend(saving, :after, item, path) else return true
+  arrivals.has(inner) or descend(saving, :before, item, path) == inner
+}
+
+proof fn arrives_or_was_there(
+  saving: Saving,
+  items: Set<Name>,
+  arrivals: Set<Name>,
+  item: Name,
+  path: [Name],
+) {
+  require is_closed(saving, :after, items), is_closed(saving, :after, arrivals), items.has(item)
+  require every user in items {
+    every used in saving.newly_used_by(user) { arrivals.has(used) }
+  }
+
+  claim has_arrived_or_was_there(saving, arrivals, item, path)
+
+  if path.first() is some(name) and saving.now(item)?.members.get(name) is some(member) {
+    arrives_or_was_there(saving, items, arrivals, member.item, path[1..])
+    if arrivals.has(member.item) {
+      stays_inside(saving, :after, arrivals, member.item, path[1..])
+    }
+  }
 }
 
 pub fn Saving.keeps_shared_mates(self) -> Bool {
@@ -150,8 +239,31 @@ fn Saving.in_others(self, time: Time) -> Set<Name> {
 
 // Returns the items that aren't the designer's.
 fn Saving.others(self) -> List<Name> {
-  own = @inside(:after, @drafts.keys().map(item => @new_name(item)))
-  @vault.latest.keys().filter(item => not own.has(item))
+  claim every own: Set<Name> {
+    if has_own_items(self, own) {
+      every item, _ in @vault.latest { own.has(item) or result.has(item) }
+    }
+  }
+
+  mine = @own()
+  @vault.latest.keys().filter(item => not mine.has(item))
+}
+
+fn Saving.own(self) -> Set<Name> {
+  claim every own: Set<Name> {
+    if has_own_items(self, own) {
+      every item in result { own.has(item) }
+    }
+  }
+
+  drawn = @inside(:drawn, @drafts.keys())
+  prove every bound: Set<Name> {
+    if has_drawn_items(self, bound) {
+      every item in drawn { bound.has(item) }
+    }
+  }
+
+  Set.of(drawn.keys().filter(item => not @reuses(item)).map(item => @new_name(item)))
 }
 
 // Returns `roots` and everything that's inside them at that time, and nothing else.
@@ -233,6 +345,28 @@ fn Saving.saves_as(self, item: Name, name: Name) -> Bool {
     and source.members.all((member, used) => {
       saved.members.get(member) == Member { item: @new_name(used.item), placement: used.placement }
     })
+}
+
+// No name is made up for a design that another item of its family has, once the save is done.
+pub spec fn makes_no_twin(saving: Saving) -> Bool {
+  every name, _ in saving.vault.latest {
+    every other, _ in saving.vault.latest {
+      if saving.is_split_off(name) and saving.vault.founder(other) == saving.vault.founder(name) {
+        other == name or saving.now(other) != saving.now(name)
+      }
+    }
+  }
+}
+
+pub fn Saving.reuses_what_it_can(self) -> Bool {
+  claim result == makes_no_twin(self)
+
+  items = @vault.latest.keys()
+  families = items.group_by(item => @vault.founder(item))
+  items.all(name => {
+    not @is_split_off(name)
+      or families[@vault.founder(name)].all(other => other == name or @now(other) != @now(name))
+  })
 }
 
 // The draft, if it started from the latest design or its item is new, and otherwise that design.

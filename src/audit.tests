@@ -4,6 +4,7 @@ import ./recliners { edited, recliners }
 import ./saver
 import ./sealed
 import ./store { Store }
+import ./vault { Revision }
 
 fn stocked() -> Store {
   var store = Store()
@@ -35,8 +36,11 @@ test "a shared assembly can't carry a split item to someone else" {
   carrier =
     edited(edited(work_on(["arm"]), "link link at", "link link-alt1 at"), "link@1", "link-alt1")
   expect not spares(work_on(["rocker"]), carrier)
-  expect spares(work_on(["rocker", "glider"]), carrier)
   expect spares(carrier, carrier)  // A part that the designer has added isn't a split one.
+
+  split = edited(work_on(["rocker", "glider"]), "b at 100 0", "b at 100.3 0")
+  expect not spares(work_on(["rocker"]), split)
+  expect spares(work_on(["rocker", "glider"]), split)
 }
 
 test "an item that was split has to stay as it was" {
@@ -90,4 +94,56 @@ test "a mate can only be dropped or loosened where nobody else uses it" {
   done = edited(work_on(["rocker", "glider"]), mate, changed)
   expect not judge(stocked(), work_on(["rocker"]), done, saving => saving.keeps_shared_mates())
   expect judge(stocked(), done, done, saving => saving.keeps_shared_mates())
+}
+
+// The link has been split into link-alt1, which no assembly has.
+fn with_longer_link() -> Store {
+  var store = stocked()
+  _ = saver.save(edit store, longer_link("100.3"))
+  store
+}
+
+fn longer_link(x: Str) -> Text { edited(work_on(["link"]), "b at 100 0", "b at {x} 0") }
+
+// Has the audit judge a save of `done` as one of `asked` in which the link has reused `name`.
+fn judge_reuse(asked: Str, done: Str, name: Name, rule: fn(Saving) -> Bool) -> Bool {
+  var store = with_longer_link()
+  _ = saver.save(edit store, edited(longer_link("100.3"), "link@1", "stranger"))
+  before = copy store.vault.latest
+  _ = saver.save(edit store, done)
+  (drafts, new_names) = (work_file.parse(asked), Map<Name, Name>.of_pairs([("link", name)]))
+  rule(Saving { vault: store.vault, before, drafts, new_names })
+}
+
+test "a reused item has to be in the family, and have the design that was drawn" {
+  expect judge_reuse(longer_link("100.3"), "", "link-alt1", saving => saving.keeps_all_work())
+  (x, name) = each(("100.4", "link-alt1"), ("100.3", "stranger"), ("100.3", "missing"))
+  expect not judge_reuse(longer_link(x), "", name, saving => saving.keeps_all_work())
+}
+
+test "a shared assembly can't carry a reused item to someone else" {
+  arm = edited(work_on(["arm"]), "link link at", "link link-alt1 at")
+  expect not judge_reuse(arm, arm, "link-alt1", saving => saving.leaves_others_alone())
+  all = edited(work_on(["rocker", "glider"]), "link link at", "link link-alt1 at")
+  expect judge_reuse(all, all, "link-alt1", saving => saving.leaves_others_alone())
+}
+
+test "reusing someone else's item doesn't make it mine to change" {
+  expect not judge_reuse(longer_link("100.3"), "part link-alt1@1", "link-alt1", saving => {
+    saving.leaves_others_alone()
+  })
+}
+
+test "a name can't be made up for a design that the family has" {
+  var vault = copy with_longer_link().vault
+  before = copy vault.latest
+  (item, is_fair) = each(("link-alt1", false), ("link", false), ("rail", true))
+  vault.add(Revision {
+    ..vault.revisions[Id { item, number: 1 }],
+    id: Id { item: "twin", number: 1 },
+  })
+
+  vault.add_origin("twin", Id { item: "link", number: 1 })
+  (drafts, new_names) = (Drafts(), Map<Name, Name>.of_pairs([("link", "twin")]))
+  expect Saving { vault, before, drafts, new_names }.reuses_what_it_can() == is_fair
 }

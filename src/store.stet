@@ -4,7 +4,7 @@
 //   items/NAME@N   one revision
 import io
 import json { Json }
-import ./audit { Saving, loses_no_work, spares_mates, spares_others }
+import ./audit { Saving, loses_no_work, makes_no_twin, spares_mates, spares_others }
 import ./design { Id, Name }
 import ./journal { Batch }
 import ./plan { Outcome, Step }
@@ -181,7 +181,7 @@ pub fn Store.add_save(edit self, work_digest: Str, drafts: Drafts, steps: [Step]
       new_names: result.new_names(),
     }
 
-    spares_others(done) and spares_mates(done) and loses_no_work(done)
+    spares_others(done) and spares_mates(done) and loses_no_work(done) and makes_no_twin(done)
   }
 
   // The next change lists every revision that was added, which is how a load finds them.
@@ -215,6 +215,7 @@ pub fn Store.add_save(edit self, work_digest: Str, drafts: Drafts, steps: [Step]
   if not saving.leaves_others_alone() { panic("the planner changed someone else's assembly") }
   if not saving.keeps_shared_mates() { panic("the planner dropped or loosened a shared mate") }
   if not saving.keeps_all_work() { panic("the planner undid or dropped someone's edit") }
+  if not saving.reuses_what_it_can() { panic("the planner made an item that its family has") }
   @saves[work_digest] = save
   @log(:saved(save))
   save
