@@ -33,7 +33,7 @@ fn Saving.design(self, time: Time, item: Name) -> read Design? {
 
 fn Saving.new_name(self, item: Name) -> Name { @new_names.get(item) else item }
 
-// An item that the save made up, since neither the vault nor the file had it.
+// An item that the save made, since neither the vault nor the file had it.
 fn Saving.is_split_off(self, item: Name) -> Bool { not @before.has(item) and not @drafts.has(item) }
 
 // Whether it was split, and gave way to an item that the vault had already.
@@ -298,7 +298,8 @@ fn Saving.may_become(self, item: Name, name: Name) -> Bool {
 }
 
 // No design is replaced except by a draft that started from it, and no edit is dropped, apart from
-// members taking their new names. So a reused item has just the design that was drawn.
+// members taking their new names. So a reused item has just the design that was drawn. A heading
+// that asks for a name gets it.
 pub spec fn loses_no_work(saving: Saving) -> Bool {
   (every item, _ in saving.before {
     saving.now(item) == saving.was(item) or is_saved_as(saving, item, item)
@@ -308,6 +309,9 @@ pub spec fn loses_no_work(saving: Saving) -> Bool {
     })
     and (every item, draft in saving.drafts {
       is_saved_as(saving, item, saving.new_name(item)) and not saving.clashes(item, draft)
+    })
+    and (every item, draft in saving.drafts {
+      if draft.asked is some(name) { name != item and saving.new_name(item) == name }
     })
 }
 
@@ -331,6 +335,10 @@ pub fn Saving.keeps_all_work(self) -> Bool {
   @before.all((item, _) => @now(item) == @was(item) or @saves_as(item, item))
     and @new_names.all((item, name) => @may_become(item, name) and @saves_as(item, name))
     and @drafts.all((item, draft) => @saves_as(item, @new_name(item)) and not @clashes(item, draft))
+    and @drafts.all((item, draft) => {
+      name = draft.asked else return true
+      name != item and @new_name(item) == name
+    })
 }
 
 fn Saving.saves_as(self, item: Name, name: Name) -> Bool {
@@ -351,20 +359,26 @@ fn Saving.saves_as(self, item: Name, name: Name) -> Bool {
 pub spec fn makes_no_twin(saving: Saving) -> Bool {
   every name, _ in saving.vault.latest {
     every other, _ in saving.vault.latest {
-      if saving.is_split_off(name) and saving.vault.founder(other) == saving.vault.founder(name) {
+      if is_made_up(saving, name) and saving.vault.founder(other) == saving.vault.founder(name) {
         other == name or saving.now(other) != saving.now(name)
       }
     }
   }
 }
 
+spec fn is_made_up(saving: Saving, name: Name) -> Bool {
+  saving.is_split_off(name) and every _, draft in saving.drafts { draft.asked != name }
+}
+
 pub fn Saving.reuses_what_it_can(self) -> Bool {
   claim result == makes_no_twin(self)
 
   items = @vault.latest.keys()
+  asked = Set.of(@drafts.filter_map((_, draft) => copy draft.asked))
   families = items.group_by(item => @vault.founder(item))
   items.all(name => {
     not @is_split_off(name)
+      or asked.has(name)
       or families[@vault.founder(name)].all(other => other == name or @now(other) != @now(name))
   })
 }
@@ -378,10 +392,13 @@ fn Saving.intended(self, item: Name) -> read Design? {
   @was(item)
 }
 
-// The designer and a colleague have both changed this item, and not in the same way.
+// The designer and a colleague have both changed this item, and not in the same way. Asking for a
+// new name counts as a change.
 fn Saving.clashes(self, item: Name, draft: Draft) -> Bool {
   base = @base_of(item, draft)
-  base != @was(item) and base != draft.design and @was(item) != draft.design
+  base != @was(item)
+    and (base != draft.design or draft.asked is not none)
+    and @was(item) != draft.design
 }
 
 // A heading can't name a revision that this very save has added.

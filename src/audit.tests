@@ -147,3 +147,12 @@ test "a name can't be made up for a design that the family has" {
   (drafts, new_names) = (Drafts(), Map<Name, Name>.of_pairs([("link", "twin")]))
   expect Saving { vault, before, drafts, new_names }.reuses_what_it_can() == is_fair
 }
+
+test "a heading gets the name that it asks for, unless a colleague has changed that design" {
+  work = edited(work_on(["rail"]), "@1", "@1 as R-2")
+  expect keeps(work, work)
+  expect not keeps(work, each("", edited(work, "R-2", "R-3")))
+
+  stale = edited(work_on(["link"]), "@1", "@1 as LK")
+  expect not keeps(stale, edited(longer_link("100.1"), "@1", "@2 as LK"))
+}

@@ -139,6 +139,7 @@ fn explain(refusal: Refusal) -> Text {
     :unknown_base(id) => "{id} isn't in this vault"
     :out_of_date(base, latest) =>
       "{base} has been changed by another save, and is now {latest}: check it out again"
+    :bad_name(item, asked, problem) => "{item} can't be saved as {asked}: {problem.message}"
     :bad_structure(:unknown_item(item)) => "{item} is used, but isn't in the file or the vault"
     :bad_structure(:cycle(items)) => "an assembly contains itself: {items.join(" > ")} > {items[0]}"
     :misfits(misfits) => "your own assemblies don't fit:"

@@ -112,6 +112,19 @@ test "a save that reused an item reads back, and isn't made again" with scenario
   })
 }
 
+test "a file that asks for names is rewritten with them, and isn't saved twice" with scenarios {
+  with_vault(() => {
+    draft("work", "rocker", "rocker@1", "rocker@1 as XL")
+    write_file("work", edited(text_of("work"), "link@1", "link@1 as LK-200"))
+    write_file("twin", text_of("work"))
+    (report, _) = output_of("save v work").cut_text("Saved.")
+    expect text_of("work") == output_of("checkout v XL") and text_of("work").contains("link LK-200")
+    expect output_of("save v twin")
+      == report + "This file was saved before. Nothing more was saved.\n"
+    expect text_of("twin") == text_of("work")
+  })
+}
+
 test "a split for a loosened mate reads back from the vault, with its reason" with scenarios {
   with_vault(() => {
     draft("work", "arm", "within 0.5", "within 0.6")
@@ -171,6 +184,15 @@ test "a refused save says why, and leaves the vault and the file alone" with sce
       ("part a\nhole", "line 2: expected `hole NAME at X Y diameter SIZE`"),
       ("part link", "link@1 exists already: check it out, or choose another name"),
       ("part link@2", "link@2 isn't in this vault"),
+      ("part nut as N-1", "nut can't be saved as N-1: its heading has no revision"),
+      ("part link as LK", "link can't be saved as LK: its heading has no revision"),
+      ("part link@1 as link", "link can't be saved as link: that's its own name"),
+      (
+        "part link@1 as LK\npart rail@1 as LK",
+        "rail can't be saved as LK: that name is asked for twice",
+      ),
+      ("part link@1 as rail", "link can't be saved as rail: that name is taken"),
+      ("part link@1 as nut\npart nut", "link can't be saved as nut: that name is taken"),
       ("assembly a\nuse x nut at 0 0", "nut is used, but isn't in the file or the vault"),
       ("assembly a\nuse x a at 0 0", "an assembly contains itself: a > a"),
       (

@@ -2,7 +2,7 @@
 import json { Json }
 import ./design { Id, Name, RevisionNumber }
 import ./reuse { Naming }
-import ./split { Cause }
+import ./split { Cause, Splits }
 import ./trial { BadStructure, Edits, PlacedMisfit }
 import ./vault { Revision, Vault }
 import ./work_file { Draft, Drafts }
@@ -35,18 +35,47 @@ pub type Refusal =
   | name_taken(latest: Id)
   | unknown_base(Id)
   | out_of_date(base: Id, latest: Id)
+  | bad_name(item: Name, asked: Name, problem: NameProblem)
   | bad_structure(BadStructure)
   | misfits(List<PlacedMisfit>)
 
+// Why a heading can't have the name that it asks for.
+pub table NameProblem | message: Str {
+  no_revision         | "its heading has no revision"
+  own_name            | "that's its own name"
+  asked_twice         | "that name is asked for twice"
+  taken               | "that name is taken"
+  other_design        | "that name is taken, by an item of its family with another design"
+}
+
 pub fn make(vault: Vault, drafts: Drafts) -> List<Step> fails Refusal {
+  asked = asked_splits(vault, drafts)
   var edits = Edits()
   for item, draft in drafts {
-    if is_edit(vault, item, draft) { edits[item] = draft.design }
+    if is_edit(vault, item, draft) or asked.has(item) { edits[item] = draft.design }
   }
 
-  steps_for(vault, edits, drafts.keys()) catch BadStructure(problem) {
+  steps_for(vault, edits, drafts.keys(), asked) catch BadStructure(problem) {
     fail Refusal.bad_structure(problem)
   }
+}
+
+// An item of the family may be asked for. Its design is compared once every member has its name.
+fn asked_splits(vault: Vault, drafts: Drafts) -> Splits fails Refusal {
+  var splits = Splits(), names = Set<Name>()
+  for item, draft in drafts {
+    name = draft.asked else continue
+    if draft.base is none { fail Refusal.bad_name(item, name, :no_revision) }
+    if name == item { fail Refusal.bad_name(item, name, :own_name) }
+    if not names.add(name) { fail Refusal.bad_name(item, name, :asked_twice) }
+    if (vault.latest.has(name) or drafts.has(name)) and vault.founder(name) != vault.founder(item) {
+      fail Refusal.bad_name(item, name, :taken)
+    }
+
+    splits[item] = :asked(name)
+  }
+
+  splits
 }
 
 // Says whether a draft replaces the latest design. Designs are compared and not revision numbers,
@@ -72,17 +101,19 @@ fn is_edit(vault: Vault, item: Name, draft: Draft) -> Bool fails Refusal {
 
   // An untouched draft may lag behind, unless its assembly now uses other items. Then an edit of
   // one of its old members would miss the very assembly that it was made for.
-  if draft.design == base.design and base.design.items() == latest.design.items() { return false }
+  is_untouched = draft.design == base.design and draft.asked is none
+  if is_untouched and base.design.items() == latest.design.items() { return false }
   fail Refusal.out_of_date(base_id, latest.id)
 }
 
 // The designer's own items are those in `listed`, and everything inside them.
-fn steps_for(vault: Vault, edits: Edits, listed: [Name]) -> List<Step> {
+fn steps_for(vault: Vault, edits: Edits, listed: [Name], asked: Splits) -> List<Step> {
   own = trial.run(vault, edits, listed)
   if not own.misfits.is_empty() { fail Refusal.misfits(own.misfits) }
 
-  splits =
-    split.find(vault, edits, own, found => { reuse.name_splits(vault, edits, own, found).reused() })
+  splits = split.find(vault, edits, own, asked, found => {
+    reuse.name_splits(vault, edits, own, found).reused()
+  })
 
   Naming { new_names, reusing } = reuse.name_splits(vault, edits, own, splits)
   var designs = Edits(), outcomes = Map<Name, Outcome>(), reuses = Map<Name, List<Outcome>>()
@@ -104,6 +135,13 @@ fn steps_for(vault: Vault, edits: Edits, listed: [Name]) -> List<Step> {
     }
 
     designs[name] = design
+  }
+
+  for item, _ in asked {
+    name = new_names[item]
+    if trial.design_of(vault, designs, name) != edits[item].renamed(new_names) {
+      fail Refusal.bad_name(item, name, :other_design)
+    }
   }
 
   whole = trial.run(vault, designs, vault.latest.keys() + designs.keys())

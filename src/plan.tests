@@ -9,6 +9,7 @@ fn Step.summary(self) -> Text {
     :split(from, :breaks(assembly, _)) => "{from} breaks {assembly}: {@revision.id}"
     :split(from, :holds(item)) => "{from} holds {item}: {@revision.id}"
     :split(from, :loosens(_)) => "{from} loosens a mate: {@revision.id}"
+    :split(from, :asked(_)) => "{from} as {@revision.id}"
     :reused(from, _) => "{from} reuses {@revision.id}"
   }
 }
@@ -365,4 +366,47 @@ test "a part needn't be a replacement in an assembly that only I use" {
   work = edited(work_on(vault, "arm"), "bracket at 0", "bracket at -5")
   expect save(edit vault, edited(work, "eye at 0", "eye at 5"))
     == "revised arm@2, revised bracket@2, updated frame@3, updated theirs@3"
+}
+
+test "an item that's asked for is new, even if it's unedited or has no other user" {
+  var vault = stocked()
+  expect save(edit vault, edited(work_on(vault, "rocker"), "link@1", "link@1 as LK-200"))
+    == "arm@1 holds link: arm-alt1@1, link@1 as LK-200@1, updated rocker@2"
+  expect save(edit vault, edited(work_on(vault, "lift"), "plate@1", "plate@1 as PL-2"))
+    == "plate@1 as PL-2@1, updated lift@2"
+  expect save(edit vault, edited(work_on(vault, "glider"), "glider@1", "glider@1 as glider-xl"))
+    == "glider@1 as glider-xl@1"
+}
+
+test "asking is the reason that's given, whatever else is wrong" {
+  var vault = stocked()
+  (from, to) = each(("within 0.5", "within 5"), ("link at 0 0", "link at 0 0.4"))
+  expect save(edit vault, edited(edited(work_on(vault, "arm"), from, to), "arm@1", "arm@1 as A-7"))
+    == "arm@1 as A-7@1"
+}
+
+test "the old item counts as someone else's, and only gets the edits that fit it" {
+  var vault = stocked()
+  work = edited(work_on(vault, "lift"), "lift@1", "lift@1 as XL")
+  (from, to, result) = each(
+    ("8.1", "8.2", "lift@1 as XL@1, revised plate@2, updated lift@2"),
+    ("8.1", "8.3", "lift@1 as XL@1, plate@1 breaks lift: plate-alt1@1"),
+  )
+  expect save(edit vault, edited(edited(work, "to 8.2", "to 9"), from, to)) == result
+}
+
+test "a name that's made up avoids those that are asked for" {
+  var vault = stocked()
+  expect save(edit vault, "part link@1\npart rail@1 as link-alt1")
+    == "link@1 breaks arm: link-alt2@1, rail@1 as link-alt1@1"
+}
+
+test "asking counts as an edit when a colleague has changed that design" {
+  var vault = stocked()
+  work = work_on(vault, "arm")
+  theirs = edited(work, "b at 100 0", "b at 100.1 0")
+  _ = save(edit vault, theirs)
+  expect save(edit vault, edited(work, "link@1", "link@1 as LK")) fails Refusal.out_of_date(_, _)
+  expect save(edit vault, edited(work, "arm@1", "arm@1 as A-7")) == "arm@2 as A-7@1"
+  expect save(edit vault, edited(theirs, "link@1", "link@1 as LK")).contains("link@2 as LK@1")
 }

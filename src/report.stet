@@ -27,6 +27,7 @@ fn spread_rows(vault: Vault, item: SavedItem, users: Map<Name, List<Name>>) -> L
         :holds(inner) => "it's shared, and would carry the changed {inner} to others"
         :loosens(mate) =>
           "it's shared, and drops or loosens the mate of {mate.first} and {mate.second}"
+        :asked(_) => "you asked for it"
       }
 
       label: Text = if item.outcome.is_reuse() { "reused" } else { "new {kind}" }

@@ -1,5 +1,5 @@
-// Decides what each split item is saved as. That's an item of its family that has the same design,
-// if there is one, and otherwise a new item.
+// Decides what each split item is saved as. Unless the designer has named it, that's an item of its
+// family that has the same design, if there is one, and otherwise a new item.
 import ./design { Design, Name }
 import ./split { Splits }
 import ./trial { Edits, Trial }
@@ -22,15 +22,25 @@ pub fn name_splits(vault: Vault, edits: Edits, own: Trial, splits: Splits) -> Na
     }
   }
 
-  // Until it's known which splits need a name, each has a draft of one.
-  drafted = made_up_names(vault, edits, splits.keys())
-  var new_names = copy drafted, reusing = Set<Name>()
+  var new_names = Map<Name, Name>(), reusing = Set<Name>()
+  for item, cause in splits {
+    :asked(name) = cause else continue
+    new_names[item] = name
+    if vault.latest.has(name) { reusing.add(item) }
+  }
+
+  // Until it's known which of the other splits need a name, each has a draft of one.
+  taken = Set.of(vault.latest.keys() + edits.keys() + new_names.values())
+  drafted = made_up_names(splits.keys().filter(item => not new_names.has(item)), copy taken)
+  for item, name in drafted { new_names[item] = name }
+
   for level in levels(vault, edits, own) {
-    for item in level.filter(item => not splits.has(item)) {
-      families.add(item, item, trial.design_of(vault, edits, item).renamed(new_names))
+    for item in level.filter(item => not drafted.has(item) and not reusing.has(item)) {
+      design = trial.design_of(vault, edits, item).renamed(new_names)
+      families.add(item, new_names.get(item) else item, design)
     }
 
-    for item in level.filter(item => splits.has(item)) {
+    for item in level.filter(item => drafted.has(item)) {
       design = trial.design_of(vault, edits, item).renamed(new_names)
       if families.first_with(item, design) is some(twin) {
         new_names[item] = twin
@@ -41,7 +51,7 @@ pub fn name_splits(vault: Vault, edits: Edits, own: Trial, splits: Splits) -> Na
     }
   }
 
-  made_up = made_up_names(vault, edits, splits.keys().filter(item => not reusing.has(item)))
+  made_up = made_up_names(drafted.keys().filter(item => not reusing.has(item)), taken)
   for_draft = Map.of_pairs(made_up.map((item, name) => (copy drafted[item], copy name)))
   for _, edit name in new_names { name = for_draft.get(name) else continue }
   Naming { new_names, reusing }
@@ -60,8 +70,8 @@ fn levels(vault: Vault, edits: Edits, own: Trial) -> List<List<Name>> {
   by_depth.keys().sorted().map(depth => copy by_depth[depth])
 }
 
-fn made_up_names(vault: Vault, edits: Edits, items: [Name]) -> Map<Name, Name> {
-  var new_names = Map<Name, Name>(), taken = Set.of(vault.latest.keys() + edits.keys())
+fn made_up_names(items: [Name], take taken: Set<Name>) -> Map<Name, Name> {
+  var new_names = Map<Name, Name>()
   for item in items.sorted() {
     new_names[item] = split.new_name(item, name => taken.has(name))
     taken.add(new_names[item])

@@ -1,4 +1,5 @@
 // Saves edits to the recliners, and reads the reports. A link of 100.3 breaks only the lift.
+import ./plan
 import ./recliners { edited, recliners }
 import ./saver { Saved }
 import ./store { Store }
@@ -176,4 +177,42 @@ test "a shared assembly may take in an item that isn't being reused, and keep on
     .starts_with("revised arm@1 -> arm@2, updated glider@1 -> glider@2")
   expect rows(save_edits(edit store, ["arm", "link"], ["arm@2 > arm@2\nnote oiled", longer]))
     .starts_with("reused link@1 -> link-alt1@1, revised arm@2 -> arm@3")
+}
+
+test "a heading may name an item of the family with the same design, and a free name is new" {
+  var store = with_longer_rocker()
+  expect rows(save_edits(edit store, ["link"], [longer, "@1 > @1 as next"]))
+    == "new part link@1 -> next@1"
+  saved = save_edits(edit store, ["glider"], [longer, "link@1 > link@1 as next"])
+  expect saved.report.contains("link@1 -> next@1\n                you asked for it\n")
+  expect rows(saved)
+    == "reused link@1 -> next@1, new assembly arm@1 -> arm-alt2@1, updated glider@1 -> glider@2"
+}
+
+test "an assembly that's named is compared with its members' new names" {
+  var store = with_longer_rocker()
+  named = "arm@1 > arm@1 as arm-alt1"
+  expect save_edits(edit store, ["glider"], [named]) fails plan.Refusal.bad_name(
+    "arm",
+    "arm-alt1",
+    :other_design,
+  )
+  expect rows(save_edits(edit store, ["glider"], [named, longer]))
+    .contains("reused arm@1 -> arm-alt1@1")
+}
+
+test "an item that's named is compared as it will be once the save is done" {
+  var store = with_longer_rocker()
+  edits: List<Text> = ["link@1 > link@1 as link-alt1", "b at 100.3 > b at 100.4"]
+  both: List<Text> = ["link", "link-alt1"]
+  expect save_edits(edit store, both, edits + [longer]) fails plan.Refusal.bad_name(_, _, _)
+  expect rows(save_edits(edit store, both, edits + ["b at 100 0 > b at 100.4 0"]))
+    .contains("reused link@1 -> link-alt1@2")
+}
+
+test "a split reuses an item that the same save is asked for" {
+  var store = with_longer_rocker()
+  edits: List<Text> = ["b at 100.3 > b at 120", "b at 100 > b at 120", "alt1@1 > alt1@1 as zed"]
+  expect rows(save_edits(edit store, ["link", "link-alt1"], edits))
+    == "new part link-alt1@1 -> zed@1, reused link@1 -> zed@1"
 }

@@ -8,13 +8,14 @@ import ./trial { Edits, PlacedMisfit, Trial }
 import ./vault { Vault }
 
 // An item is split because it would break an assembly, holds another item that others mustn't get,
-// or drops or loosens one of its saved mates.
-pub type Cause = breaks(assembly: Name, misfit: Misfit) | holds(Name) | loosens(Mate)
+// drops or loosens one of its saved mates, or has a heading that asks for another name.
+pub type Cause = breaks(assembly: Name, misfit: Misfit) | holds(Name) | loosens(Mate) | asked(Name)
 pub Cause is Json
 
 pub type Splits = Map<Name, Cause>
 
-// `own` is the trial of the designer's items, which have to fit with all of the edits.
+// `own` is the trial of the designer's items, which have to fit with all of the edits. `asked` has
+// the splits that the designer asked for, whose old items count as someone else's.
 //
 // It tries the edits in everyone else's assemblies, withdraws those that are to blame, and repeats.
 // One round isn't enough: a split assembly leaves its old design behind, which is one more place
@@ -25,14 +26,18 @@ pub fn find<E>(
   vault: Vault,
   edits: Edits,
   own: Trial,
+  asked: Splits,
   reused_by: fn(Splits) -> Set<Name> fails E,
 ) -> Splits {
   affected = trial.run(vault, edits, vault.latest.keys()).changed
-  others = affected.filter(item => not own.offered.has(item))
+  others = affected.filter(item => asked.has(item) or not own.offered.has(item))
   used_before = trial.bottom_up(vault, Edits(), others)
 
-  var splits = Splits(), kept = copy edits
+  var splits = copy asked, kept = copy edits
   loop {
+    withdrawn = with_holders(vault, edits, own, splits)
+    kept.retain((item, _) => not withdrawn.has(item))
+
     theirs = trial.run(vault, kept, others)
     split_shared_holders(vault, edits, own, theirs.offered, edit splits)
     var blamed = next_to_withdraw(vault, kept, theirs, used_before)
@@ -41,8 +46,11 @@ pub fn find<E>(
       var needed = copy splits
       needed.retain((item, _) => theirs.offered.has(item))
 
-      // A lost mate is given in place of any other cause.
-      for item, edit cause in needed { cause = loosening(vault, edits, item) else continue }
+      // A lost mate is given in place of any cause but the designer's asking.
+      for item, edit cause in needed {
+        if not asked.has(item) { cause = loosening(vault, edits, item) else continue }
+      }
+
       blamed = taking_in(vault, kept, theirs, used_before, reused_by(needed))
       if blamed.is_empty() { return needed }
     }
@@ -50,9 +58,6 @@ pub fn find<E>(
     for (item, cause) in blamed {
       if not splits.has(item) { splits[item] = cause }
     }
-
-    withdrawn = with_holders(vault, edits, own, splits)
-    kept.retain((item, _) => not withdrawn.has(item))
   }
 }
 

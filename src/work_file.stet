@@ -5,7 +5,8 @@ import ./geometry {
 }
 
 // An item as the designer wants it. `base` is the revision that was checked out, if it isn't new.
-pub data Draft { base: RevisionNumber?, design: Design }
+// `asked` is the name that its heading asks to save it as.
+pub data Draft { base: RevisionNumber?, design: Design, asked: Name? = none }
 pub type Drafts = Map<Name, Draft>
 
 pub data SyntaxError { line_number: Int, message: Text }
@@ -41,9 +42,15 @@ fn read_line(line: Str, line_number: Int, edit drafts: Drafts, edit headings: Li
   words = line.words().list()
   keyword = words.first() else return
   if keyword is "part" | "assembly" {
-    [_, title] = words else fail expected("{keyword} NAME[@REVISION]")
+    (title, asked): (Str, Name?) = match words {
+      [_, only] => (only, none)
+      [_, first, "as", new_name] => (first, name(new_name))
+      [_, _, "as", ..] => fail expected("{keyword} NAME@REVISION as NAME")
+      else => fail expected("{keyword} NAME[@REVISION]")
+    }
+
     (item, base) = parse_title(title) else fail expected("{keyword} NAME[@REVISION]")
-    add_once(edit drafts, item, Draft { base, design: Design {} })
+    add_once(edit drafts, item, Draft { base, design: Design {}, asked })
     headings.push(Heading { item, is_part: keyword == "part", line_number })
     return
   }
@@ -163,6 +170,7 @@ fn render_draft(item: Name, draft: Draft) -> Text {
   design = draft.design
   var text = if design.is_part() { "part {item}" } else { "assembly {item}" }
   if draft.base is some(base) { text += "@{base}" }
+  if draft.asked is some(asked) { text += " as {asked}" }
   text += "\n"
   for note in design.notes {
     text += if note.is_empty() { "  note\n" } else { "  note {note}\n" }

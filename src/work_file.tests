@@ -20,6 +20,14 @@ test "a file is read, and written back as it was" {
   expect render(drafts) == elbow
 }
 
+test "a heading may ask for a new name" {
+  text = elbow.replace("elbow@2", "elbow@2 as EL-7")
+  expect parse(text)["elbow"].asked == "EL-7" and render(parse(text)) == text
+  expect error_in(each("part a@1 as", "part a@1 as b c"))
+    == "1: expected `part NAME@REVISION as NAME`"
+  expect error_in("part a@1 as b@1").starts_with("1: `b@1` isn't a name")
+}
+
 test "spacing, line ends and a byte-order mark don't matter" {
   expect parse("\u{feff}" + elbow.replace("\n", " \r\n").replace(" at ", "\tat  ")) == parse(elbow)
 }
