@@ -1,5 +1,6 @@
 // Tries saves on random product ranges, against the slow model in flat_range.tests.
 import random { Rng }
+import ./design { Name }
 import ./flat_range {
   has_cycle, joint_fits, Hole, Joint, Range, Shape, Use, contents, fits, hole_names, placed_hole,
   range_in, smallest,
@@ -123,8 +124,14 @@ fn add_item(edit rng: Rng, edit range: Range) -> Text {
 }
 
 // `base` is the whole range at the checkout, `drawn` is that with the designer's edits, and
-// `listed` is what the file has of it.
-data WorkFile { base: Range, drawn: Range, listed: List<Text>, text: Text }
+// `listed` is what the file has of it. `asked` has the names that its headings ask for.
+data WorkFile {
+  base: Range,
+  drawn: Range,
+  listed: List<Text>,
+  text: Text,
+  asked: Map<Text, Text> = Map(),
+}
 
 // A designer checks out up to three items, and edits some of what's in them. They may add an item,
 // and may leave out one that they haven't touched.
@@ -152,6 +159,58 @@ fn random_work(edit rng: Rng, vault: Vault) -> WorkFile {
   work
 }
 
+// Returns an item and all that are joined to it by splits, in the order of their names.
+fn family(vault: Vault, item: Text) -> List<Text> {
+  var found: List<Text> = [item]
+  for _ in 0..vault.origins.size {
+    for name, origin in vault.origins {
+      ends: List<Text> = [name, origin.from.item]
+      if ends.any(end => found.has(end)) {
+        for end in ends { found.push_unique(end) }
+      }
+    }
+  }
+
+  found.sorted()
+}
+
+// Random edits seldom come out alike. So this designer also copies designs from an item's family,
+// with members from their families, and asks for names that are free, in the family or taken.
+fn random_family_work(edit rng: Rng, vault: Vault) -> WorkFile {
+  var work = WorkFile { ..random_work(edit rng, vault), text: "" }
+  for item in work.listed {
+    relatives = family(vault, item)
+    relative = pick(edit rng, relatives)
+    if relatives.size > 1 and rng.chance(0.6) {
+      var swaps = Map<Text, Text>()
+      for used in work.drawn[relative].members() {
+        swaps[used] = pick(edit rng, family(vault, used))
+      }
+
+      work.drawn[item] = work.drawn[relative].renamed(swaps)
+    }
+
+    var title = copy item
+    if work.base.has(item) {
+      title += "@{vault.latest[Name.of(item) else panic("it's saved")]}"
+    }
+
+    if work.base.has(item) and rng.chance(0.12) {
+      work.asked[item] = if relative != item and rng.chance(0.6) {
+        relative
+      } else {
+        "{pick(edit rng, ["a", "p0", "z"])}-alt{rng.between(1, 9)}"
+      }
+
+      title += " as {work.asked[item]}"
+    }
+
+    work.text += work.drawn[item].written(title)
+  }
+
+  work
+}
+
 // Returns the latest range with the designer's edits in it, or none if a colleague is in the way.
 fn WorkFile.merged_into(self, latest: Range) -> Range? {
   var merged = copy latest
@@ -160,27 +219,39 @@ fn WorkFile.merged_into(self, latest: Range) -> Range? {
     if theirs == base {
       merged[item] = mine
     } else if theirs != mine {
-      if base != mine or Set.of(mine.members()) != Set.of(latest[item].members()) { return none }
+      if base != mine or @asked.has(item) { return none }
+      if Set.of(mine.members()) != Set.of(latest[item].members()) { return none }
     }
   }
 
   merged
 }
 
-type Ending = conflict | misfit | unchanged | revised | split
+type Ending = conflict | misfit | unchanged | revised | split | reused
 
 fn check_save(edit store: Store, work: WorkFile) -> Ending {
   was = range_in(store.vault)
   merged = work.merged_into(was)
   saved = saver.save(edit store, work.text) catch Refusal(refusal) {
     expect range_in(store.vault) == was
+    if refusal is :bad_name(item, name, _) {
+      check_bad_name(store.vault, work, merged, item, name)
+      return :conflict
+    }
+
     return check_refusal(refusal, merged, work.listed)
   }
 
   expect merged is not none
   (drawn, now) = (merged else was, range_in(store.vault))
   new_names = new_names_in(saved)
-  check_spread(was, drawn, now, work.listed, new_names)
+  check_spread(was, drawn, now, work, new_names)
+  check_names(store.vault, was, drawn, work, new_names)
+
+  // If the save had been interrupted, running it again would save nothing.
+  revision_count = store.vault.revisions.size
+  expect saver.save(edit store, work.text).work_text == saved.work_text
+  expect store.vault.revisions.size == revision_count
 
   // No colleague's design is undone: it's still there, with at most new names for its members.
   for item, shape in was {
@@ -194,6 +265,7 @@ fn check_save(edit store: Store, work: WorkFile) -> Ending {
     expect draft.base == store.vault.latest[item] and store.vault.head(item)?.design == draft.design
   }
 
+  if new_names.any((_, name) => was.has(name)) { return :reused }
   if now == was { :unchanged } else if new_names.is_empty() { :revised } else { :split }
 }
 
@@ -212,32 +284,75 @@ fn check_refusal(refusal: Refusal, merged: Range?, listed: [Text]) -> Ending {
   :misfit
 }
 
-fn check_spread(was: Range, drawn: Range, now: Range, listed: [Text], new_names: Map<Text, Text>) {
+// A name is only refused if it's the item's own, is asked for twice or is taken, and not by a
+// relative that's sure to have the same design.
+fn check_bad_name(vault: Vault, work: WorkFile, merged: Range?, item: Text, name: Text) {
+  expect work.asked[item] == name
+  if name == item or work.asked.count((_, asked) => asked == name) > 1 { return }
+
+  was = range_in(vault)
+  expect was.has(name) or work.listed.has(name)
+  drawn = merged else return
+  if family(vault, item).has(name) and drawn[item].members().is_empty() {
+    expect drawn[item] != drawn[name] or drawn[item] != was[name]
+  }
+}
+
+// `vault` has the save in it.
+fn check_names(vault: Vault, was: Range, drawn: Range, work: WorkFile, new_names: Map<Text, Text>) {
+  now = range_in(vault)
+  expect work.asked.all((item, name) => new_names.get(item) == name and name != item)
+  expect Set.of(work.asked.values()).size == work.asked.size
+  for item, name in new_names {
+    alike = family(vault, item).filter(relative => now[relative] == now[name])
+    expect alike.has(name) and (was.has(name) or not drawn.has(name))
+    if not work.asked.has(item) { expect name == alike[0] }
+    if was.has(name) { continue }
+
+    // A new item comes from the split that asked for it, or else from the first that needed it.
+    makers = new_names.keys().filter(maker => new_names[maker] == name).sorted()
+    asker = makers.first_where(maker => work.asked.has(maker))
+    expect vault.origins.any(
+      (made, origin) => made == name and origin.from.item == (asker else makers[0])
+    )
+    if asker is none { expect alike == [name] }
+  }
+
+  expect vault.origins.all((made, _) => was.has(made) or new_names.values().has(made))
+}
+
+fn check_spread(was: Range, drawn: Range, now: Range, work: WorkFile, new_names: Map<Text, Text>) {
   // Everything fits, and the designer has got exactly what they drew.
-  own = contents(drawn, listed)
-  for item in own {
+  drew = contents(drawn, work.listed)
+  for item in drew {
     expect now[new_names.get(item) else item] == drawn[item].renamed(new_names)
   }
+
+  // An item that they asked to replace is left as someone else's.
+  own = drew.filter(item => not work.asked.has(item))
 
   // Nothing else is added, and a split takes a name that's free unless it reuses an item.
   expect now.size == drawn.size + Set.of(new_names.values()).count(name => not was.has(name))
 
-  // There's a new item if and only if revising in place would have done harm.
+  // There's a split if and only if one was asked for, or revising in place would have done harm.
   expect is_harmless(was, now, own)
-  expect new_names.is_empty() == is_harmless(was, drawn, own)
+  expect new_names.is_empty() == (work.asked.is_empty() and is_harmless(was, drawn, own))
 
   // Other people's assemblies, and the items that were split, are as they were, and hold nothing
-  // that was split off.
+  // that was split off, nor anything reused that they didn't have.
+  taken = new_names.values()
   for item, shape in was {
     if own.has(item) and not new_names.has(item) { continue }
     expect now[item] == shape and contents(now, [item]).all(inner => drawn.has(inner))
+    had = contents(was, [item])
+    expect contents(now, [item]).all(inner => had.has(inner) or not taken.has(inner))
   }
 
   // Nothing is split unless somebody else still needs the old item.
   needed = contents(now, was.keys().filter(item => not own.has(item)))
   expect new_names.all((item, _) => needed.has(item))
 
-  check_blame(was, drawn, now, own, new_names.keys())
+  check_blame(was, drawn, now, own, new_names)
 }
 
 // Everything fits, and each edit of what others still use is a replacement.
@@ -269,10 +384,11 @@ fn still_used(was: Range, now: Range, own: [Text]) -> List<Text> {
 }
 
 // A harmless edit keeps its number, even beside a breaking one. So others use each item that was
-// split, and it holds a split item, or would bring them one that's no replacement, or its own edit
-// makes the difference to one of their joints. It may take other split edits to do that, but not
-// ones that had to go in any case.
-fn check_blame(was: Range, drawn: Range, now: Range, own: [Text], split: [Text]) {
+// split, and it was asked for, or holds a split item, or would bring them one that's reused or is
+// no replacement, or its own edit makes the difference to one of their joints. It may take other
+// split edits to do that, but not ones that had to go in any case.
+fn check_blame(was: Range, drawn: Range, now: Range, own: [Text], new_names: Map<Text, Text>) {
+  split = new_names.keys()
   others = was.keys().filter(item => not own.has(item))
   edits = was.keys().filter(item => was[item] != drawn[item])
   kept = edits.filter(item => not split.has(item))
@@ -281,7 +397,9 @@ fn check_blame(was: Range, drawn: Range, now: Range, own: [Text], split: [Text])
   culprits = unfit(was, drawn, still_used(was, drawn, own) + still_used(was, now, own))
   for item in split {
     expect contents(was, others).has(item)
+    if not own.has(item) { continue }
     if contents(drawn, drawn[item].members()).any(inner => split.has(inner)) { continue }
+    if takes_in(was, drawn, item, new_names.values()) { continue }
     if contents(drawn, [item]).any(inner => culprits.has(inner)) { continue }
     if (others + split).any(user => with_edits.is_broken_by(item, user, kept)) { continue }
 
@@ -294,6 +412,16 @@ fn check_blame(was: Range, drawn: Range, now: Range, own: [Text], split: [Text])
       (others + split).any(user => with_edits.is_broken_by(item, user, kept + more))
     })
   }
+}
+
+// Whether the edits inside `item` put one of `reused` in a place that didn't have it.
+fn takes_in(was: Range, drawn: Range, item: Text, reused: [Text]) -> Bool {
+  contents(drawn, [item]).any(user => {
+    (had, has) = (was.get(user)?.members() else [], drawn[user].members())
+    any at in 0..has.size {
+      had.get(at) != has[at] and contents(drawn, [has[at]]).any(inner => reused.has(inner))
+    }
+  })
 }
 
 // The ranges that lie between `was` and `drawn`, in which only some of the edits are made.
@@ -335,14 +463,19 @@ fn store_of(range: Range) -> Store {
 
 // Each designer keeps a work file until it's their turn to save, and then checks out another. So
 // with several designers, most files are older than somebody's save.
-fn check_history(seed: u64, designers: Size) -> List<Ending> {
+fn check_history(
+  seed: u64,
+  designers: Size,
+  turns: Size = 8,
+  draw: fn(edit Rng, Vault) -> WorkFile = random_work,
+) -> List<Ending> {
   var rng = random.new(seed), store = store_of(random_range(edit rng))
-  var desks = List.filled_by(designers, _ => random_work(edit rng, store.vault))
-  List.filled_by(8, turn => {
+  var desks = List.filled_by(designers, _ => draw(edit rng, store.vault))
+  List.filled_by(turns, turn => {
     edit work = desks[rng.below(designers)]
     work.text += "\n".repeat(turn)  // This stops it from passing for a file that was saved before.
     ending = check_save(edit store, work)
-    work = random_work(edit rng, store.vault)
+    work = draw(edit rng, store.vault)
     ending
   })
 }
@@ -351,6 +484,10 @@ test "random saves keep the rules" (seed: u64) { _ = check_history(seed, designe
 
 test "random saves from older checkouts keep the rules" (seed: u64) {
   _ = check_history(seed, designers: each(2, 3))
+}
+
+test "random saves that ask for names and copy designs keep the rules" (seed: u64) {
+  _ = check_history(seed, designers: each(1, 2), turns: 16, draw: random_family_work)
 }
 
 // Saves a file that was saved before, but that a fresh checkout and the same edits would give too.
@@ -411,6 +548,18 @@ test "random saves end in each way often" {
 test "random saves from older checkouts end in each way often" {
   set_time_limit(120s)
   endings = endings_with(designers: 2)
+  expect [Ending.conflict, :misfit, :unchanged, :revised, :split].all(
+    ending => endings.count(seen => seen == ending) >= 100
+  )
+}
+
+test "random saves that ask for names and copy designs end in each way often" {
+  set_time_limit(120s)
+  endings = List
+    .filled_by(200, seed => {
+      check_history(u64(seed), designers: 1, turns: 16, draw: random_family_work)
+    })
+    .flat_map(ends => copy ends)
   expect Ending.all.all(ending => endings.count(seen => seen == ending) >= 100)
 }
 

@@ -216,3 +216,17 @@ test "a split reuses an item that the same save is asked for" {
   expect rows(save_edits(edit store, ["link", "link-alt1"], edits))
     == "new part link-alt1@1 -> zed@1, reused link@1 -> zed@1"
 }
+
+test "a save that gave a reused item to an assembly that its file left out isn't made twice" {
+  var store = with_both_held()
+  _ = saver.save(edit store, "assembly wrap\nuse x link at 0 0")
+  work = edited(saver.check_out(store.vault, ["link"]), "100 0", "100.3 0")
+    + "part link-alt1@1\nassembly rail@1\nuse x wrap at 0 0\n"
+  saved = saver.save(edit store, work)
+  expect rows(saved).contains("updated wrap@1 -> wrap@2")
+
+  before = copy store.vault.latest
+  again = saver.save(edit store, work)
+  expect again.status is :saved_before and again.work_text == saved.work_text
+  expect store.vault.latest == before
+}

@@ -72,6 +72,9 @@ fn is_rerun(vault: Vault, drafts: Drafts, earlier: Save) -> Bool {
     split_before.add(from)
   }
 
+  // It changed an assembly that the file leaves out, so the file no longer means what it did.
+  if earlier.items.any(item => item.outcome is :updated) { return true }
+
   steps = plan.make(vault, drafts)
   steps.size == split_before.size
     and steps.all(step => step.outcome.split_from() is some(from) and split_before.has(from))
