@@ -403,6 +403,12 @@ fn check_blame(was: Range, drawn: Range, now: Range, own: [Text], new_names: Map
     if contents(drawn, [item]).any(inner => culprits.has(inner)) { continue }
     if (others + split).any(user => with_edits.is_broken_by(item, user, kept)) { continue }
 
+    // The others may only have kept this item because of another split.
+    var revised = copy now
+    revised[item] = drawn[item]
+    brought = unfit(was, revised, still_used(was, revised, own))
+    if contents(drawn, [item]).any(inner => brought.has(inner)) { continue }
+
     doubtful = split.filter(other => {
       not barred.has(other)
         and not others.any(user => with_edits.is_always_broken_by(other, user, edits))
@@ -488,6 +494,10 @@ test "random saves from older checkouts keep the rules" (seed: u64) {
 
 test "random saves that ask for names and copy designs keep the rules" (seed: u64) {
   _ = check_history(seed, designers: each(1, 2), turns: 16, draw: random_family_work)
+}
+
+test "histories that once failed keep the rules" {
+  _ = check_history(each(82_812, 272_838), designers: 1, turns: 16, draw: random_family_work)
 }
 
 // Saves a file that was saved before, but that a fresh checkout and the same edits would give too.
