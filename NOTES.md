@@ -31,8 +31,8 @@
 - Releases aren't places where a part is used. An edit is compared with the latest revision of each
   assembly.
 - A shared subassembly never takes in a part that the same save split off or reused, even if it would
-  fit. It may keep one where it had it already. To roll the part out, edit the shared one to use it in
-  a later save.
+  fit. It may keep one where it had it already. Otherwise it's split, even if that leads to another
+  item being reused instead. To roll the part out, edit the shared one to use it in a later save.
 - A subassembly isn't shared in the save that first gives it to others, since they have no old one to
   keep. So you may loosen your own subassembly and put it into a shared one at once.
 - Parts are flat: a hole has an x, a y and a diameter.

@@ -389,6 +389,9 @@ fn still_used(was: Range, now: Range, own: [Text]) -> List<Text> {
 // split edits to do that, but not ones that had to go in any case.
 fn check_blame(was: Range, drawn: Range, now: Range, own: [Text], new_names: Map<Text, Text>) {
   split = new_names.keys()
+
+  // Keeping one of these from the others may take a split that leads to reusing another.
+  reusable = was.keys().filter(item => new_names.any((_, name) => now[name] == now[item]))
   others = was.keys().filter(item => not own.has(item))
   edits = was.keys().filter(item => was[item] != drawn[item])
   kept = edits.filter(item => not split.has(item))
@@ -399,7 +402,7 @@ fn check_blame(was: Range, drawn: Range, now: Range, own: [Text], new_names: Map
     expect contents(was, others).has(item)
     if not own.has(item) { continue }
     if contents(drawn, drawn[item].members()).any(inner => split.has(inner)) { continue }
-    if takes_in(was, drawn, item, new_names.values()) { continue }
+    if takes_in(was, drawn, item, reusable) { continue }
     if contents(drawn, [item]).any(inner => culprits.has(inner)) { continue }
     if (others + split).any(user => with_edits.is_broken_by(item, user, kept)) { continue }
 
@@ -497,7 +500,12 @@ test "random saves that ask for names and copy designs keep the rules" (seed: u6
 }
 
 test "histories that once failed keep the rules" {
-  _ = check_history(each(82_812, 272_838), designers: 1, turns: 16, draw: random_family_work)
+  _ = check_history(
+    each(82_812, 272_838, 523_524),
+    designers: 1,
+    turns: 16,
+    draw: random_family_work,
+  )
 }
 
 // Saves a file that was saved before, but that a fresh checkout and the same edits would give too.
