@@ -462,3 +462,208 @@ fn hold_vault(_name: Str) -> u8 {
   _ = tasks.sleep(1s)
   0
 }
+
+// The range in README.md's example, with a third user of the arm.
+const four_mechanisms = """
+  assembly arm
+    note the scissor arm, which the rocker and the glider share
+    use link link at 0 0
+    use bracket bracket at 100 0 turn 90
+    mate link.tip bracket.rivet within 0.5 diameter 8 to 8.5
+    expose link.pivot as pivot
+
+  assembly rocker
+    use arm arm at 40 0 turn 30
+    use base rail at 0 0
+    mate arm.pivot base.front within 0.5 diameter 8 to 8.5
+
+  assembly glider
+    use left arm at 40 0 turn 15
+    use right arm at 40 0 turn -15 flipped
+    use base rail at 0 0
+    mate left.pivot base.front within 0.3 diameter 8 to 8.5
+    mate right.pivot base.front within 0.3 diameter 8 to 8.5
+
+  assembly swivel
+    use arm arm at 40 0 turn 45
+    use base post at 0 0
+    mate arm.pivot base.front within 0.5 diameter 8 to 8.5
+
+  assembly lift
+    use link link at 140 0 turn 180
+    use base rail at 0 0
+    mate link.tip base.front within 0.2 diameter 8 to 8.2
+
+  part link
+    note 3 mm steel
+    hole pivot at 0 0 diameter 8
+    hole tip at 100 0 diameter 8
+
+  part bracket
+    hole rivet at 0 0 diameter 8.1
+
+  part rail
+    hole front at 40 0 diameter 8.2
+
+  part post
+    hole front at 40 0 diameter 8.3
+
+  """
+
+// Checks an item out of the vault v into the file work, and replaces each first text with its
+// second.
+fn redraw(item: Str, edits: [(Text, Text)]) {
+  var text = output_of("checkout v {item}")
+  for (from, to) in edits { text = edited(text, from, to) }
+  write_file("work", text)
+}
+
+test "one designer names a longer link, and the next one reuses it" with scenarios {
+  scenarios.run(main, autostart: false, files: [("range", four_mechanisms)], () => {
+    expect output_of("init v") == "" and output_of("save v range").ends_with("\nSaved.\n")
+
+    redraw("rocker", [("link@1", "link@1 as LK-300"), ("steel", "aluminium")])
+    expect output_of("preview v work") == """
+      Spread
+        new part      link@1 -> LK-300@1
+                      you asked for it
+                      link stays in arm, lift
+        new assembly  arm@1 -> arm-alt1@1
+                      it's shared, and would carry the changed link to others
+                      arm stays in glider, swivel
+        updated       rocker@1 -> rocker@2
+
+      Parts list of arm-alt1@1
+        +  1  LK-300@1
+           1  bracket@1
+        -  1  link@1
+
+      Parts list of rocker@2
+        -  1  arm@1
+        +  1  arm-alt1@1
+           1  rail@1
+
+      This is a preview. Nothing was saved.
+
+      """
+
+    redraw("rocker", [("link@1", "link@1 as LK-200"), ("tip at 100 ", "tip at 100.3 ")])
+    expect output_of("save v work") == """
+      Spread
+        new part      link@1 -> LK-200@1
+                      you asked for it
+                      link stays in arm, lift
+        new assembly  arm@1 -> arm-alt1@1
+                      it's shared, and would carry the changed link to others
+                      arm stays in glider, swivel
+        updated       rocker@1 -> rocker@2
+
+      Parts list of arm-alt1@1
+        +  1  LK-200@1
+           1  bracket@1
+        -  1  link@1
+
+      Parts list of rocker@2
+        -  1  arm@1
+        +  1  arm-alt1@1
+           1  rail@1
+
+      Saved.
+
+      """
+
+    redraw("glider", [("tip at 100 ", "tip at 100.3 ")])
+    expect output_of("save v work") == """
+      Spread
+        reused   link@1 -> LK-200@1
+                 it would break lift: link.tip and base.front are 0.3 mm apart, and may be 0.2
+                 link stays in arm, lift
+        reused   arm@1 -> arm-alt1@1
+                 it's shared, and would carry the changed link to others
+                 arm stays in swivel
+        updated  glider@1 -> glider@2
+
+      Parts list of glider@2
+        -  2  arm@1
+        +  2  arm-alt1@1
+           1  rail@1
+
+      Saved.
+
+      """
+
+    redraw("swivel", [
+      ("swivel@1", "swivel@1 as swivel-xl"),
+      ("arm at 40", "arm at 60"),
+      ("front at 40", "front at 60"),
+    ])
+    expect output_of("preview v work") == """
+      Spread
+        new part      post@1 -> post-alt1@1
+                      it would break swivel: arm.pivot and base.front are 20 mm apart, and may be 0.5
+                      post stays in swivel
+        new assembly  swivel@1 -> swivel-xl@1
+                      you asked for it
+
+      Parts list of swivel-xl@1
+           1  arm@1
+        -  1  post@1
+        +  1  post-alt1@1
+
+      This is a preview. Nothing was saved.
+
+      """
+
+    redraw("swivel", [("link@1", "link@1 as LK-200"), ("tip at 100 ", "tip at 100.4 ")])
+    expect run_command("save v work") == error(
+      1,
+      "link can't be saved as LK-200: that name is taken, by an item of its family with another design",
+    )
+    expect output_of("list v") == """
+      Items
+        LK-200@1    part      in arm-alt1
+        arm@1       assembly  in swivel
+        arm-alt1@1  assembly  in glider, rocker
+        bracket@1   part      in arm, arm-alt1
+        glider@2    assembly
+        lift@1      assembly
+        link@1      part      in arm, lift
+        post@1      part      in swivel
+        rail@1      part      in glider, lift, rocker
+        rocker@2    assembly
+        swivel@1    assembly
+
+      Origins
+        LK-200    from link@1
+        arm-alt1  from arm@1
+
+      """
+  })
+}
+
+// The rocker and the glider are each about to get the same longer link.
+fn draft_twins(heading: Str) {
+  for item in ["rocker", "glider"] {
+    draft(item, item, "b at 100 0", "b at 100.3 0")
+    write_file(item, edited(text_of(item), "link@1", heading))
+  }
+}
+
+test "two designers who make the same part at the same time get one item" with scenarios {
+  set_time_limit(300s)
+  with_vault(() => {
+    draft_twins(each("link@1", "link@1 as LK-200"))
+    check_concurrent("save v rocker", "save v glider", reads: state)
+  })
+}
+
+test "whatever fails, a save that names one item and reuses another happens once or not at all"
+    with scenarios {
+  set_time_limit(300s)
+  with_vault(() => {
+    draft_twins("link@1")
+    _ = output_of("save v rocker")
+    write_file("glider", edited(text_of("glider"), "glider@1", "glider@1 as XL"))
+    check_all_or_nothing("save v glider", reads: state)
+  })
+}
