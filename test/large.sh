@@ -34,6 +34,16 @@ test "$(grep -c '^  new assembly' out)" = 10000
 "$PROGRAM" parts vault theirs | grep -q ' link@2 '
 "$PROGRAM" parts vault mine | grep -q ' link-alt1@1 '
 
+# Another mechanism gets the same link, and so reuses the whole chain. Then it asks for its own.
+printf 'assembly yours\nuse x n10000 at 0 0\n' > work
+"$PROGRAM" save vault work > out
+move_tip yours 100.1 120
+test "$(grep -c '^  reused' out)" = 10001
+"$PROGRAM" checkout vault yours | sed -E 's/^(part|assembly) (.*)@.*/& as own-\2/' > work
+"$PROGRAM" save vault work > out
+test "$(grep -c 'you asked for it' out)" = 10002
+test "$("$PROGRAM" list vault | grep -c '  from ')" = 20003
+
 # Every assembly of a shared chain is edited along with its link, and each is a replacement.
 "$PROGRAM" checkout vault n10000 > work
 sed -i -e 's/tip at 100.1 /tip at 100.2 /' -e '/^assembly/a note painted' work
