@@ -1,5 +1,5 @@
 // Checks a save against the rules before it's written. It shares no unproved code with the planner,
-// and only takes its word for which item stands in for which old one.
+// apart from the vault's families, and only takes its word for which item stands in for which.
 import graph
 import ./design { Design, Id, Member, Name, RevisionNumber, keeps_mates }
 import ./vault { Vault }
@@ -358,29 +358,45 @@ fn Saving.saves_as(self, item: Name, name: Name) -> Bool {
 // No name is made up for a design that another item of its family has, once the save is done.
 pub spec fn makes_no_twin(saving: Saving) -> Bool {
   every name, _ in saving.vault.latest {
-    every other, _ in saving.vault.latest {
-      if is_made_up(saving, name) and saving.vault.founder(other) == saving.vault.founder(name) {
-        other == name or saving.now(other) != saving.now(name)
-      }
+    if saving.is_made_up(name) { has_no_twin(saving, name) }
+  }
+}
+
+spec fn has_no_twin(saving: Saving, name: Name) -> Bool {
+  every other, _ in saving.vault.latest {
+    if other != name and saving.vault.founder(other) == saving.vault.founder(name) {
+      saving.now(other) != saving.now(name)
     }
   }
 }
 
-spec fn is_made_up(saving: Saving, name: Name) -> Bool {
-  saving.is_split_off(name) and every _, draft in saving.drafts { draft.asked != name }
+// Whether the save made this item, without the heading of its origin asking for that name.
+fn Saving.is_made_up(self, name: Name) -> Bool {
+  if not @is_split_off(name) { return false }
+  origin = @vault.origins.get(name) else return true
+  @drafts.get(origin.from.item)?.asked != name
 }
 
 pub fn Saving.reuses_what_it_can(self) -> Bool {
   claim result == makes_no_twin(self)
 
   items = @vault.latest.keys()
-  asked = Set.of(@drafts.filter_map((_, draft) => copy draft.asked))
   families = items.group_by(item => @vault.founder(item))
-  items.all(name => {
-    not @is_split_off(name)
-      or asked.has(name)
-      or families[@vault.founder(name)].all(other => other == name or @now(other) != @now(name))
-  })
+  items.all(name => not @is_made_up(name) or @stands_out(name, families[@vault.founder(name)]))
+}
+
+fn Saving.stands_out(self, name: Name, family: [Name]) -> Bool {
+  proved require every other in family {
+    @vault.latest.has(other) and @vault.founder(other) == @vault.founder(name)
+  }
+
+  proved require every other, _ in @vault.latest {
+    if @vault.founder(other) == @vault.founder(name) { family.has(other) }
+  }
+
+  claim result == has_no_twin(self, name)
+
+  family.all(other => other == name or @now(other) != @now(name))
 }
 
 // The draft, if it started from the latest design or its item is new, and otherwise that design.
