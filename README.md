@@ -9,6 +9,10 @@ the *vault*, after comparing hole positions and sizes with every place where eac
 - What others use only keeps its number if it's a drop-in replacement. It has to fit their
   assemblies as those were saved, and can't drop or loosen a mate. To make such a change for
   everyone, check out all of their mechanisms together.
+- You can ask for a new item, and choose its number: `part link@1 as LK-200`. The old one keeps its
+  design, and counts as someone else's, so `assembly rocker@1 as rocker-xl` starts a new mechanism.
+- Items that were split from one another are a *family*. If yours has the design already, that item
+  is **reused**, and no new one is made unless you ask for a free name.
 - An edit that doesn't fit your own assemblies, which are those in your file and everything inside
   them, is refused.
 
@@ -46,24 +50,27 @@ The preview and the save both print the spread, and then each parts list that ch
 
 A save rewrites your file with its new names and revisions, so you can go on editing it. That has to
 be a regular file or a link to one, though `preview` also reads a pipe.
-`linksave list vault` shows what's used where. After a crash, the next command that writes finishes
-the save from the journal, and `linksave recover vault` does just that. To share a vault, make its
-folder setgid for your group, and work with umask 002.
+`linksave list vault` shows what's used where, and what each new item was split from. After a crash,
+the next command that writes finishes the save from the journal, and `linksave recover vault` does
+just that. To share a vault, make its folder setgid for your group, and work with umask 002. Upgrade
+everyone together, since an earlier build can't read a vault once it has recorded `as` or a reuse.
 
 The exit code is 1 if the request was refused, and 2 for a bad command line or a file or vault that
 can't be used. It's 3 if a write failed and the change may have been saved: run the command again.
 
 ## The work file
 
-    part NAME[@REVISION]
+    part NAME[@REVISION [as NAME]]
       hole NAME at X Y diameter SIZE
 
-    assembly NAME[@REVISION]
+    assembly NAME[@REVISION [as NAME]]
       use MEMBER ITEM at X Y [turn DEGREES] [flipped]
       mate MEMBER.HOLE MEMBER.HOLE within DISTANCE diameter SIZE to SIZE
       expose MEMBER.HOLE as NAME
 
 `@REVISION` is the revision that you started from, so leave it alone, and leave it off a new item.
+`as` takes a free name, or that of an item in the family with the same design. Leave the old name in
+your `use` lines, and the save rewrites them.
 Either kind may have `note TEXT` lines, which are saved with it. Lengths are in millimeters, with up
 to three decimals. A member is flipped over its x axis, turned counterclockwise, and then moved. Two
 holes mate if their centers are within the distance and both diameters are in the range. `expose`
@@ -89,6 +96,7 @@ lets the assembly's own users mate a member's hole.
 - Your file is only rewritten once the vault is up to date and the output has been written. What that
   output says is only tested.
 - A design in your file only counts as an edit if the one that you started from is still the latest.
+  A heading with `as` is left to the checks below.
 - A preview writes no file.
 
 **Checked on every save and every load**
@@ -103,17 +111,21 @@ lets the assembly's own users mate a member's hole.
 **Checked on every save**
 
 It's proved that nothing is saved without passing these checks. Only a bug could fail the first
-three, and then the program stops before it writes the save. That fair saves pass is only tested. So
-are the helpers in src/audit.stet that the checks share with their claims, such as which design a
-draft started from.
-- An assembly that isn't yours keeps its design, and has no part that this save split off inside it,
-  at any depth.
+five, and then the program stops before it writes the save. That fair saves pass is only tested. So
+are the helpers that the checks share with their claims, such as which design a draft started from,
+and which items are one family.
+- An item that isn't yours keeps its design, and has no part that this save split off inside it, at
+  any depth. It only has a reused item where it had that item before. The item that a split leaves
+  behind isn't yours, and nor does reusing an item make it yours.
 - An assembly that's inside someone else's, both before the save and after it, keeps each of its
   mates, at least as tight. It's proved that such a mate accepts no holes that the old one refused.
 - A design is only replaced by one in your file that started from it, apart from members taking
   their new names. Each of your edits is saved as you drew it, and none clashes with a colleague's.
   That's also checked before you're told that there's nothing to save, but not for a file that was
   saved before. Reading your file, and what it's rewritten to, are only tested.
+- A reused item is in the split item's family, and has the design that you drew. A heading with `as`
+  gets the name that it asks for. These too are checked when there's nothing to save.
+- A name that the save makes up is for a design that no other item of its family has.
 - No file that's about to be written exists already, except the head. A release checks this too.
 
 **Only tested**
@@ -122,6 +134,8 @@ draft started from.
   number, and which saves from an old checkout are refused. There are examples, and a slow model on
   random product ranges, with quarter turns, flips, diameters, removed holes, added items and up to
   three designers.
+- Which of several items is reused, which names `as` refuses, and the origins that `list` shows. The
+  slow model also asks for names and copies designs within a family, and runs each save twice.
 - Which files count as saved before, and the refusal of names that a disk can't tell apart.
 - That a save happens whole or not at all, and that a release reads back from disk: with simulated
   kills, power cuts and disk faults at each file operation, and with real kills.
