@@ -1,12 +1,13 @@
 # Notes
 
 ## Open questions
-- **May a save roll an item out to others, and also reuse it?** Say that you edit the shared arm to
-  use LK-200 by name, and your link is reused as LK-200 in the same save. Here rule 9 wins, so the arm
-  is split, and the roll-out takes a save of its own. The alternative is to revise the arm, since you
-  named the item yourself.
-- **May two headings reuse one item with `as`?** Here they're refused, as a name that's asked for
-  twice. The alternative is to count that as part of the exception for reuse.
+- **Should a release outlive its mechanism's removal?** Here it does, as rule 1 demands: a released
+  item may be removed, `list` keeps its row under Releases, and `release:LABEL` still works. The
+  alternative is to refuse to remove anything that's in a release.
+- **What if an old copy of a saved file is saved again, after an item that it made was removed?**
+  If its headings are out of date, it still counts as saved before, like an edit that was reverted.
+  So the earlier report, which names that item, is printed, and the file goes back to the item that
+  was split. The alternative is to refuse it, or to make the item again under a new name.
 
 ## What must always hold
 1. A released mechanism always resolves to exactly the part revisions it was released with.
@@ -23,6 +24,8 @@
 9. My save never puts an item that it splits off or reuses into someone else's mechanism.
 10. A save never makes up a name for a design that its family already has.
 11. A reused item has exactly the design that I drew.
+12. A removed item never comes back under Items, or into an assembly that I save.
+13. Removing an item changes no other item's design or revision number.
 
 ## Other rules
 - Whatever your file uses is yours: "your own" items are those in the work file, and everything
@@ -32,7 +35,8 @@
   assembly.
 - A shared subassembly never takes in a part that the same save split off or reused, even if it would
   fit. It may keep one where it had it already. Otherwise it's split, even if that leads to another
-  item being reused instead. To roll the part out, edit the shared one to use it in a later save.
+  item being reused instead, and even if you edited it to use that part by name. To roll the part
+  out, edit the shared one to use it in a later save.
 - A subassembly isn't shared in the save that first gives it to others, since they have no old one to
   keep. So you may loosen your own subassembly and put it into a shared one at once.
 - Parts are flat: a hole has an x, a y and a diameter.
@@ -54,14 +58,16 @@
 - Removing a hole that an assembly mates or exposes breaks it. A hole that nothing mates may move
   freely.
 - Unless you name it with `as`, a new part is named NAME-alt1, NAME-alt2 and so on, avoiding the names
-  that you ask for. It starts at revision 1. Nothing is deleted.
+  that you ask for. It starts at revision 1. A removed item's name is never given out again.
 - A heading with `as` is always split, and its reason is `you asked for it`, in place of any other.
   The old item keeps its design, and counts as someone else's even if nothing uses it.
 - `as` is refused if the heading has no revision, or the name is the item's own, is asked for twice,
   or is taken in the vault or the file. But it reuses another item of the family that has the same
-  design. With a free name it always makes a new item.
+  design. With a free name it always makes a new item. Two headings can't ask for one name, even to
+  reuse that item.
 - An item's family is itself and all that are joined to it by splits, in either direction and at any
-  remove, whichever build made them. Names don't decide it.
+  remove, whichever build made them. Names don't decide it. A removed item leaves its family, and
+  the rest stay joined. So it's never reused, and its design may be made again under a new name.
 - A split reuses the first item of its family, in `list`'s order, that will have the same design once
   the save is done. That may be one that the save revises or makes, or even the split item itself.
 - Designs are the same if saving one over the other would be no edit, once members have their new
@@ -78,20 +84,28 @@
   since been reverted. The earlier report is printed. But if all of its headings still name the
   latest revisions, it's judged afresh, and is only passed over if it would split the same items
   again, and the items that it made or reused haven't changed. If that save updated an assembly that
-  the file leaves out, it's enough that those items haven't changed.
+  the file leaves out, it's enough that those items haven't changed. Being removed counts as a change.
 - Every save brings the work file up to the latest revisions, even if there's nothing to save. If
   the file is edited during the save, or the report can't be printed, the file is left alone, and
   the exit code is 3.
 - A save refuses a pipe, a socket or a device with exit code 2, before it opens the vault. It also
   refuses /dev/stdin and /dev/fd/N when they lead to a regular file, since it can't rewrite those.
 - To go back to an old design, check it out, and change its heading to the latest revision.
+- An item can only be removed if no assembly's latest revision uses it. Old revisions, releases and
+  removed assemblies don't count. Removing it again changes nothing.
+- A removed item isn't a place where its members are used, so it holds back no edit and isn't updated.
+- `checkout`, `parts` and `release` refuse a removed item's name, with any revision. A file is refused
+  if it has that name in a heading, even after `as`, or as the item of a `use`. That comes before any
+  other refusal but a syntax error, and holds even for a file that was saved before.
+- No revision is ever deleted, so `recover` counts a removed item's too. A release or an old revision
+  that has one inside it can still be listed, checked out and released.
 - A label is unique in its vault and never moves. Any revision can be released.
 - A save's parts lists show direct members. `parts` gives totals at every depth.
 - Names are case-sensitive, and are up to 200 of A-Z, a-z, 0-9, _ and -, with no - in front. Lengths
   are up to a kilometer, and turns up to 360 degrees either way. A turned hole is rounded to a
   micrometer at each level.
 - If the vault's disk ignores case, a new item is refused if its name differs from another's only
-  in case.
+  in case, even a removed one's.
 - Every command checks the whole history, which takes about 0.6 s for each 100,000 revisions.
 - One missing or damaged file stops every command on that vault, and is named. Restore it from a
   backup. Links inside a vault aren't followed.
