@@ -57,6 +57,7 @@ claim never uses store.write except [store.update]
 claim never uses Vault.add except [store.Store.add_save, store.load]
 claim never uses Vault.add_origin except [store.Store.add_save, store.load]
 claim never uses Vault.release except [store.Store.add_release, store.load]
+claim never uses Vault.remove except [store.Store.add_removal, store.load]
 
 fn run(command: Command) {
   match command {

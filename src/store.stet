@@ -20,7 +20,7 @@ Head is Json { is_saved = true }
 data Change { number: Size, event: Event }
 Change is Json { is_saved = true }
 
-type Event = saved(Save) | released(Release)
+type Event = saved(Save) | released(Release) | removed(Name)
 
 data Release is Json { label: Name, id: Id }
 
@@ -230,6 +230,14 @@ pub fn Store.add_release(edit self, label: Name, id: Id) -> Bool {
   true
 }
 
+// Returns false if it isn't one of the vault's items, or an assembly uses it.
+pub fn Store.add_removal(edit self, item: Name) -> Bool {
+  if not @vault.latest.has(item) or not @vault.users(item).is_empty() { return false }
+  @vault.remove(Set.of([item]))
+  @log(:removed(item))
+  true
+}
+
 spec fn has_logged(now: Store, was: Store, event: Event) -> Bool {
   now.change_count == was.change_count + 1
     and now.unwritten.files.get(change_path(now.change_count))
@@ -303,7 +311,7 @@ fn load(folder: io.Folder) -> Store {
     fail Damaged { path: head_path, problem: "it's older than the changes" }
   }
 
-  var vault = Vault(), saves = Map<Text, Save>()
+  var vault = Vault(), saves = Map<Text, Save>(), removed = Set<Name>()
   for number in 1..=change_count {
     path = change_path(number)
     change = read_file<Change>(folder, pending, path)
@@ -324,9 +332,13 @@ fn load(folder: io.Folder) -> Store {
       :released(release) => if not vault.release(release.label, release.id) {
         fail Damaged { path, problem: "its label is taken, or its revision is missing" }
       }
+      :removed(item) => if not vault.latest.has(item) or not removed.add(item) {
+        fail Damaged { path, problem: "its item is missing, or was removed already" }
+      }
     }
   }
 
+  vault.remove(removed)
   if vault.find_lagging() is some(id) {
     fail Damaged { path: item_path(id), problem: "it doesn't use its members' latest revisions" }
   }

@@ -239,3 +239,38 @@ test "families read back, at any remove, whatever their names" {
   expect vault.founder(each("link", "link-alt1", "link-alt2")) == "link"
   expect vault.founder("rail-alt1") == "rail-alt1"
 }
+
+fn remove_item(item: Name) -> Bool { update("vault", (edit store) => store.add_removal(item)) }
+
+test "only an item that's there, and that no assembly uses, is removed" {
+  stock()
+  expect not remove_item(each("plate", "arm", "nut"))
+  expect remove_item("lift") and not remove_item("lift") and remove_item("plate")
+  store = view("vault")
+  expect store.vault.removed.keys() == ["lift", "plate"] and store.change_count == 3
+  expect store.vault.latest.size == 6 and store.vault.revisions.size == 8
+}
+
+test "a removed assembly may fall behind its members, and the vault still opens" {
+  stock()
+  expect remove_item("lift")
+  save_text("part plate@1\nnote no holes")
+  vault = view("vault").vault
+  expect vault.latest["plate"] == 2 and not vault.revisions.has(Id { item: "lift", number: 2 })
+}
+
+test "a removal that couldn't have been made is noticed, even with a good checksum" {
+  stock()
+  expect remove_item("lift") and remove_item("plate")
+  (item, path) = each(("nut", "changes/3"), ("lift", "changes/3"), ("bracket", "items/arm@1"))
+  overwrite("vault/changes/3", sealed.encode(Change { number: 3, event: :removed(item) }))
+  expect damaged_path() == path
+}
+
+test "a partial restore can't bring a removed item back" {
+  stock()
+  head = io.read("vault/head")
+  expect remove_item("lift")
+  overwrite("vault/head", head)
+  expect damaged_path() == "head"
+}

@@ -16,15 +16,20 @@ pub data Origin { from: Id, founder: Name }
 pub type Vault {
   pub readonly revisions: Revisions = Map(),
   pub readonly latest: Map<Name, RevisionNumber> = Map(),
+  // These items are no longer in `latest`. Their revisions stay, since a release may have them.
+  pub readonly removed: Set<Name> = Set(),
   // The revision that each label names.
   pub readonly releases: Map<Name, Id> = Map(),
   pub readonly origins: Map<Name, Origin> = Map(),
 }
   // No assembly refers to a missing revision, or has a mate that's out of tolerance.
   claim every _, revision in @revisions { is_sound(@revisions, revision) }
-  // Each revision is kept under its own id, and `latest` has each item's highest number.
+  // Each revision is kept under its own id, and `latest` has each item's highest number, unless
+  // that item was removed.
   claim every id, revision in @revisions {
-    revision.id == id and @latest.get(id.item) is some(highest) and id.number <= highest
+    revision.id == id
+      and (@removed.has(id.item)
+        or (@latest.get(id.item) is some(highest) and id.number <= highest))
   }
   claim every item, number in @latest { @revisions.has(Id { item, number }) }
   // No release refers to a missing revision.
@@ -33,14 +38,20 @@ pub type Vault {
   claim every method {
     keeps_revisions(old self, self) and keeps_releases(old self, self)
   }
+  // A removed item never comes back.
+  claim every item in @removed { not @latest.has(item) }
+  claim every method {
+    every item in old @removed { @removed.has(item) }
+  }
 
-pub type Rejection = out_of_sequence(Id) | unsound(Id)
+pub type Rejection = out_of_sequence(Id) | unsound(Id) | removed(Id)
 
 pub Rejection is Shown {
   fn text(self) -> Text {
     match self {
       :out_of_sequence(id) => "{id} isn't its item's next revision"
       :unsound(id) => "{id} doesn't fit together"
+      :removed(id) => "{id} is of an item that was removed"
     }
   }
 }
@@ -55,7 +66,7 @@ pub fn Vault.head(self, item: Name) -> read Revision? {
 }
 
 pub fn Vault.next_id(self, item: Name) -> Id {
-  claim result.item == item and not @revisions.has(result)
+  claim result.item == item and (@removed.has(item) or not @revisions.has(result))
 
   Id { item, number: (@latest.get(item) else 0) + 1 }
 }
@@ -90,6 +101,7 @@ pub fn Vault.add(edit self, take revision: Revision) fails Rejection {
   claim succeeds
     == ((old revision).id == (old self).next_id((old revision).id.item)
       and not (old @revisions).has((old revision).id)
+      and not (old @removed).has((old revision).id.item)
       and is_sound(old @revisions, old revision))
   claim if succeeds {
     identical(@revisions.get((old revision).id), some(old revision))
@@ -98,10 +110,27 @@ pub fn Vault.add(edit self, take revision: Revision) fails Rejection {
   claim if fails { identical(self, old self) }
 
   id = copy revision.id
+  if @removed.has(id.item) { fail Rejection.removed(id) }
   if id != @next_id(id.item) or @revisions.has(id) { fail Rejection.out_of_sequence(id) }
   if not fits_together(@revisions, revision) { fail Rejection.unsound(id) }
   @latest[id.item] = id.number
   @revisions[id] = revision
+}
+
+// Returns the assemblies whose latest revisions use an item directly, in order of their names.
+pub fn Vault.users(self, item: Name) -> List<Name> {
+  @latest.keys().filter(user => @is_used_by(item, user)).sorted()
+}
+
+fn Vault.is_used_by(self, item: Name, user: Name) -> Bool {
+  @head(user) is some(head) and head.design.members.any((_, member) => member.item == item)
+}
+
+// The other items keep their order, which a report's rows depend on. That takes a pass over all of
+// them, so this removes many at once.
+pub fn Vault.remove(edit self, items: Set<Name>) {
+  @latest.retain((item, _) => not items.has(item))
+  @removed.add_all(items)
 }
 
 // Records that an item, which has just been added, was split off `from`.

@@ -60,3 +60,10 @@ test "an assembly lags behind until it pins its member's latest revision" {
   vault.add(Revision { ..pair(3), id: id("pair", 2) })
   expect vault.find_lagging() is none
 }
+
+test "a removed item keeps its revisions, and can't get another or start again" {
+  var vault = with_links()
+  vault.remove(Set.of(["link"]))
+  expect vault.add(link(each(1, 3), 100)) fails :removed(_)
+  expect vault.head("link") is none and vault.revisions == with_links().revisions
+}
