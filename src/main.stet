@@ -6,7 +6,7 @@ import ./design { Name }
 import ./journal { Unconfirmed, Unfinished }
 import ./plan { Refusal }
 import ./report
-import ./saver { BadTarget, CaseClash, LabelTaken }
+import ./saver { BadTarget, CaseClash, LabelTaken, Removed }
 import ./sealed { Damaged }
 import ./store { WrongFolder }
 import ./vault { Vault }
@@ -156,6 +156,7 @@ fn main() -> u8 {
       Refusal(refusal) => (:refused, explain(refusal))
       BadTarget(:unknown(target)) => (:refused, "{target} isn't in this vault")
       BadTarget(:two_revisions(a, b)) => (:refused, "{a} and {b} can't be in one work file")
+      Removed(e) => (:refused, "{e.item} was removed from this vault")
       LabelTaken(e) => (:refused, "{e.label} is the label of {e.id} already")
       CaseClash(e) =>
         (:refused, "this vault's disk can't tell {e.other} from {e.item}: choose another name")

@@ -30,7 +30,7 @@ pub fn name_splits(vault: Vault, edits: Edits, own: Trial, splits: Splits) -> Na
   }
 
   // Until it's known which of the other splits need a name, each has a draft of one.
-  taken = Set.of(vault.latest.keys() + edits.keys() + new_names.values())
+  taken = Set.of(vault.taken_names() + edits.keys() + new_names.values())
   drafted = made_up_names(splits.keys().filter(item => not new_names.has(item)), copy taken)
   for item, name in drafted { new_names[item] = name }
 

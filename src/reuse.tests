@@ -230,3 +230,58 @@ test "a save that gave a reused item to an assembly that its file left out isn't
   expect again.status is :saved_before and again.work_text == saved.work_text
   expect store.vault.latest == before
 }
+
+fn remove_all(edit store: Store, items: [Name]) {
+  for item in items { expect store.add_removal(item) }
+}
+
+test "a removed item isn't reused, and its name isn't made up again" {
+  var store = stocked()
+  _ = save_edits(edit store, ["link"], [longer])
+  remove_all(edit store, ["link-alt1"])
+  expect rows(save_edits(edit store, ["link"], [longer])) == "new part link@1 -> link-alt2@1"
+}
+
+test "a family stays one family when its founder, or an item in between, is removed" {
+  var store = Store()
+  for text in [
+    "part a",
+    "part a@1 as b\nnote b",
+    "part b@1 as c\nnote c",
+    "part a@1 as d\nnote d",
+  ] {
+    _ = saver.save(edit store, text)
+  }
+
+  remove_all(edit store, each(["a"], ["b"], ["b", "a"]))
+  expect rows(saver.save(edit store, "part c@1 as d\nnote d")) == "reused c@1 -> d@1"
+  _ = saver.save(edit store, "part c@1\nnote c\nhole h at 0 0 diameter 8")
+  _ = saver.save(edit store, "assembly s\nuse x c at 0 0\nexpose x.h as h")
+  expect rows(saver.save(edit store, "part c@2\nnote d")) == "reused c@2 -> d@1"
+}
+
+test "a file that's made again isn't passed over for an item that has been removed" {
+  var store = stocked()
+  work = edited(saver.check_out(store.vault, ["arm"]), "b at 100 0", "b at 100.3 0")
+  _ = saver.save(edit store, work)
+  remove_all(edit store, ["arm-alt1"])
+  expect rows(saver.save(edit store, work))
+    == "reused link@1 -> link-alt1@1, new assembly arm@1 -> arm-alt2@1"
+  remove_all(edit store, ["arm-alt2", "link-alt1"])
+  expect rows(saver.save(edit store, work))
+    == "new part link@1 -> link-alt2@1, new assembly arm@1 -> arm-alt3@1"
+  expect saver.save(edit store, work).status is :saved_before
+}
+
+test "an old file doesn't redo a split that was reverted and removed, and gets no removed item" {
+  var store = stocked()
+  work = edited(saver.check_out(store.vault, ["rocker"]), "b at 100 0", "b at 100.3 0")
+  _ = saver.save(edit store, work)
+  _ = save_edits(edit store, ["rocker"], ["arm arm-alt1 at > arm arm at"])
+  remove_all(edit store, ["arm-alt1", "link-alt1"])
+
+  before = copy store.vault.latest
+  again = saver.save(edit store, work)
+  expect again.status is :saved_before and store.vault.latest == before
+  expect again.work_text == saver.check_out(store.vault, ["rocker"])
+}

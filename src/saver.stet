@@ -14,6 +14,9 @@ pub type Status = saved | saved_before | unchanged
 
 pub type BadTarget = unknown(Text) | two_revisions(Id, Id)
 
+// A command or a work file names an item that was removed.
+pub data Removed { item: Name }
+
 pub data LabelTaken { label: Name, id: Id }
 
 // A new item would have the same files as another, on a disk that ignores case.
@@ -38,6 +41,7 @@ pub fn save(edit store: Store, work_text: Str) -> Saved {
   }
 
   drafts = work_file.parse(work_text)
+  refuse_removed(store.vault, drafts)
   digest = sealed.digest(work_text)
 
   // A run that was stopped after its commit has left the work file as it was.
@@ -59,6 +63,16 @@ pub fn save(edit store: Store, work_text: Str) -> Saved {
   summarize(store.vault, drafts, added, :saved)
 }
 
+fn refuse_removed(vault: Vault, drafts: Drafts) {
+  for item, draft in drafts {
+    if vault.removed.has(item) { fail Removed { item } }
+    if draft.asked is some(name) and vault.removed.has(name) { fail Removed { item: name } }
+    for _, member in draft.design.members {
+      if vault.removed.has(member.item) { fail Removed { item: member.item } }
+    }
+  }
+}
+
 // Says whether a file that's the same as an earlier save's is only asking for that save again.
 // Split items keep their revisions, so it may also come from a fresh checkout. Then the earlier
 // save only stands in for this one if it split the same revisions, into items that haven't changed.
@@ -68,7 +82,7 @@ fn is_rerun(vault: Vault, drafts: Drafts, earlier: Save) -> Bool {
   var split_before = Set<Id>()
   for item in earlier.items {
     from = item.outcome.split_from() else continue
-    if vault.latest[item.id.item] != item.id.number { return false }
+    if vault.latest.get(item.id.item) != item.id.number { return false }
     split_before.add(from)
   }
 
@@ -81,7 +95,7 @@ fn is_rerun(vault: Vault, drafts: Drafts, earlier: Save) -> Bool {
 }
 
 fn check_case(vault: Vault, steps: [Step]) {
-  var items = Map.of(vault.latest.keys(), item => (item.lower_ascii(), copy item))
+  var items = Map.of(vault.taken_names(), item => (item.lower_ascii(), copy item))
   for step in steps {
     item = step.revision.id.item
     if items.put(item.lower_ascii(), item) is some(other) and other != item {
@@ -92,7 +106,12 @@ fn check_case(vault: Vault, steps: [Step]) {
 
 fn summarize(vault: Vault, drafts: Drafts, done: Save, status: Status) -> Saved {
   new_names = done.new_names()
-  items = drafts.map((item, _) => copy (new_names.get(item) else item))
+
+  // What an earlier save made may have been removed since. Then the file gets the old item back.
+  items = drafts.map((item, _) => {
+    if new_names.get(item) is some(name) and not vault.removed.has(name) { name } else { item }
+  })
+
   Saved {
     status,
     report: if done.items.is_empty() { "" } else { report.of_save(vault, done) },
@@ -128,7 +147,8 @@ pub fn release(edit store: Store, target: Str, label: Name) -> Id {
   id
 }
 
-// Finds `link@3`, `release:spring`, or for `link`, its latest revision.
+// Finds `link@3`, `release:spring`, or for `link`, its latest revision. A label still finds a
+// removed item, since a release is for good.
 pub fn find(vault: Vault, target: Str) -> Id {
   if target.strip_prefix("release:") is some(text) {
     label = Name.of(text) else fail BadTarget.unknown(target)
@@ -136,6 +156,7 @@ pub fn find(vault: Vault, target: Str) -> Id {
   }
 
   (item, asked) = work_file.parse_title(target) else fail BadTarget.unknown(target)
+  if vault.removed.has(item) { fail Removed { item } }
   id = Id { item, number: asked else vault.latest.get(item) else fail BadTarget.unknown(target) }
   if not vault.revisions.has(id) { fail BadTarget.unknown(target) }
   id

@@ -216,3 +216,74 @@ test "a longer link and a looser mate are revisions if every mechanism is checke
 
       """
 }
+
+// The glider has been dropped from the range, along with a spare part.
+fn without_glider() -> Store {
+  var store = stocked()
+  _ = save(edit store, "part spare")
+  _ = release(edit store, "glider", "spring")
+  expect store.add_removal("glider") and store.add_removal("spare")
+  store
+}
+
+test "a removed assembly holds back no edit, and isn't updated" {
+  var store = without_glider()
+  edits: List<(Text, Text)> = each([(arm_mate, "")], [("link at 0 0", "link at 0 0.4")])
+  expect save_edits(edit store, ["rocker"], edits)
+    .starts_with("Spread\n  revised  arm@1 -> arm@2\n  updated  rocker@1 -> rocker@2\n\n")
+}
+
+test "a removed item's name is refused, with any revision, but its release is as it was" {
+  var store = without_glider()
+  target = each("glider", "glider@1", "glider@2")
+  expect check_out(store.vault, ["rocker", target]) fails Removed { item: "glider" }
+  expect release(edit store, target, each("spring", "fall")) fails Removed { item: "glider" }
+
+  _ = save_edits(edit store, ["rocker"], longer_link)
+  expect check_out(store.vault, ["release:spring"]) == check_out(stocked().vault, ["glider"])
+}
+
+test "a file that names a removed item is refused, even if it was saved before" {
+  var store = without_glider()
+  expect save(
+    edit store,
+    each(
+      "part spare",
+      "part spare@1",
+      "part spare@1 as other",
+      "part link@1 as spare",
+      "assembly kit\nuse x spare at 0 0",
+      "part link@9\npart spare@9",
+    ),
+  ) fails Removed { item: "spare" }
+}
+
+test "a removed item's name may still be that of a member, a hole or a label" {
+  var store = without_glider()
+  work = "assembly kit\nnote spare\nuse spare link at 0 0\nexpose spare.tip as spare"
+  expect save(edit store, work).status is :saved
+  expect release(edit store, "kit", "spare").item == "kit"
+}
+
+test "an old revision still has a removed member, but can't be saved again" {
+  var store = stocked()
+  _ = save(edit store, "part spare\nassembly kit\nuse x spare at 0 0")
+  old_kit = check_out(store.vault, ["kit"])
+  _ = save(edit store, "assembly kit@1\nuse x rail at 0 0")
+  expect store.add_removal("spare") and check_out(store.vault, ["kit@1"]) == old_kit
+  expect save(edit store, "assembly kit@2\nuse x spare at 0 0") fails Removed { item: "spare" }
+}
+
+test "a removal doesn't reorder the rows of later saves" {
+  var with_spare = Store(), without = Store()
+  _ = save(edit with_spare, "part spare")
+  for text in ["part p", "c", "a", "d", "b"] {
+    work: Text = if text.size > 1 { text } else { "assembly {text}\nuse x p at 0 0" }
+    _ = save(edit with_spare, work)
+    _ = save(edit without, work)
+  }
+
+  expect with_spare.add_removal("spare")
+  work = "part p@1\nnote oiled"
+  expect save(edit with_spare, work).report == save(edit without, work).report
+}

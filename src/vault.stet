@@ -65,6 +65,9 @@ pub fn Vault.head(self, item: Name) -> read Revision? {
   @revisions.get(Id { item, number: try @latest.get(item) })
 }
 
+// Returns every name that an item has ever had.
+pub fn Vault.taken_names(self) -> List<Name> { @latest.keys() + @removed.keys() }
+
 pub fn Vault.next_id(self, item: Name) -> Id {
   claim result.item == item and (@removed.has(item) or not @revisions.has(result))
 
