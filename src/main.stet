@@ -6,7 +6,7 @@ import ./design { Name }
 import ./journal { Unconfirmed, Unfinished }
 import ./plan { Refusal }
 import ./report
-import ./saver { BadTarget, CaseClash, LabelTaken, Removed }
+import ./saver { BadTarget, CaseClash, LabelTaken, Removed, StillUsed }
 import ./sealed { Damaged }
 import ./store { WrongFolder }
 import ./vault { Vault }
@@ -20,6 +20,7 @@ type Command =
   | preview(vault: cli.File, file: cli.File)  // show what saving a work file would do
   | save(vault: cli.File, file: cli.File)  // save a work file, and bring it up to date
   | release(vault: cli.File, item: Text, label: Name)  // give a revision a label for good
+  | remove(vault: cli.File, name: Name)  // take out an item that no assembly uses
   | parts(vault: cli.File, item: Text)  // print a full parts list
   | list(vault: cli.File)  // list what's in the vault
   | recover(vault: cli.File)  // finish an interrupted save, and check every file
@@ -71,6 +72,10 @@ fn run(command: Command) {
     :release(vault, target, label) => {
       id = store.update(vault.path(), (edit store) => saver.release(edit store, target, label))
       print("{id} is released as {label}.\n")
+    }
+    :remove(vault, item) => {
+      store.update(vault.path(), (edit store) => saver.remove(edit store, item))
+      print("{item} is removed.\n")
     }
     :parts(vault, target) => {
       contents = store.view(vault.path()).vault
@@ -157,6 +162,7 @@ fn main() -> u8 {
       BadTarget(:unknown(target)) => (:refused, "{target} isn't in this vault")
       BadTarget(:two_revisions(a, b)) => (:refused, "{a} and {b} can't be in one work file")
       Removed(e) => (:refused, "{e.item} was removed from this vault")
+      StillUsed(e) => (:refused, "{e.item} is still used in {e.users.join(", ")}")
       LabelTaken(e) => (:refused, "{e.label} is the label of {e.id} already")
       CaseClash(e) =>
         (:refused, "this vault's disk can't tell {e.other} from {e.item}: choose another name")

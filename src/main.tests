@@ -237,6 +237,7 @@ test "damage stops every command, and is named" with scenarios {
       "preview v range",
       "save v range",
       "release v rail spring",
+      "remove v lift",
       "parts v rail",
       "list v",
       "recover v",
@@ -341,6 +342,7 @@ test "whichever writes fail, a change that's been made exits with 0 or 3" with s
       ("save v work", "list v", "nut@1"),
       ("release v lift spring", "list v", "spring"),
       ("init w", "list w", "Items"),
+      ("remove v lift", "list v", "plate@1    part\n"),
     )
 
     // Each later run gets one change further than the last, until one of them finishes.
@@ -463,8 +465,8 @@ fn hold_vault(_name: Str) -> u8 {
   0
 }
 
-// The range in README.md's example, with a third user of the arm.
-const four_mechanisms = """
+// The range in README.md's example.
+const three_mechanisms = """
   assembly arm
     note the scissor arm, which the rocker and the glider share
     use link link at 0 0
@@ -484,11 +486,6 @@ const four_mechanisms = """
     mate left.pivot base.front within 0.3 diameter 8 to 8.5
     mate right.pivot base.front within 0.3 diameter 8 to 8.5
 
-  assembly swivel
-    use arm arm at 40 0 turn 45
-    use base post at 0 0
-    mate arm.pivot base.front within 0.5 diameter 8 to 8.5
-
   assembly lift
     use link link at 140 0 turn 180
     use base rail at 0 0
@@ -504,6 +501,15 @@ const four_mechanisms = """
 
   part rail
     hole front at 40 0 diameter 8.2
+
+  """
+
+// The same, with a third user of the arm.
+const four_mechanisms = three_mechanisms + """
+  assembly swivel
+    use arm arm at 40 0 turn 45
+    use base post at 0 0
+    mate arm.pivot base.front within 0.5 diameter 8 to 8.5
 
   part post
     hole front at 40 0 diameter 8.3
@@ -665,5 +671,126 @@ test "whatever fails, a save that names one item and reuses another happens once
     _ = output_of("save v rocker")
     write_file("glider", edited(text_of("glider"), "glider@1", "glider@1 as XL"))
     check_all_or_nothing("save v glider", reads: state)
+  })
+}
+
+test "a trial part and a dropped mechanism are removed, but not a link that's in use"
+    with scenarios {
+  scenarios.run(main, autostart: false, files: [("range", three_mechanisms)], () => {
+    expect output_of("init v") == "" and output_of("save v range").ends_with("\nSaved.\n")
+    redraw("link", [("link@1", "link@1 as LK-900"), ("steel", "aluminium")])
+    expect output_of("save v work") == """
+      Spread
+        new part  link@1 -> LK-900@1
+                  you asked for it
+                  link stays in arm, lift
+
+      Saved.
+
+      """
+
+    expect run_command("remove v link") == error(1, "link is still used in arm, lift")
+    expect output_of("remove v LK-900") == "LK-900 is removed.\n"
+    expect output_of("remove v lift") == "lift is removed.\n"
+    expect run_command("checkout v lift") == error(1, "lift was removed from this vault")
+    expect output_of("list v") == """
+      Items
+        arm@1      assembly  in glider, rocker
+        bracket@1  part      in arm
+        glider@1   assembly
+        link@1     part      in arm
+        rail@1     part      in glider, rocker
+        rocker@1   assembly
+
+      """
+  })
+}
+
+test "a removal that's refused or repeated changes nothing" with scenarios {
+  with_vault(() => {
+    _ = output_of("remove v lift")
+    head = text_of("v/head")
+    expect output_of("remove v lift") == "lift is removed.\n"
+    expect run_command("remove v arm") == error(1, "arm is still used in glider, rocker")
+    expect run_command("remove v nut") == error(1, "nut isn't in this vault")
+    for name in ["rocker@1", "lift@1", "release:spring", "rocker glider", ""] {
+      expect run_command("remove v {name}").exit_code == 2
+    }
+
+    expect text_of("v/head") == head and read_file("v/changes/3") is none
+  })
+}
+
+test "every command refuses a removed item, and leaves the file alone" with scenarios {
+  with_vault(() => {
+    draft("work", "lift", "within 0.2", "within 0.1")
+    _ = output_of("remove v lift")
+    (listed, work) = (output_of("list v"), text_of("work"))
+    for command in [
+      "checkout v lift@1",
+      "parts v lift",
+      "parts v lift@1",
+      "release v lift spring",
+      "release v lift@1 spring",
+      "preview v work",
+      "save v work",
+    ] {
+      expect run_command(command) == error(1, "lift was removed from this vault")
+    }
+
+    expect output_of("list v") == listed and text_of("work") == work
+  })
+}
+
+test "a release stays as it was when all that's in it is removed" with scenarios {
+  with_vault(() => {
+    (designs, parts) = (output_of("checkout v rocker"), output_of("parts v rocker"))
+    _ = output_of("release v rocker spring")
+    for item in ["rocker", "glider", "lift", "arm", "link", "bracket", "rail", "plate"] {
+      expect output_of("remove v {item}") == "{item} is removed.\n"
+      expect output_of("checkout v release:spring") == designs
+      expect output_of("parts v release:spring") == parts
+    }
+
+    expect output_of("list v") == "Items\n\nReleases\n  spring  rocker@1\n"
+    expect output_of("recover v") == "The vault is sound, and has 8 revisions.\n"
+  })
+}
+
+test "an item's origin is still shown once that has been removed" with scenarios {
+  with_vault(() => {
+    for (from, to) in [("lift", "XL"), ("XL", "XXL")] {
+      draft("work", from, "{from}@1", "{from}@1 as {to}")
+      _ = output_of("save v work")
+    }
+
+    _ = output_of("remove v XL")
+    expect output_of("list v").ends_with("\nOrigins\n  XXL  from XL@1\n")
+  })
+}
+
+test "on a disk that ignores case, a new part doesn't overwrite a removed one" with scenarios {
+  with_case_rule(ignores_case: true, () => {
+    _ = output_of("remove v nut")
+    write_file("work", "part NUT")
+    expect run_command("save v work")
+      == error(1, "this vault's disk can't tell nut from NUT: choose another name")
+  })
+}
+
+test "whatever fails, an item is removed or isn't" with scenarios {
+  with_vault(() => check_all_or_nothing("remove v lift", reads: ["list v"]))
+}
+
+test "a removal that runs during another command acts as if it came before or after"
+    with scenarios {
+  set_time_limit(300s)
+  with_vault(() => {
+    write_file("user", "assembly bed\nuse x lift at 0 0")
+    draft("work", "link", "b at 100 0", "b at 100.3 0")
+    other =
+      each("save v user", "save v work", "release v lift spring", "remove v lift", "remove v plate")
+    (first, second) = each(("remove v lift", other), (other, "remove v lift"))
+    check_concurrent(first, second, reads: ["list v"])
   })
 }

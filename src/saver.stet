@@ -17,6 +17,8 @@ pub type BadTarget = unknown(Text) | two_revisions(Id, Id)
 // A command or a work file names an item that was removed.
 pub data Removed { item: Name }
 
+pub data StillUsed { item: Name, users: List<Name> }
+
 pub data LabelTaken { label: Name, id: Id }
 
 // A new item would have the same files as another, on a disk that ignores case.
@@ -145,6 +147,13 @@ pub fn release(edit store: Store, target: Str, label: Name) -> Id {
   }
 
   id
+}
+
+// Repeating a removal does nothing, so that one that was interrupted can be run again.
+pub fn remove(edit store: Store, item: Name) {
+  if store.vault.removed.has(item) or store.add_removal(item) { return }
+  if not store.vault.latest.has(item) { fail BadTarget.unknown(item) }
+  fail StillUsed { item, users: store.vault.users(item) }
 }
 
 // Finds `link@3`, `release:spring`, or for `link`, its latest revision. A label still finds a

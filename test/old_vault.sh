@@ -7,6 +7,9 @@ here=$(dirname "$0")
 cp -R "$here/old_vault" vault
 "$PROGRAM" recover vault > out
 "$PROGRAM" checkout vault release:spring | diff "$here/old_vault.txt" -
+"$PROGRAM" remove vault s > out
+"$PROGRAM" remove vault p > out
+"$PROGRAM" checkout vault release:spring | diff "$here/old_vault.txt" -
 
 # In this one, the same file was saved twice, and split p each time.
 cp -R "$here/old_splits" splits
