@@ -6,7 +6,7 @@ import ./flat_range {
   range_in, smallest,
 }
 import ./plan { Refusal }
-import ./saver
+import ./saver { Removed, StillUsed }
 import ./store { Store }
 import ./vault { Vault }
 import ./work_file
@@ -159,7 +159,8 @@ fn random_work(edit rng: Rng, vault: Vault) -> WorkFile {
   work
 }
 
-// Returns an item and all that are joined to it by splits, in the order of their names.
+// Returns an item and all that are joined to it by splits, in the order of their names. Removed
+// items still join the others, but are left out.
 fn family(vault: Vault, item: Text) -> List<Text> {
   var found: List<Text> = [item]
   for _ in 0..vault.origins.size {
@@ -171,8 +172,10 @@ fn family(vault: Vault, item: Text) -> List<Text> {
     }
   }
 
-  found.sorted()
+  found.filter(name => name == item or not was_removed(vault, name)).sorted()
 }
+
+fn was_removed(vault: Vault, item: Text) -> Bool { vault.removed.any(name => name == item) }
 
 // Random edits seldom come out alike. So this designer also copies designs from an item's family,
 // with members from their families, and asks for names that are free, in the family or taken.
@@ -227,10 +230,21 @@ fn WorkFile.merged_into(self, latest: Range) -> Range? {
   merged
 }
 
+// Returns the items in its headings and its `use` lines.
+fn WorkFile.names(self) -> List<Text> {
+  @listed + @asked.values() + @listed.flat_map(item => @drawn[item].members())
+}
+
 type Ending = conflict | misfit | unchanged | revised | split | reused
 
 fn check_save(edit store: Store, work: WorkFile) -> Ending {
   was = range_in(store.vault)
+  if work.names().any(name => was_removed(store.vault, name)) {
+    expect saver.save(edit store, work.text) fails Removed(_)
+    expect range_in(store.vault) == was
+    return :conflict
+  }
+
   merged = work.merged_into(was)
   saved = saver.save(edit store, work.text) catch Refusal(refusal) {
     expect range_in(store.vault) == was
@@ -306,6 +320,7 @@ fn check_names(vault: Vault, was: Range, drawn: Range, work: WorkFile, new_names
   for item, name in new_names {
     alike = family(vault, item).filter(relative => now[relative] == now[name])
     expect alike.has(name) and (was.has(name) or not drawn.has(name))
+    expect not was_removed(vault, name)
     if not work.asked.has(item) { expect name == alike[0] }
     if was.has(name) { continue }
 
@@ -318,7 +333,9 @@ fn check_names(vault: Vault, was: Range, drawn: Range, work: WorkFile, new_names
     if asker is none { expect alike == [name] }
   }
 
-  expect vault.origins.all((made, _) => was.has(made) or new_names.values().has(made))
+  expect vault.origins.all((made, _) => {
+    was.has(made) or was_removed(vault, made) or new_names.values().has(made)
+  })
 }
 
 fn check_spread(was: Range, drawn: Range, now: Range, work: WorkFile, new_names: Map<Text, Text>) {
@@ -470,6 +487,33 @@ fn store_of(range: Range) -> Store {
   store
 }
 
+// Tries to remove an item. That's refused if an assembly uses it, and changes no other item.
+fn check_removal(edit store: Store, item: Name) {
+  (was, numbers) = (range_in(store.vault), copy store.vault.latest)
+  users = was.keys().filter(user => was[user].members().has(item)).sorted()
+  saver.remove(edit store, item) catch StillUsed(e) {
+    expect not users.is_empty() and e.users.map(user => Text(user)) == users
+    expect range_in(store.vault) == was and not was_removed(store.vault, item)
+    return
+  }
+
+  now = range_in(store.vault)
+  expect users.is_empty() and was_removed(store.vault, item)
+  expect now.keys() == was.keys().filter(other => other != item)
+  expect now.all((other, shape) => shape == was[other])
+  expect store.vault.latest.all((other, number) => number == numbers[other])
+}
+
+// Whatever comes of saving an old file again, no removed item is in the range or the file after it.
+fn check_old_file(take store: Store, text: Str) {
+  saved = saver.save(edit store, text) catch _ { return }
+  for item, draft in work_file.parse(saved.work_text) {
+    expect not store.vault.removed.has_any(Set.of(draft.design.items() + [item]))
+  }
+
+  expect range_in(store.vault).all((item, _) => not was_removed(store.vault, item))
+}
+
 // Each designer keeps a work file until it's their turn to save, and then checks out another. So
 // with several designers, most files are older than somebody's save.
 fn check_history(
@@ -477,13 +521,23 @@ fn check_history(
   designers: Size,
   turns: Size = 8,
   draw: fn(edit Rng, Vault) -> WorkFile = random_work,
+  removes: Bool = false,
 ) -> List<Ending> {
   var rng = random.new(seed), store = store_of(random_range(edit rng))
-  var desks = List.filled_by(designers, _ => draw(edit rng, store.vault))
+  var desks = List.filled_by(designers, _ => draw(edit rng, store.vault)), old_files = List<Text>()
   List.filled_by(turns, turn => {
     edit work = desks[rng.below(designers)]
     work.text += "\n".repeat(turn)  // This stops it from passing for a file that was saved before.
     ending = check_save(edit store, work)
+    if removes and store.vault.latest.size > 3 {
+      // Items that were split off are the likeliest to be wanted again.
+      split_off = store.vault.latest.keys().filter(item => store.vault.origins.has(item))
+      items = if split_off.size > 2 { split_off } else { store.vault.latest.keys() }
+      check_removal(edit store, items[rng.below(items.size)])
+      if ending is :split | :reused { old_files.push(work.text) }
+      for text in old_files { check_old_file(store, text) }
+    }
+
     work = draw(edit rng, store.vault)
     ending
   })
@@ -497,6 +551,10 @@ test "random saves from older checkouts keep the rules" (seed: u64) {
 
 test "random saves that ask for names and copy designs keep the rules" (seed: u64) {
   _ = check_history(seed, designers: each(1, 2), turns: 16, draw: random_family_work)
+}
+
+test "random saves between removals keep the rules" (seed: u64) {
+  _ = check_history(seed, designers: each(1, 2), turns: 16, draw: random_family_work, removes: true)
 }
 
 test "histories that once failed keep the rules" {
@@ -579,6 +637,16 @@ test "random saves that ask for names and copy designs end in each way often" {
     })
     .flat_map(ends => copy ends)
   expect Ending.all.all(ending => endings.count(seen => seen == ending) >= 100)
+}
+
+test "random saves between removals end in each way often" {
+  set_time_limit(120s)
+  endings = List
+    .filled_by(200, seed => {
+      check_history(u64(seed), designers: 1, turns: 16, draw: random_family_work, removes: true)
+    })
+    .flat_map(ends => copy ends)
+  expect Ending.all.all(ending => endings.count(seen => seen == ending) >= 30)
 }
 
 // A part whose holes are both at x.
