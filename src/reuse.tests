@@ -189,6 +189,16 @@ test "a heading may name an item of the family with the same design, and a free 
     == "reused link@1 -> next@1, new assembly arm@1 -> arm-alt2@1, updated glider@1 -> glider@2"
 }
 
+test "two headings can't ask for one name, even to reuse that item" {
+  var store = Store()
+  for text in ["part a", "part a@1 as b", "part a@1 as c"] { _ = saver.save(edit store, text) }
+  expect saver.save(edit store, "part a@1 as c\npart b@1 as c") fails plan.Refusal.bad_name(
+    "b",
+    "c",
+    :asked_twice,
+  )
+}
+
 test "an assembly that's named is compared with its members' new names" {
   var store = with_longer_rocker()
   named = "arm@1 > arm@1 as arm-alt1"
