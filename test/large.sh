@@ -49,3 +49,14 @@ test "$("$PROGRAM" list vault | grep -c '  from ')" = 20003
 sed -i -e 's/tip at 100.1 /tip at 100.2 /' -e '/^assembly/a note painted' work
 "$PROGRAM" save vault work > out
 test "$(grep -c '^  revised' out)" = 10001
+
+# A refusal names every user of the pin. Dropping a mechanism leaves its chain, to be removed next.
+code=0
+"$PROGRAM" remove vault pin 2> err || code=$?
+test "$code" = 1
+test "$(tr ' ' '\n' < err | grep -c '^m[0-9]')" = 5000
+"$PROGRAM" list vault | tr -s ' ' > before
+for item in own-yours own-n10000-alt1 own-n9999-alt1; do "$PROGRAM" remove vault "$item" > out; done
+"$PROGRAM" list vault | tr -s ' ' > after  # The columns are narrower without the longest name.
+test "$(diff before after | grep -c '^<')" = 7
+test "$(diff before after | grep -c '^>')" = 1
