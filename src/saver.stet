@@ -151,6 +151,9 @@ pub fn release(edit store: Store, target: Str, label: Name) -> Id {
 
 // Repeating a removal does nothing, so that one that was interrupted can be run again.
 pub fn remove(edit store: Store, item: Name) {
+  claim if succeeds { store.vault.removed.has(item) }
+  claim if fails or (old store).vault.removed.has(item) { identical(store, old store) }
+
   if store.vault.removed.has(item) or store.add_removal(item) { return }
   if not store.vault.latest.has(item) { fail BadTarget.unknown(item) }
   fail StillUsed { item, users: store.vault.users(item) }

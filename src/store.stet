@@ -9,7 +9,7 @@ import ./design { Id, Name }
 import ./journal { Batch }
 import ./plan { Outcome, Step }
 import ./sealed { Damaged }
-import ./vault { Rejection, Revision, Revisions, Vault, is_current }
+import ./vault { Rejection, Revision, Revisions, Vault, is_current, is_unused }
 import ./work_file { Drafts }
 
 const head_path = "head"
@@ -232,6 +232,21 @@ pub fn Store.add_release(edit self, label: Name, id: Id) -> Bool {
 
 // Returns false if it isn't one of the vault's items, or an assembly uses it.
 pub fn Store.add_removal(edit self, item: Name) -> Bool {
+  claim result == ((old @vault).latest.has(item) and is_unused(old @vault, item))
+  claim if result {
+    @vault.removed.has(item) and has_logged(self, old self, :removed(item))
+  } else {
+    identical(self, old self)
+  }
+
+  // No other item's design or revision number changes, and nor does any release or family.
+  claim identical(@vault.revisions, (old @vault).revisions)
+  claim identical(@vault.releases, (old @vault).releases)
+  claim identical(@vault.origins, (old @vault).origins)
+  claim every other: Name {
+    other == item or @vault.latest.get(other) == (old @vault).latest.get(other)
+  }
+
   if not @vault.latest.has(item) or not @vault.users(item).is_empty() { return false }
   @vault.remove(Set.of([item]))
   @log(:removed(item))

@@ -120,8 +120,25 @@ pub fn Vault.add(edit self, take revision: Revision) fails Rejection {
   @revisions[id] = revision
 }
 
+// No item's latest revision has this one as a member.
+pub spec fn is_unused(vault: Vault, item: Name) -> Bool {
+  every user, number in vault.latest {
+    every _, member in vault.revisions[Id { item: user, number }].design.members {
+      member.item != item
+    }
+  }
+}
+
+// So a removed item isn't inside any of the vault's items, at any depth.
+pub proof fn a_removed_item_is_unused(vault: Vault, item: Name) {
+  require is_current(vault), vault.removed.has(item)
+  claim is_unused(vault, item)
+}
+
 // Returns the assemblies whose latest revisions use an item directly, in order of their names.
 pub fn Vault.users(self, item: Name) -> List<Name> {
+  claim result.is_empty() == is_unused(self, item)
+
   @latest.keys().filter(user => @is_used_by(item, user)).sorted()
 }
 
@@ -132,6 +149,12 @@ fn Vault.is_used_by(self, item: Name, user: Name) -> Bool {
 // The other items keep their order, which a report's rows depend on. That takes a pass over all of
 // them, so this removes many at once.
 pub fn Vault.remove(edit self, items: Set<Name>) {
+  claim identical(self, Vault { ..old self, latest: @latest, removed: @removed })
+  claim every item: Name {
+    @removed.has(item) == (items.has(item) or (old @removed).has(item))
+      and (items.has(item) or @latest.get(item) == (old @latest).get(item))
+  }
+
   @latest.retain((item, _) => not items.has(item))
   @removed.add_all(items)
 }
