@@ -84,7 +84,8 @@
   since been reverted. The earlier report is printed. But if all of its headings still name the
   latest revisions, it's judged afresh, and is only passed over if it would split the same items
   again, and the items that it made or reused haven't changed. If that save updated an assembly that
-  the file leaves out, it's enough that those items haven't changed. Being removed counts as a change.
+  the file leaves out, it's enough that those items haven't changed. Being removed counts as a
+  change.
 - Every save brings the work file up to the latest revisions, even if there's nothing to save. If
   the file is edited during the save, or the report can't be printed, the file is left alone, and
   the exit code is 3.

@@ -15,6 +15,9 @@ the *vault*, after comparing hole positions and sizes with every place where eac
   is **reused**, and no new one is made unless you ask for a free name.
 - An edit that doesn't fit your own assemblies, which are those in your file and everything inside
   them, is refused.
+- An item that no assembly uses can be **removed**, with `linksave remove VAULT NAME`. Its members
+  stay, and it no longer holds back edits to them. It can't be brought back, and its name is never
+  given out again. A release that has it still works, by its label.
 
 ## Try it
 
@@ -53,7 +56,8 @@ be a regular file or a link to one, though `preview` also reads a pipe.
 `linksave list vault` shows what's used where, and what each new item was split from. After a crash,
 the next command that writes finishes the save from the journal, and `linksave recover vault` does
 just that. To share a vault, make its folder setgid for your group, and work with umask 002. Upgrade
-everyone together, since an earlier build can't read a vault once it has recorded `as` or a reuse.
+everyone together, since an earlier build can't read a vault once it has recorded `as`, a reuse or a
+removal.
 
 The exit code is 1 if the request was refused, and 2 for a bad command line or a file or vault that
 can't be used. It's 3 if a write failed and the change may have been saved: run the command again.
@@ -81,9 +85,15 @@ lets the assembly's own users mate a member's hole.
 **Proved**
 - Once a vault is loaded, no operation on it changes or removes a revision or a release, and every
   path down from a release ends at the same revision as before. Printing that as a list is only tested.
-- An item's latest revision exists, and is its highest.
-- The files that a save or a release hands to the journal include every revision that it added, a
-  change that records it, and a head that counts that change. None has the name of a loaded
+- Until an item is removed, its latest revision exists, and is its highest.
+- A removal goes through just when the item is in the vault and no assembly's latest revision uses
+  it. It changes no revision, release or origin, and no other item's revision number. One that's
+  refused or repeated changes nothing.
+- In a loaded vault, a removed item stays removed, gets no revision, and isn't one of the items or a
+  member of one's latest revision. That it's still removed at the next load is only tested, and so
+  is what `list` prints.
+- The files that a save, a release or a removal hands to the journal include every revision that it
+  added, a change that records it, and a head that counts that change. None has the name of a loaded
   revision's or change's file. That they read back as they were written is only tested.
 - A commit writes all of its files into the journal, and names that durably, before it touches any
   other file. It only removes the journal once each file has been written in full, and then synced
@@ -126,7 +136,8 @@ and which items are one family.
 - A reused item is in the split item's family, and has the design that you drew. A heading with `as`
   gets the name that it asks for. These too are checked when there's nothing to save.
 - A name that the save makes up is for a design that no other item of its family has.
-- No file that's about to be written exists already, except the head. A release checks this too.
+- No file that's about to be written exists already, except the head. A release and a
+  removal check this too.
 
 **Only tested**
 - The choice between a revision and a new part, including that an edit only reaches others if it
@@ -136,8 +147,10 @@ and which items are one family.
   three designers.
 - Which of several items is reused, which names `as` refuses, and the origins that `list` shows. The
   slow model also asks for names and copies designs within a family, and runs each save twice.
+- That commands and files which name a removed item are refused, and that saves don't reuse it, take
+  its name or hold back an edit for it. The slow model also removes items between saves.
 - Which files count as saved before, and the refusal of names that a disk can't tell apart.
-- That a save happens whole or not at all, and that a release reads back from disk: with simulated
-  kills, power cuts and disk faults at each file operation, and with real kills.
+- That a save or a removal happens whole or not at all, and that a release reads back from disk: with
+  simulated kills, power cuts and disk faults at each file operation, and for a save with real kills.
 - That runs take turns, that a preview matches its save, the exit codes, the work file's format,
   and that a save refuses a pipe.
