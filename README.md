@@ -82,29 +82,31 @@ lets the assembly's own users mate a member's hole.
 
 ## How sure it is
 
+Each command first *loads* the vault into memory. On disk, a vault has a file for each revision, a
+*record* of each save, release and removal, and a *head* that counts the records. New files go into a
+*journal* first, so that an interrupted write can be finished.
+
 **Proved**
-- Once a vault is loaded, no operation on it changes or removes a revision or a release, and every
-  path down from a release ends at the same revision as before. Printing that as a list is only tested.
+
+These rules are about a loaded vault, and the order of the program's writes. That files read back as
+they were written, that they survive a crash, and what the commands print are only tested.
+- No revision or release is ever changed or deleted, and a release keeps the same revisions inside it,
+  at every depth. Finding the revision that you name on the command line is only tested.
 - Until an item is removed, its latest revision exists, and is its highest.
-- A removal goes through just when the item is in the vault and no assembly's latest revision uses
-  it. It changes no revision, release or origin, and no other item's revision number. One that's
-  refused or repeated changes nothing.
-- In a loaded vault, a removed item stays removed, gets no revision, and isn't one of the items or a
-  member of one's latest revision. That it's still removed at the next load is only tested, and so
-  is what `list` prints.
-- The files that a save, a release or a removal hands to the journal include every revision that it
-  added, a change that records it, and a head that counts that change. None has the name of a loaded
-  revision's or change's file. That they read back as they were written is only tested.
-- A commit writes all of its files into the journal, and names that durably, before it touches any
-  other file. It only removes the journal once each file has been written in full, and then synced
-  along with its folder. Recovery commits the journal that it finds. It comes after the vault has
-  loaded, and before any new change. These are claims about the calls that are made. That they
-  survive a crash is only tested.
-- `init` only succeeds once it has loaded a vault or made one. In a folder that it takes for a vault,
-  it commits nothing but the journal that's there. Telling a vault from another folder, and what a
-  new one holds, are only tested.
-- Your file is only rewritten once the vault is up to date and the output has been written. What that
-  output says is only tested.
+- The vault accepts a removal just when it has the item, and no assembly's latest revision uses it.
+  That changes no revision, release or origin, and no other item's revision number. A `remove` that's
+  refused or repeated changes nothing, and one that succeeds has removed your item. That the command
+  refuses nothing else, and removes nothing else, is only tested.
+- A removed item stays removed, gets no new revision, and isn't in any assembly's latest revision.
+- A save, a release or a removal gives the journal every revision that it added, its record and the
+  new head. None of those takes the file name of an earlier revision or record.
+- The whole journal is flushed to the disk before any other file is touched. It's only deleted once
+  each of its files has been written in full and flushed. A journal that was left behind is finished
+  after the vault has loaded, and before anything new is written.
+- `init` only succeeds once it has loaded a vault or made one. In an existing vault, it saves nothing
+  but the journal that's there. Telling a vault from another folder, and what a new one holds, are
+  only tested.
+- Your file is only rewritten once the vault is up to date and the output has been written.
 - A design in your file only counts as an edit if the one that you started from is still the latest.
   A heading with `as` is left to the checks below.
 - A preview writes no file.
@@ -112,32 +114,40 @@ lets the assembly's own users mate a member's hole.
 **Checked on every save and every load**
 - Every revision that an assembly uses exists, and every mate is within its tolerance. It's proved
   that no revision gets into a loaded vault without this check, and that the comparison is exact.
-  Working out where a turned hole lies is only tested.
+  Working out where a hole lies once its member is moved, turned or flipped is only tested.
 - The latest revision of every assembly uses the latest revisions of its members. It's proved that
   this check can't be skipped.
-- Every file that's loaded has the right checksum, and every revision's or change's file is
-  accounted for by the head. Those checks are only tested.
+- Every file that's loaded has the right checksum, and the head accounts for every revision and
+  record. Those checks are only tested.
 
 **Checked on every save**
 
 It's proved that nothing is saved without passing these checks. Only a bug could fail the first
-five, and then the program stops before it writes the save. That fair saves pass is only tested. So
-are the helpers that the checks share with their claims, such as which design a draft started from,
-and which items are one family.
-- An item that isn't yours keeps its design, and has no part that this save split off inside it, at
+five, and then the program stops before it writes the save. It's only tested that fair saves pass,
+and that the checks rightly work out which design you started from, and which items are one family.
+- An item that isn't yours keeps its design, and has no item that this save split off inside it, at
   any depth. It only has a reused item where it had that item before. The item that a split leaves
   behind isn't yours, and nor does reusing an item make it yours.
 - An assembly that's inside someone else's, both before the save and after it, keeps each of its
   mates, at least as tight. It's proved that such a mate accepts no holes that the old one refused.
 - A design is only replaced by one in your file that started from it, apart from members taking
   their new names. Each of your edits is saved as you drew it, and none clashes with a colleague's.
-  That's also checked before you're told that there's nothing to save, but not for a file that was
-  saved before. Reading your file, and what it's rewritten to, are only tested.
+  That's also checked before you're told that there's nothing to save. Reading your file, and what
+  it's rewritten to, are only tested.
 - A reused item is in the split item's family, and has the design that you drew. A heading with `as`
   gets the name that it asks for. These too are checked when there's nothing to save.
-- A name that the save makes up is for a design that no other item of its family has.
-- No file that's about to be written exists already, except the head. A release and a
-  removal check this too.
+- A name that the save makes up is for a design that no other item of its family has. Removed items
+  don't count.
+- No file that's about to be written exists already, except the head. A release and a removal check
+  this too.
+
+**What those rules don't cover**
+- Everything that your file uses counts as yours, even a colleague's mechanism that you never checked
+  out. So your save may change that mechanism, or drop a mate inside it.
+- What you started from is known only by the number in your heading. If a vault is put back from an
+  older backup, check your files out again, or a save may undo a colleague's without warning.
+- A file that counts as saved before isn't checked again. It's rewritten to the latest designs, even
+  if its edit has since been reverted or its new item removed.
 
 **Only tested**
 - The choice between a revision and a new part, including that an edit only reaches others if it
