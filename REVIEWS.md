@@ -53,3 +53,73 @@ These were all seen. The worst is first.
    preview takes 0.7 s for 1,000 parts and 13 s for 4,000, where changing every diameter takes 0.1 s.
 6. **One turn, written two ways, can differ by a micrometer.** With a hole at `12.345 0`, members at
    `turn 30` and `turn -330` are said to be 0.001 mm apart, so a mate `within 0` is refused.
+
+## 2027-01-09, a second look, of 6c6a88e
+
+Two bugs, which lose nothing and break no mate. Both need two edits that each fit alone, but not
+together. The code hasn't changed since the review above. Each example starts from the same `v`.
+
+### What was tried
+- About 960,000 random previews of several edits at once, with holes along one line, against a search
+  of the other ways to split them. None panicked or broke rules 2 or 7 to 9 of NOTES.md. About 1 in
+  100 split more than it had to. NOTES.md allows that for edits that add up, but 14 look like bug 1.
+- File modes, enforced on one user: read-only vaults and work files, a sticky vault, and umask 077.
+- The order of a real save's writes and flushes, limits on file size and open files, closed standard
+  streams, hard links, work files and stray files inside the vault, and files mixed from two vaults.
+- Odd spellings of numbers, names that are keywords, line endings, Unicode, and a 50 MB note.
+- A long history of large assemblies, and a save among busy readers.
+- Still not tried: real power cuts, real second users, network disks, and a disk that ignores case.
+
+### Bug 1: a part that fits everywhere gets a new number
+
+    printf '%s\n' 'part pin' 'hole eye at 0 0 diameter 8' 'assembly swivel' 'use a arm at 0 0' \
+      'use p pin at 0 0' 'mate a.pivot p.eye within 0.3 diameter 8 to 8.5' > s
+    linksave save v s
+    linksave checkout v rocker pin | sed -e 's/tip at 100 /tip at 100.15 /' \
+      -e 's/front at 40 /front at 40.1 /' -e 's/link at 0 0/link at 0 0.2/' \
+      -e 's/eye at 0 0/eye at 0 -0.2/' > a
+    linksave save v a
+
+- **Right answer:** `revised pin@1 -> pin@2`, with swivel updated. Link and rail together break lift,
+  so both are new, and arm has to be new since it holds link. Swivel keeps arm@1, which the edited pin
+  fits. That's rule 4 of NOTES.md, which also says that two edits that add up are both new "unless
+  one has to for another reason". With the tip at 100.3, pin is revised.
+- **What it did:** saved `new part pin@1 -> pin-alt1@1`, since `it would break swivel`. So there's a
+  needless part number, and swivel doesn't get the edit.
+
+### Bug 2: an assembly with only a new note is said to break a mate
+
+    printf '%s\n' 'assembly sub' 'use l link at 0 0' 'use b bracket at 100 0' 'expose l.tip as x' \
+      'expose b.rivet as y' 'assembly theirs' 'use s sub at 0 0' \
+      'mate s.x s.y within 0.1 diameter 8 to 8.5' > s
+    linksave save v s
+    linksave checkout v sub | sed -e 's/tip at 100 /tip at 100.1 /' \
+      -e 's/rivet at 0 /rivet at -0.1 /' -e '/^assembly sub/a note painted' > a
+    linksave save v a
+
+- **Right answer:** sub's reason is `it's shared, and would carry the changed bracket to others`, as
+  it is without the note. NOTES.md says that an assembly whose own edit moves no hole "isn't said to
+  break anything that a split item inside it breaks".
+- **What it did:** split the right items, but gave sub the same reason as link and bracket:
+  `it would break theirs: s.x and s.y are 0.2 mm apart, and may be 0.1`.
+
+### For the owner to decide
+These were all seen. The worst is first.
+1. **Restoring one file from the wrong copy silently changes a release.** Copy `v` to `w`. Save
+   link@2 as 4 mm steel in `v` and as 2 mm steel in `w`, and release rocker in `v`. Copy
+   `w/items/link@2` over `v`'s. `recover` says that the vault is sound, and the release now has 2 mm
+   steel. NOTES.md says to restore a damaged file from a backup, and such twins arise once a vault has
+   been put back.
+2. **Readers can keep a save waiting for as long as they go on.** With 60 runs of `parts` under
+   `xargs -P3`, on the vault in case 4, a 2 s save took 31 s, and only ran after the last of them.
+   With three loops of readers it waited for all of their 70 s. Its message said to
+   `end the run that has it`, and spoke of WASI.
+3. **Denied access exits with 3, however often it's run again.** For someone who may only read the
+   vault, `save`, `release` and `remove` say `it may not be saved, so run this again`, though they
+   wrote nothing. Exit code 2 would suit that. A work file that's read-only, or in a read-only folder,
+   is saved to the vault and then exits with 3 on every run. So does a save in a sticky vault whose
+   head is someone else's, and that stays in the journal, though readers see it.
+4. **History costs more than NOTES.md suggests.** Its 0.6 s for 100,000 revisions holds for assemblies
+   of one member. With 100 mechanisms of 60 members, 200 saves of a shared rivet make 20,000
+   revisions and a 318 MB vault. Even checking out the rivet then takes 512 MB of memory, and loading
+   takes about 1.6 s.
