@@ -794,3 +794,30 @@ test "a removal that runs during another command acts as if it came before or af
     check_concurrent(first, second, reads: ["list v"])
   })
 }
+
+test "an old copy of a saved file is left alone once its edit is no longer in the range"
+    with scenarios {
+  scenarios.run(main, autostart: false, files: [("range", three_mechanisms)], () => {
+    expect output_of("init v") == "" and output_of("save v range").ends_with("\nSaved.\n")
+    redraw("link rail", [("tip at 100 ", "tip at 100.3 "), ("rail@1", "rail@1\n  note painted")])
+    old_copy = text_of("work")
+    _ = output_of("save v work")
+
+    (removes, reverts, since) = each(
+      (true, false, "link-alt1 was removed from this vault"),
+      (false, true, "rail has another design now"),
+      (true, true, "link-alt1 was removed from this vault, rail has another design now"),
+    )
+    if removes { _ = output_of("remove v link-alt1") }
+    if reverts {
+      redraw("rail", [("  note painted\n", "")])
+      _ = output_of("save v work")
+    }
+
+    write_file("copy", old_copy)
+    listed = output_of("list v")
+    expect run_command(each("save v copy", "preview v copy"))
+      == error(1, "this file was saved before, but {since}")
+    expect text_of("copy") == old_copy and output_of("list v") == listed
+  })
+}
