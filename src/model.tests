@@ -514,6 +514,73 @@ fn check_old_file(take store: Store, text: Str) {
   expect range_in(store.vault).all((item, _) => not was_removed(store.vault, item))
 }
 
+// A file that has been saved, with the range as that save left it.
+data OldCopy { work: WorkFile, new_names: Map<Text, Text>, before: Range, after: Range }
+
+// Saves it again, and returns whether that was refused. Otherwise the file and the range both have
+// each of its edits afterward.
+fn check_old_copy(take store: Store, old_copy: OldCopy) -> Bool {
+  OldCopy { work, new_names, before, after } = old_copy
+  was = range_in(store.vault)
+  edits =
+    work.listed.filter(item => work.asked.has(item) or work.base.get(item) != work.drawn[item])
+  saved = saver.save(edit store, work.text) catch _ {
+    // It's only refused if something that it saved, or that it names, has changed since.
+    touched = after.keys().filter(item => before.get(item) != after[item]) + new_names.values()
+    expect (touched + work.names()).any(item => was.get(item) != after.get(item))
+      or is_fresh(store.vault, work)
+    expect range_in(store.vault) == was
+    return true
+  }
+
+  (now, names) = (range_in(store.vault), new_names_in(saved))
+  for item in edits {
+    name = names.get(item) else item
+    expect now.get(name) == work.drawn[item].renamed(names)
+    expect saved.work_text.contains(" {name}@")
+  }
+
+  false
+}
+
+test "an old copy never loses an edit, whatever has been saved or removed since" {
+  set_time_limit(120s)
+  var refused = 0, accepted = 0
+  for seed in 0..120 {
+    var rng = random.new(u64(seed)), store = store_of(random_range(edit rng))
+    var copies = List<OldCopy>()
+    for turn in 0..10 {
+      var work = random_family_work(edit rng, store.vault)
+      work.text += "\n".repeat(turn)
+
+      // A colleague may have saved one of the same edits first.
+      item = pick(edit rng, work.listed)
+      if rng.chance(0.3) and work.base.has(item) {
+        number = store.vault.latest[Name.of(item) else panic("it's saved")]
+        _ = saver.save(edit store, work.drawn[item].written("{item}@{number}")) catch _ { continue }
+      }
+
+      before = range_in(store.vault)
+      saved = saver.save(edit store, work.text) catch _ { continue }
+      if saved.status is :saved {
+        after = range_in(store.vault)
+        copies.push(OldCopy { work, new_names: new_names_in(saved), before, after })
+      }
+
+      if rng.chance(0.3) {
+        items = store.vault.latest.keys()
+        check_removal(edit store, items[rng.below(items.size)])
+      }
+
+      for old_copy in copies {
+        if check_old_copy(store, old_copy) { refused += 1 } else { accepted += 1 }
+      }
+    }
+  }
+
+  expect refused >= 300 and accepted >= 300
+}
+
 // Each designer keeps a work file until it's their turn to save, and then checks out another. So
 // with several designers, most files are older than somebody's save.
 fn check_history(

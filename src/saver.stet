@@ -42,6 +42,13 @@ pub fn save(edit store: Store, work_text: Str) -> Saved {
     }
   }
 
+  // The same goes for a file that was saved before, whatever has happened since.
+  claim if succeeds and result.status is :saved_before {
+    any work_file.parse(text) returned drafts {
+      text == work_text and has_every_edit(store.vault, drafts, result.new_names)
+    }
+  }
+
   drafts = work_file.parse(work_text)
   refuse_removed(store.vault, drafts)
   digest = sealed.digest(work_text)
@@ -63,6 +70,16 @@ pub fn save(edit store: Store, work_text: Str) -> Saved {
   if store.ignores_case { check_case(store.vault, steps) }
   added = store.add_save(digest, drafts, steps)
   summarize(store.vault, drafts, added, :saved)
+}
+
+// Each draft is just as it was checked out, or is the latest design of its item under the new
+// names.
+spec fn has_every_edit(vault: Vault, drafts: Drafts, new_names: Map<Name, Name>) -> Bool {
+  every item, draft in drafts {
+    (draft.base is some(number)
+        and vault.revisions.get(Id { item, number })?.design == draft.design)
+      or vault.head(new_names.get(item) else item)?.design == draft.design.renamed(new_names)
+  }
 }
 
 fn refuse_removed(vault: Vault, drafts: Drafts) {
