@@ -1,13 +1,7 @@
 # Notes
 
 ## Open questions
-- **Should a release outlive its mechanism's removal?** Here it does, as rule 1 demands: a released
-  item may be removed, `list` keeps its row under Releases, and `release:LABEL` still works. The
-  alternative is to refuse to remove anything that's in a release.
-- **What if an old copy of a saved file is saved again, after an item that it made was removed?**
-  If its headings are out of date, it still counts as saved before, like an edit that was reverted.
-  So the earlier report, which names that item, is printed, and the file goes back to the item that
-  was split. The alternative is to refuse it, or to make the item again under a new name.
+None.
 
 ## What must always hold
 1. A released mechanism always resolves to exactly the part revisions it was released with.
@@ -26,6 +20,7 @@
 11. A reused item has exactly the design that I drew.
 12. A removed item never comes back under Items, or into an assembly that I save.
 13. Removing an item changes no other item's design or revision number.
+14. A save never wipes from my file an edit that the range doesn't have.
 
 ## Other rules
 - Whatever your file uses is yours: "your own" items are those in the work file, and everything
@@ -80,12 +75,15 @@
 - A save is refused if a colleague has changed a design that you edited, or has changed which items
   an assembly in your file uses. Their other changes are merged, and appear in your file. A heading
   with `as` counts as an edit. Like any edit, it's accepted if it's just what the colleague saved.
-- A file that's byte for byte the same as one saved earlier isn't saved again, even if that edit has
-  since been reverted. The earlier report is printed. But if all of its headings still name the
-  latest revisions, it's judged afresh, and is only passed over if it would split the same items
-  again, and the items that it made or reused haven't changed. If that save updated an assembly that
-  the file leaves out, it's enough that those items haven't changed. Being removed counts as a
-  change.
+- A file that's byte for byte the same as one saved earlier isn't saved again. The earlier report is
+  printed. But if all of its headings still name the latest revisions, it's judged afresh, and is
+  only passed over if it would split the same items again, and the items that it made or reused
+  haven't changed. If that save updated an assembly that the file leaves out, it's enough that those
+  items haven't changed. Being removed counts as a change.
+- A file that counts as saved before is refused, and left alone, if an item whose design that save
+  changed, made or reused has been removed or has another design now. Those items are named. Newer
+  revisions of an assembly's members aren't another design. Because of rule 14, the same goes for an
+  edit in the file that a colleague had saved first.
 - Every save brings the work file up to the latest revisions, even if there's nothing to save. If
   the file is edited during the save, or the report can't be printed, the file is left alone, and
   the exit code is 3.
@@ -97,7 +95,9 @@
 - A removed item isn't a place where its members are used, so it holds back no edit and isn't updated.
 - `checkout`, `parts` and `release` refuse a removed item's name, with any revision. A file is refused
   if it has that name in a heading, even after `as`, or as the item of a `use`. That comes before any
-  other refusal but a syntax error, and holds even for a file that was saved before.
+  other refusal but a syntax error, and holds even for a file that was saved before. If that save has
+  been undone as well, one message says both.
+- A release outlives its mechanism's removal: `list` keeps its row, and `release:LABEL` still works.
 - No revision is ever deleted, so `recover` counts a removed item's too. A release or an old revision
   that has one inside it can still be listed, checked out and released.
 - A label is unique in its vault and never moves. Any revision can be released.

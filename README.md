@@ -52,7 +52,9 @@ The preview and the save both print the spread, and then each parts list that ch
     ...
 
 A save rewrites your file with its new names and revisions, so you can go on editing it. That has to
-be a regular file or a link to one, though `preview` also reads a pipe.
+be a regular file or a link to one, though `preview` also reads a pipe. An old copy of a saved file
+isn't saved twice. If what it saved has since been removed or redesigned, it's refused and left alone.
+
 `linksave list vault` shows what's used where, and what each new item was split from. After a crash,
 the next command that writes finishes the save from the journal, and `linksave recover vault` does
 just that. To share a vault, make its folder setgid for your group, and work with umask 002. Upgrade
@@ -109,6 +111,8 @@ they were written, that they survive a crash, and what the commands print are on
 - Your file is only rewritten once the vault is up to date and the output has been written.
 - A design in your file only counts as an edit if the one that you started from is still the latest.
   A heading with `as` is left to the checks below.
+- A file is only passed over as saved before if each of its edits is the latest design of its item,
+  under the names that the earlier save gave. What the file is rewritten to is only tested.
 - A preview writes no file.
 
 **Checked on every save and every load**
@@ -146,8 +150,6 @@ and that the checks rightly work out which design you started from, and which it
   out. So your save may change that mechanism, or drop a mate inside it.
 - What you started from is known only by the number in your heading. If a vault is put back from an
   older backup, check your files out again, or a save may undo a colleague's without warning.
-- A file that counts as saved before isn't checked again. It's rewritten to the latest designs, even
-  if its edit has since been reverted or its new item removed.
 
 **Only tested**
 - The choice between a revision and a new part, including that an edit only reaches others if it
@@ -159,7 +161,9 @@ and that the checks rightly work out which design you started from, and which it
   slow model also asks for names and copies designs within a family, and runs each save twice.
 - That commands and files which name a removed item are refused, and that saves don't reuse it, take
   its name or hold back an edit for it. The slow model also removes items between saves.
-- Which files count as saved before, and the refusal of names that a disk can't tell apart.
+- Which files count as saved before, and which items are named when one is refused. The slow model
+  saves old copies again after every turn.
+- The refusal of names that a disk can't tell apart.
 - That a save or a removal happens whole or not at all, and that a release reads back from disk: with
   simulated kills, power cuts and disk faults at each file operation, and for a save with real kills.
 - That runs take turns, that a preview matches its save, the exit codes, the work file's format,

@@ -6,7 +6,7 @@ import ./design { Name }
 import ./journal { Unconfirmed, Unfinished }
 import ./plan { Refusal }
 import ./report
-import ./saver { BadTarget, CaseClash, LabelTaken, Removed, StillUsed }
+import ./saver { BadTarget, CaseClash, LabelTaken, Removed, StillUsed, Undone }
 import ./sealed { Damaged }
 import ./store { WrongFolder }
 import ./vault { Vault }
@@ -153,6 +153,11 @@ fn explain(refusal: Refusal) -> Text {
   }
 }
 
+fn what_changed(undone: Undone) -> Text {
+  removed = undone.removed.map(item => "{item} was removed from this vault")
+  (removed + undone.redesigned.map(item => "{item} has another design now")).join(", ")
+}
+
 fn main() -> u8 {
   command = cli.read<Command>("linksave") catch e { return cli.report(e) }
   run(command) catch failure {
@@ -162,6 +167,7 @@ fn main() -> u8 {
       BadTarget(:unknown(target)) => (:refused, "{target} isn't in this vault")
       BadTarget(:two_revisions(a, b)) => (:refused, "{a} and {b} can't be in one work file")
       Removed(e) => (:refused, "{e.item} was removed from this vault")
+      Undone(e) => (:refused, "this file was saved before, but {what_changed(e)}")
       StillUsed(e) => (:refused, "{e.item} is still used in {e.users.join(", ")}")
       LabelTaken(e) => (:refused, "{e.label} is the label of {e.id} already")
       CaseClash(e) =>

@@ -554,8 +554,7 @@ test "an old copy never loses an edit, whatever has been saved or removed since"
       work.text += "\n".repeat(turn)
 
       // A colleague may have saved one of the same edits first.
-      item = pick(edit rng, work.listed)
-      if rng.chance(0.3) and work.base.has(item) {
+      if rng.choice(work.listed) is some(item) and rng.chance(0.3) and work.base.has(item) {
         number = store.vault.latest[Name.of(item) else panic("it's saved")]
         _ = saver.save(edit store, work.drawn[item].written("{item}@{number}")) catch _ { continue }
       }

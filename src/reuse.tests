@@ -283,7 +283,7 @@ test "a file that's made again isn't passed over for an item that has been remov
   expect saver.save(edit store, work).status is :saved_before
 }
 
-test "an old file doesn't redo a split that was reverted and removed, and gets no removed item" {
+test "an old file doesn't redo a split that was reverted and removed, and is refused" {
   var store = stocked()
   work = edited(saver.check_out(store.vault, ["rocker"]), "b at 100 0", "b at 100.3 0")
   _ = saver.save(edit store, work)
@@ -291,7 +291,10 @@ test "an old file doesn't redo a split that was reverted and removed, and gets n
   remove_all(edit store, ["arm-alt1", "link-alt1"])
 
   before = copy store.vault.latest
-  again = saver.save(edit store, work)
-  expect again.status is :saved_before and store.vault.latest == before
-  expect again.work_text == saver.check_out(store.vault, ["rocker"])
+  expect saver.save(edit store, work) fails saver.Undone {
+    removed: ["arm-alt1", "link-alt1"],
+    redesigned: ["rocker"],
+  }
+
+  expect store.vault.latest == before
 }

@@ -4,7 +4,7 @@ import ./design { Id, Name }
 import ./plan { Step }
 import ./report
 import ./sealed
-import ./store { Save, Store }
+import ./store { Save, SavedItem, Store }
 import ./vault { Vault }
 import ./work_file { Drafts }
 
@@ -16,6 +16,9 @@ pub type BadTarget = unknown(Text) | two_revisions(Id, Id)
 
 // A command or a work file names an item that was removed.
 pub data Removed { item: Name }
+
+// A file was saved before, but these items have since been removed, or given another design.
+pub data Undone { removed: List<Name>, redesigned: List<Name> }
 
 pub data StillUsed { item: Name, users: List<Name> }
 
@@ -50,14 +53,20 @@ pub fn save(edit store: Store, work_text: Str) -> Saved {
   }
 
   drafts = work_file.parse(work_text)
-  refuse_removed(store.vault, drafts)
+  removed = removed_names(store.vault, drafts)
   digest = sealed.digest(work_text)
 
   // A run that was stopped after its commit has left the work file as it was.
-  if store.find_save(digest) is some(earlier) and is_rerun(store.vault, drafts, earlier) {
-    return summarize(store.vault, drafts, earlier, :saved_before)
+  if store.find_save(digest) is some(earlier)
+      and (not removed.is_empty() or is_rerun(store.vault, drafts, earlier)) {
+    undone = undone_items(store.vault, drafts, earlier)
+    if not undone.is_empty() { fail Undone(store.vault, undone + removed) }
+    if removed.is_empty() {
+      return summarize(store.vault, drafts, earlier, :saved_before)
+    }
   }
 
+  if removed.first() is some(item) { fail Removed { item } }
   steps = plan.make(store.vault, drafts)
   if steps.all(step => step.outcome.is_reuse()) {
     unwritten = Save(digest, steps)
@@ -82,14 +91,51 @@ spec fn has_every_edit(vault: Vault, drafts: Drafts, new_names: Map<Name, Name>)
   }
 }
 
-fn refuse_removed(vault: Vault, drafts: Drafts) {
-  for item, draft in drafts {
-    if vault.removed.has(item) { fail Removed { item } }
-    if draft.asked is some(name) and vault.removed.has(name) { fail Removed { item: name } }
-    for _, member in draft.design.members {
-      if vault.removed.has(member.item) { fail Removed { item: member.item } }
-    }
+// Returns the items of an earlier save that no longer have the designs that it left them with.
+fn undone_items(vault: Vault, drafts: Drafts, earlier: Save) -> List<Name> {
+  claim if result.is_empty() { has_every_edit(vault, drafts, earlier.new_names()) }
+
+  var undone = List<Name>()
+  for SavedItem { id, outcome } in earlier.items {
+    design = vault.revisions[id].design
+    only_follows_members =
+      outcome is :updated and vault.revisions[Id { ..id, number: id.number - 1 }].design == design
+    if not only_follows_members and vault.head(id.item)?.design != design { undone.push(id.item) }
   }
+
+  // The save doesn't list an edit that the range had already, as when a colleague made it first.
+  new_names = earlier.new_names()
+  for item, draft in drafts {
+    if draft.base is some(number)
+        and vault.revisions.get(Id { item, number })?.design == draft.design {
+      continue
+    }
+
+    name = new_names.get(item) else item
+    if vault.head(name)?.design != draft.design.renamed(new_names) { undone.push(name) }
+  }
+
+  undone
+}
+
+fn Undone.new(vault: Vault, items: [Name]) -> Undone {
+  names = Set.of(items).keys().sorted()
+  Undone {
+    removed: names.filter(item => vault.removed.has(item)),
+    redesigned: names.filter(item => not vault.removed.has(item)),
+  }
+}
+
+// Returns the removed items that are in the file's headings or its `use` lines.
+fn removed_names(vault: Vault, drafts: Drafts) -> List<Name> {
+  var names = List<Name>()
+  for item, draft in drafts {
+    names.push(item)
+    if draft.asked is some(name) { names.push(name) }
+    for _, member in draft.design.members { names.push(member.item) }
+  }
+
+  names.filter(name => vault.removed.has(name))
 }
 
 // Says whether a file that's the same as an earlier save's is only asking for that save again.
@@ -125,12 +171,7 @@ fn check_case(vault: Vault, steps: [Step]) {
 
 fn summarize(vault: Vault, drafts: Drafts, done: Save, status: Status) -> Saved {
   new_names = done.new_names()
-
-  // What an earlier save made may have been removed since. Then the file gets the old item back.
-  items = drafts.map((item, _) => {
-    if new_names.get(item) is some(name) and not vault.removed.has(name) { name } else { item }
-  })
-
+  items = drafts.map((item, _) => copy (new_names.get(item) else item))
   Saved {
     status,
     report: if done.items.is_empty() { "" } else { report.of_save(vault, done) },

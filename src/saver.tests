@@ -243,12 +243,12 @@ test "a removed item's name is refused, with any revision, but its release is as
   expect check_out(store.vault, ["release:spring"]) == check_out(stocked().vault, ["glider"])
 }
 
-test "a file that names a removed item is refused, even if it was saved before" {
+test "a file that names a removed item is refused" {
   var store = without_glider()
   expect save(
     edit store,
     each(
-      "part spare",
+      "part spare\n",
       "part spare@1",
       "part spare@1 as other",
       "part link@1 as spare",
@@ -286,4 +286,41 @@ test "a removal doesn't reorder the rows of later saves" {
   expect with_spare.add_removal("spare")
   work = "part p@1\nnote oiled"
   expect save(edit with_spare, work).report == save(edit without, work).report
+}
+
+test "a file that names a removed item is refused, even if it was saved before" {
+  var store = without_glider()
+  expect save(edit store, "part spare") fails Undone { removed: ["spare"], redesigned: [] }
+
+  // This save only updated the rocker.
+  work = edited(check_out(store.vault, ["rocker"]), "3 mm", "4 mm")
+  _ = save(edit store, work)
+  expect store.add_removal("rocker")
+  expect save(edit store, work) fails Removed { item: "rocker" }
+}
+
+test "an old copy is passed over while the designs that it saved are the latest" {
+  var store = stocked()
+  work = edited(check_out(store.vault, ["arm"]), "the scissor arm", "the long arm")
+  _ = save(edit store, work)
+
+  // A member is revised, a user that was only updated changes, and the edit is undone and redone.
+  _ = save_edits(edit store, ["link"], [("3 mm", "4 mm")])
+  _ = save_edits(edit store, ["rocker"], [("turn 30", "turn 35")])
+  expect store.add_removal("glider")
+  _ = save_edits(edit store, ["arm"], [("long", "short")])
+  expect save(edit store, work) fails Undone { removed: [], redesigned: ["arm"] }
+  _ = save_edits(edit store, ["arm"], [("short", "long")])
+
+  again = save(edit store, work)
+  expect again.status is :saved_before and again.work_text == check_out(store.vault, ["arm"])
+}
+
+test "an old copy keeps an edit that a colleague saved first, and that was reverted since" {
+  var store = stocked()
+  work = edited(check_out(store.vault, ["link", "rail"]), "3 mm", "4 mm") + "note painted\n"
+  _ = save_edits(edit store, ["link"], [("3 mm", "4 mm")])
+  expect not save(edit store, work).report.contains("link@")
+  _ = save_edits(edit store, ["link"], [("4 mm", "3 mm")])
+  expect save(edit store, work) fails Undone { removed: [], redesigned: ["link"] }
 }
