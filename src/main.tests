@@ -821,3 +821,51 @@ test "an old copy of a saved file is left alone once its edit is no longer in th
     expect text_of("copy") == old_copy and output_of("list v") == listed
   })
 }
+
+// Runs a scene with two vaults that began alike. Since then, v has saved link@2 as 4 mm steel and
+// released the rocker, while w has saved it as 2 mm steel and given that label to the lift.
+fn with_diverged_copies(scene: fn()) {
+  scenarios.run(main, autostart: false, () => {
+    for (vault, steel, item) in [("v", "4 mm", "rocker"), ("w", "2 mm", "lift")] {
+      write_file("work", three_mechanisms)
+      _ = output_of("init {vault}") + output_of("save {vault} work")
+      write_file("work", edited(text_of("work"), "3 mm", steel))
+      _ = output_of("save {vault} work") + output_of("release {vault} {item} spring")
+    }
+
+    scene()
+  })
+}
+
+fn restore(file: Str, contents: Str) {
+  scenarios.remove_file(file)
+  write_file(file, contents)
+}
+
+test "a file that's restored from the wrong copy is damage, until the right one is" with scenarios {
+  with_diverged_copies(() => {
+    (path, witness) =
+      each(("items/link@2", "its record"), ("changes/2", "changes/3"), ("changes/3", "head"))
+    (right, released, listed) =
+      (text_of("v/{path}"), output_of("checkout v release:spring"), output_of("list v"))
+    restore("v/{path}", text_of("w/{path}"))
+    write_file("work", "part nut")
+    for command in [
+      "init v",
+      "checkout v release:spring",
+      "preview v work",
+      "save v work",
+      "release v rail fall",
+      "remove v lift",
+      "parts v rail",
+      "list v",
+      "recover v",
+    ] {
+      expect run_command(command)
+        == error(2, "the vault is damaged: {path}: it isn't the file that {witness} vouches for")
+    }
+
+    restore("v/{path}", right)
+    expect output_of("checkout v release:spring") == released and output_of("list v") == listed
+  })
+}
