@@ -274,3 +274,76 @@ test "a partial restore can't bring a removed item back" {
   overwrite("vault/head", head)
   expect damaged_path() == "head"
 }
+
+type Act = thicken | thin | release_nut | release_bolt | remove_washer
+
+// Returns the files of a vault that began like every other, and the journal of its last change.
+fn copy_after(acts: [Act]) -> Backup {
+  var store = Store(), earlier = Map<Text, Text>()
+  store.add_text("part nut\npart bolt\npart washer0\npart washer1\npart washer2")
+  for at, act in acts {
+    earlier = copy store.unwritten.files
+    nut = Id { item: "nut", number: store.vault.latest["nut"] }
+    match act {
+      :thicken | :thin => store.add_text("part {nut}\nnote {act.name} {at}")
+      :release_nut => expect store.add_release("label{at}", nut)
+      :release_bolt => expect store.add_release("label{at}", Id { item: "bolt", number: 1 })
+      :remove_washer => expect store.add_removal("washer{at}")
+    }
+  }
+
+  var journal = copy store.unwritten
+  journal.files.retain((path, contents) => earlier.get(path) != contents)
+  Backup { files: store.unwritten.files, journal }
+}
+
+fn restore(files: Map<Text, Text>) {
+  for path, contents in files { Fs.files["vault/{path}"] = copy contents.bytes }
+}
+
+fn expect_damage() {
+  disk = copy Fs.files
+  expect view("vault") fails Damaged(_)
+  expect save_text("part screw") fails Damaged(_)
+  expect Fs.files == disk
+}
+
+test "a mix of two copies that have diverged is only used if it's wholly one of them" (
+  mine: [Act; 3],
+  theirs: [Act; 3],
+  is_swapped: [Bool; 13],
+) {
+  (own, other) = (copy_after(mine).files, copy_after(theirs).files)
+  var files = copy own
+  for at, path in other.keys() {
+    if is_swapped[at] { files[path] = other[path] }
+  }
+
+  restore(files)
+  if files == own or files == other { save_text("part screw") } else { expect_damage() }
+}
+
+test "any one revision or record from another copy is named, and the right one mends the vault" (
+  mine: [Act; 3],
+  theirs: [Act; 3],
+) {
+  own = copy_after(mine).files
+  restore(own)
+  for path, contents in copy_after(theirs).files {
+    if path == "head" or not own.has(path) or own[path] == contents { continue }
+    restore(Map.of_pairs([(path, contents)]))
+    expect damaged_path() == path
+    restore(own)
+    expect damaged_path() is none
+  }
+}
+
+test "a journal from another copy replaces no revision or record" (
+  shared: [Act; 2],
+  mine: Act,
+  theirs: Act,
+) {
+  restore(copy_after([shared[0], shared[1], mine]).files)
+  io.save("vault/journal", sealed.encode(copy_after([shared[0], shared[1], theirs]).journal))
+  if mine == theirs { save_text("part screw") } else { expect_damage() }
+}
