@@ -21,6 +21,8 @@ None.
 12. A removed item never comes back under Items, or into an assembly that I save.
 13. Removing an item changes no other item's design or revision number.
 14. A save never wipes from my file an edit that the range doesn't have.
+15. A release made in a new vault gives exactly the designs that were released, or the damage is
+    reported.
 
 ## Other rules
 - Whatever your file uses is yours: "your own" items are those in the work file, and everything
@@ -110,6 +112,9 @@ None.
 - Every command checks the whole history, which takes about 0.6 s for each 100,000 revisions.
 - One missing or damaged file stops every command on that vault, and is named. Restore it from a
   backup. Links inside a vault aren't followed.
+- A revision or a record that isn't the one that this vault saved is damage, and is named along with
+  the file that vouches for another. A head from another copy shows as a wrong last record. A journal
+  that would replace a whole revision or record with another is damage too.
 - A revision's or a change's file that the head doesn't account for, as after a partial restore, is
   damage too. Restore the newer head and changes, or move that file away. A journal isn't finished
   while the vault is damaged.

@@ -58,8 +58,14 @@ isn't saved twice. If what it saved has since been removed or redesigned, it's r
 `linksave list vault` shows what's used where, and what each new item was split from. After a crash,
 the next command that writes finishes the save from the journal, and `linksave recover vault` does
 just that. To share a vault, make its folder setgid for your group, and work with umask 002. Upgrade
-everyone together, since an earlier build can't read a vault once it has recorded `as`, a reuse or a
-removal.
+everyone together, since an earlier build can't read a vault that this one has made or changed.
+
+A file that's restored from a copy of the vault that has gone its own way is damage. Every command
+names it and exits with 2, until you restore the right one. These swaps can't be detected:
+- One among the files that earlier builds wrote. Their vaults still open and take saves, but only
+  what's written from now on is protected, so even a new release isn't if it has an older revision.
+- A whole vault that's put back, or every file in which two copies differ.
+- A forgery that rewrites the checksums in all the later records and the head as well.
 
 The exit code is 1 if the request was refused, and 2 for a bad command line or a file or vault that
 can't be used. It's 3 if a write failed and the change may have been saved: run the command again.
@@ -85,8 +91,9 @@ lets the assembly's own users mate a member's hole.
 ## How sure it is
 
 Each command first *loads* the vault into memory. On disk, a vault has a file for each revision, a
-*record* of each save, release and removal, and a *head* that counts the records. New files go into a
-*journal* first, so that an interrupted write can be finished.
+*record* of each save, release and removal, and a *head* that counts the records. The head has the
+checksum of the last record, and each record has those of its revisions and of the record before it.
+New files go into a *journal* first, so that an interrupted write can be finished.
 
 **Proved**
 
@@ -122,7 +129,8 @@ they were written, that they survive a crash, and what the commands print are on
 - The latest revision of every assembly uses the latest revisions of its members. It's proved that
   this check can't be skipped.
 - Every file that's loaded has the right checksum, and the head accounts for every revision and
-  record. Those checks are only tested.
+  record. Each revision and record is the one whose checksum was noted when it was saved. Those
+  checks are only tested, with random mixes of two copies that have diverged.
 
 **Checked on every save**
 

@@ -96,7 +96,7 @@ fn undone_items(vault: Vault, drafts: Drafts, earlier: Save) -> List<Name> {
   claim if result.is_empty() { has_every_edit(vault, drafts, earlier.new_names()) }
 
   var undone = List<Name>()
-  for SavedItem { id, outcome } in earlier.items {
+  for SavedItem { id, outcome, .. } in earlier.items {
     design = vault.revisions[id].design
     only_follows_members =
       outcome is :updated and vault.revisions[Id { ..id, number: id.number - 1 }].design == design

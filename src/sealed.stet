@@ -12,6 +12,9 @@ pub fn encode<T: Json>(value: T) -> Text {
   "{body}\n{digest(body)}\n"
 }
 
+// Returns the last line of a file, which stands for all of it once `decode` has accepted it.
+pub fn checksum(contents: [u8]) -> Text { contents.last_items(65).trim_end().utf8_lossy() }
+
 // `path` is only for the failure.
 pub fn decode<T: Json + Owned>(path: Str, contents: [u8]) -> T fails Damaged {
   (body, rest) = contents.cut('\n')

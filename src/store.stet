@@ -2,6 +2,10 @@
 //   head           the number of changes so far, which is the only file that's ever replaced
 //   changes/N      what the Nth change did
 //   items/NAME@N   one revision
+//
+// The head *vouches* for the last change by having its checksum, and each change vouches for the
+// one before it and for the revisions that it added. So no file can be swapped for its namesake in
+// another copy of the vault. Earlier builds vouched for nothing, and their files have none there.
 import io
 import json { Json }
 import ./audit { Saving, loses_no_work, makes_no_twin, spares_mates, spares_others }
@@ -14,10 +18,11 @@ import ./work_file { Drafts }
 
 const head_path = "head"
 
-data Head { change_count: Size }
+data Head { change_count: Size, last: Text? = none }
 Head is Json { is_saved = true }
 
-data Change { number: Size, event: Event }
+// The first change's `previous` is empty.
+data Change { number: Size, event: Event, previous: Text? = none }
 Change is Json { is_saved = true }
 
 type Event = saved(Save) | released(Release) | removed(Name)
@@ -26,14 +31,20 @@ data Release is Json { label: Name, id: Id }
 
 // `work_digest` identifies the work file, so that saving it twice doesn't split its parts twice.
 pub data Save is Json { work_digest: Text, items: List<SavedItem> }
-pub data SavedItem is Json { id: Id, outcome: Outcome }
+pub data SavedItem is Json { id: Id, outcome: Outcome, checksum: Text? = none }
 
 pub fn Save.new(work_digest: Str, steps: [Step]) -> Save {
   Save {
     work_digest,
-    items: steps.map(step => SavedItem { id: step.revision.id, outcome: step.outcome }),
+    items: steps.map(step => SavedItem {
+      id: step.revision.id,
+      outcome: step.outcome,
+      checksum: if step.outcome.is_reuse() { none } else { checksum_of(step.revision) },
+    }),
   }
 }
+
+fn checksum_of<T: Json>(value: T) -> Text { sealed.checksum(sealed.encode(value)) }
 
 // Returns the name of the new or reused item for each one that was split.
 pub fn Save.new_names(self) -> Map<Name, Name> {
@@ -51,6 +62,7 @@ pub type Store {
   pub readonly ignores_case: Bool = false,
   saves: Map<Text, Save> = Map(),
   change_count: Size = 0,
+  last_checksum: Text = "",
   // The files for the changes that have been made since it was loaded.
   unwritten: Batch = Batch {},
   // What it had when it was loaded.
@@ -68,7 +80,8 @@ pub type Store {
     @unwritten.files.has(change_path(number)) == (number > @loaded_count)
   }
   claim @change_count == @loaded_count
-    or @unwritten.files.get(head_path) == sealed.encode(Head { change_count: @change_count })
+    or @unwritten.files.get(head_path)
+      == sealed.encode(Head { change_count: @change_count, last: @last_checksum })
 
 spec fn has_new_revisions(batch: Batch, revisions: Revisions, loaded: Revisions) -> Bool {
   every id, revision in revisions {
@@ -254,14 +267,17 @@ pub fn Store.add_removal(edit self, item: Name) -> Bool {
 }
 
 spec fn has_logged(now: Store, was: Store, event: Event) -> Bool {
+  change = Change { number: now.change_count, event, previous: was.last_checksum }
   now.change_count == was.change_count + 1
-    and now.unwritten.files.get(change_path(now.change_count))
-      == sealed.encode(Change { number: now.change_count, event })
+    and now.unwritten.files.get(change_path(now.change_count)) == sealed.encode(change)
+    and now.last_checksum == checksum_of(change)
 }
 
 fn Store.log(edit self, take event: Event) {
   @change_count += 1
-  put_change(edit @unwritten, Change { number: @change_count, event })
+  change = Change { number: @change_count, event, previous: @last_checksum }
+  @last_checksum = checksum_of(change)
+  put_change(edit @unwritten, change, Head { change_count: @change_count, last: @last_checksum })
 }
 
 fn put_revision(edit batch: Batch, revision: Revision) {
@@ -285,9 +301,9 @@ spec fn has_same_changes(a: Batch, b: Batch) -> Bool {
   }
 }
 
-fn put_change(edit batch: Batch, change: Change) {
+fn put_change(edit batch: Batch, change: Change, head: Head) {
   claim batch.files.get(change_path(change.number)) == sealed.encode(change)
-  claim batch.files.get(head_path) == sealed.encode(Head { change_count: change.number })
+  claim batch.files.get(head_path) == sealed.encode(head)
   claim every number: Int {
     number == change.number
       or batch.files.get(change_path(number)) == (old batch).files.get(change_path(number))
@@ -298,7 +314,7 @@ fn put_change(edit batch: Batch, change: Change) {
   }
 
   batch.files[change_path(change.number)] = sealed.encode(change)
-  batch.files[head_path] = sealed.encode(Head { change_count: change.number })
+  batch.files[head_path] = sealed.encode(head)
 }
 
 fn item_path(id: Id) -> Text { "items/{id}" }
@@ -319,26 +335,23 @@ fn load(folder: io.Folder) -> Store {
   }
 
   pending = journal.pending(folder) else Batch {}
-  change_count = read_file<Head>(folder, pending, head_path).change_count
+  (head, _) = read_file<Head>(folder, pending, head_path)
+  change_count = head.change_count
 
   // With an old head, as from a partial restore, the next save would overwrite real revisions.
   if folder.exists(change_path(change_count + 1)) {
     fail Damaged { path: head_path, problem: "it's older than the changes" }
   }
 
+  (changes, last_checksum) = read_changes(folder, pending, head)
   var vault = Vault(), saves = Map<Text, Save>(), removed = Set<Name>()
-  for number in 1..=change_count {
-    path = change_path(number)
-    change = read_file<Change>(folder, pending, path)
-    if change.number != number {
-      fail Damaged { path, problem: "it holds change {change.number}" }
-    }
-
-    match change.event {
+  for change in take changes {
+    path = change_path(change.number)
+    match take change.event {
       :saved(save) => {
         for item in save.items {
           if item.outcome.is_reuse() { continue }
-          load_revision(folder, pending, item.id, edit vault)
+          load_revision(folder, pending, item, edit vault)
           if item.outcome is :split(from, _) { vault.add_origin(item.id.item, from) }
         }
 
@@ -366,9 +379,38 @@ fn load(folder: io.Folder) -> Store {
     ignores_case: folder.exists(head_path.upper_ascii()),
     saves,
     change_count,
+    last_checksum,
     loaded: proof_only(revisions),
     loaded_count: proof_only(change_count),
   }
+}
+
+// Returns the changes in order, and the checksum of the last. They're read backward from the head,
+// so that each is judged by a file that has passed, and the one that was swapped is named.
+fn read_changes(folder: io.Folder, pending: Batch, head: Head) -> (List<Change>, Text) {
+  var changes = List<Change>(), last_checksum = ""
+  var witness: Text = head_path, vouched = copy head.last
+  for number in reverse 1..=head.change_count {
+    path = change_path(number)
+    (change, checksum) = read_file<Change>(folder, pending, path)
+    if change.number != number {
+      fail Damaged { path, problem: "it holds change {change.number}" }
+    }
+
+    // An earlier build can't have carried on from a change that vouches for another.
+    is_genuine = if vouched is none { change.previous is none } else { vouched == checksum }
+    if not is_genuine { fail swapped(path, witness) }
+    if changes.is_empty() { last_checksum = checksum }
+    (witness, vouched) = (path, copy change.previous)
+    changes.push(change)
+  }
+
+  changes.reverse()
+  (changes, last_checksum)
+}
+
+fn swapped(path: Str, witness: Str) -> Damaged {
+  Damaged { path, problem: "it isn't the file that {witness} vouches for" }
 }
 
 // A revision or a change that wasn't loaded shows that part of the history is missing, and that its
@@ -392,18 +434,36 @@ fn names_in(folder: io.Folder, subfolder: Str) -> List<Text> {
   folder.list_names(subfolder) catch io.Error { reason: :missing, .. } { [] }
 }
 
-fn load_revision(folder: io.Folder, pending: Batch, id: Id, edit vault: Vault) {
-  path = item_path(id)
-  revision = read_file<Revision>(folder, pending, path)
-  if revision.id != id { fail Damaged { path, problem: "it holds {revision.id}" } }
+fn load_revision(folder: io.Folder, pending: Batch, item: SavedItem, edit vault: Vault) {
+  path = item_path(item.id)
+  (revision, checksum) = read_file<Revision>(folder, pending, path)
+  if revision.id != item.id { fail Damaged { path, problem: "it holds {revision.id}" } }
+  if item.checksum is some(vouched) and vouched != checksum { fail swapped(path, "its record") }
   vault.add(revision) catch Rejection(rejection) { fail Damaged { path, problem: "{rejection}" } }
 }
 
-fn read_file<T: Json + Owned>(folder: io.Folder, pending: Batch, path: Str) -> T {
-  if pending.files.get(path) is some(contents) { return sealed.decode<T>(path, contents) }
+// Returns what a file holds, and its checksum.
+fn read_file<T: Json + Owned>(folder: io.Folder, pending: Batch, path: Str) -> (T, Text) {
+  if pending.files.get(path) is some(contents) {
+    if path != head_path and has_rival<T>(folder, path, contents) {
+      fail swapped(path, "the journal")
+    }
+
+    return (sealed.decode<T>(path, contents), sealed.checksum(contents))
+  }
+
   contents = folder.read(path) catch io.Error { reason: :missing, .. } {
     fail Damaged { path, problem: "it's missing" }
   }
 
-  sealed.decode<T>(path, contents)
+  (sealed.decode<T>(path, contents), sealed.checksum(contents))
+}
+
+// Whether the folder has a whole file there that isn't `contents`. A crash can leave one of the
+// journal's files missing, unreadable or in part, but only a restore can leave another.
+fn has_rival<T: Json + Owned>(folder: io.Folder, path: Str, contents: [u8]) -> Bool {
+  found = folder.read(path) catch _ { return false }
+  if found == contents { return false }
+  _ = sealed.decode<T>(path, found) catch _ { return false }
+  true
 }

@@ -58,10 +58,26 @@ fn damaged_path() -> Text? {
   none
 }
 
+// Rewrites the head and the changes as an earlier build would have, so that a forged file has to be
+// noticed by what it holds.
+fn vouch_for_nothing() {
+  change_count = sealed.decode<Head>("", io.read("vault/head")).change_count
+  overwrite("vault/head", sealed.encode(Head { change_count }))
+  for number in 1..=change_count {
+    var change = sealed.decode<Change>("", io.read("vault/changes/{number}"))
+    if edit change.event is :saved(save) {
+      for edit item in save.items { item.checksum = none }
+    }
+
+    overwrite("vault/changes/{number}", sealed.encode(Change { ..change, previous: none }))
+  }
+}
+
 test "a part that's swapped for one that doesn't fit is noticed, even with a good checksum" {
   stock()
   link = io.read_text("vault/items/link@1").lines()[0].replace("100.000", "105.000")
   overwrite("vault/items/link@1", "{link}\n{sealed.digest(link)}\n")
+  vouch_for_nothing()
   expect damaged_path() == "items/arm@1"
 }
 
@@ -92,6 +108,7 @@ test "an assembly that has missed a member's revision is noticed, even with a go
   var lift = sealed.decode<Revision>("", io.read("vault/items/lift@2"))
   lift.pins["plate"] = 1
   overwrite("vault/items/lift@2", sealed.encode(lift))
+  vouch_for_nothing()
   expect damaged_path() == "items/lift@2"
 }
 
@@ -225,6 +242,7 @@ test "a change that's misplaced, or would move a label, is noticed, even with a 
   (number, label, item) = each((2, "fall", "lift"), (3, "spring", "rocker"), (3, "fall", "nut"))
   event = Event.released(Release { label, id: Id { item, number: 1 } })
   overwrite("vault/changes/3", sealed.encode(Change { number, event }))
+  vouch_for_nothing()
   expect damaged_path() == "changes/3"
 }
 
@@ -264,6 +282,7 @@ test "a removal that couldn't have been made is noticed, even with a good checks
   expect remove_item("lift") and remove_item("plate")
   (item, path) = each(("nut", "changes/3"), ("lift", "changes/3"), ("bracket", "items/arm@1"))
   overwrite("vault/changes/3", sealed.encode(Change { number: 3, event: :removed(item) }))
+  vouch_for_nothing()
   expect damaged_path() == path
 }
 
@@ -346,4 +365,22 @@ test "a journal from another copy replaces no revision or record" (
   restore(copy_after([shared[0], shared[1], mine]).files)
   io.save("vault/journal", sealed.encode(copy_after([shared[0], shared[1], theirs]).journal))
   if mine == theirs { save_text("part screw") } else { expect_damage() }
+}
+
+test "an earlier build's vault takes saves, which vouch for their own files and its last record" {
+  restore(copy_after([:release_bolt]).files)
+  vouch_for_nothing()
+  save_text("part nut@1\nnote brass")
+  expect view("vault").vault.latest["nut"] == 2
+
+  other = copy_after([:release_nut, :thin]).files
+  path = each("items/nut@2", "changes/2", "changes/3")
+  restore(Map.of_pairs([(path, other[path])]))
+  expect damaged_path() == path
+}
+
+test "an earlier build's head doesn't turn the checks off" {
+  restore(copy_after([:thicken]).files)
+  overwrite("vault/head", sealed.encode(Head { change_count: 2 }))
+  expect damaged_path() == "changes/2"
 }

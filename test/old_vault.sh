@@ -17,3 +17,6 @@ test "$("$PROGRAM" list splits | sed '1,/^Origins$/d')" = '  p-alt1  from p@1
   p-alt2  from p@1'
 printf 'part p@1\nnote painted\n' > work
 "$PROGRAM" save splits work | grep -q 'reused  p@1 -> p-alt1@2'
+printf 'part p@1 as q\nnote plated\n' > work
+"$PROGRAM" save splits work | grep -q 'new part  p@1 -> q@1'
+"$PROGRAM" recover splits | grep -q 'has 6 revisions'
