@@ -869,3 +869,71 @@ test "a file that's restored from the wrong copy is damage, until the right one 
     expect output_of("checkout v release:spring") == released and output_of("list v") == listed
   })
 }
+
+// The swivel mates a pin with the arm, and the sofa mates two holes of one hinge.
+const five_mechanisms = three_mechanisms + """
+  part pin
+    hole eye at 0 0 diameter 8
+
+  assembly swivel
+    use a arm at 0 0
+    use p pin at 0 0
+    mate a.pivot p.eye within 0.3 diameter 8 to 8.5
+
+  assembly hinge
+    use l link at 0 0
+    use b bracket at 100 0
+    expose l.tip as x
+    expose b.rivet as y
+
+  assembly sofa
+    use h hinge at 0 0
+    mate h.x h.y within 0.2 diameter 8 to 8.5
+
+  """
+
+test "a pin that only clashes with an arm that's new anyway keeps its number" with scenarios {
+  scenarios.run(main, autostart: false, files: [("range", five_mechanisms)], () => {
+    expect output_of("init v") == "" and output_of("save v range").ends_with("\nSaved.\n")
+    redraw("rocker pin", [
+      ("tip at 100 ", "tip at 100.15 "),
+      ("front at 40 ", "front at 40.1 "),
+      ("link at 0 0", "link at 0 0.2"),
+      ("eye at 0 0", "eye at 0 -0.2"),
+    ])
+    expect output_of("preview v work") == """
+      Spread
+        new part      link@1 -> link-alt1@1
+                      it would break lift: link.tip and base.front are 0.25 mm apart, and may be 0.2
+                      link stays in arm, hinge, lift
+        new assembly  arm@1 -> arm-alt1@1
+                      it's shared, and would carry the changed link to others
+                      arm stays in glider, swivel
+        revised       pin@1 -> pin@2
+        new part      rail@1 -> rail-alt1@1
+                      it would break lift: link.tip and base.front are 0.25 mm apart, and may be 0.2
+                      rail stays in glider, lift
+        updated       rocker@1 -> rocker@2
+        updated       swivel@1 -> swivel@2
+
+      Parts list of arm-alt1@1
+           1  bracket@1
+        -  1  link@1
+        +  1  link-alt1@1
+
+      Parts list of rocker@2
+        -  1  arm@1
+        +  1  arm-alt1@1
+        -  1  rail@1
+        +  1  rail-alt1@1
+
+      Parts list of swivel@2
+           1  arm@1
+        -  1  pin@1
+        +  1  pin@2
+
+      This is a preview. Nothing was saved.
+
+      """
+  })
+}
