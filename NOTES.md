@@ -51,6 +51,9 @@ None.
 - If edits at the two ends of someone's mate each fit alone but together break it, both become new
   parts, unless one has to for another reason. If one edit is inside the other, and withdrawing the
   outer one is enough, only that one does.
+- So an edit isn't split for clashing with an edited assembly that has to be new anyway, because it
+  holds a split item or would bring others a reused one. It isn't new anyway if that item is in the
+  same clash, or only breaks the old design that the clash leaves behind.
 - An edit also has to fit the old assembly that's left behind when that assembly is split.
 - Removing a hole that an assembly mates or exposes breaks it. A hole that nothing mates may move
   freely.

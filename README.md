@@ -6,6 +6,10 @@ the *vault*, after comparing hole positions and sizes with every place where eac
 - An edit that fits everywhere is a **revision**, and every assembly above it is updated to use it.
 - An edit that would break someone else's assembly is a **new part**. Each parent that others also
   use becomes a new assembly too, so only your own mechanism gets the change.
+- Two edits that each fit alone, but together break someone's mate, *clash*, and both are new. But if
+  one is an assembly that has to be new anyway, because it holds a split item, the other isn't split
+  for that. Where clashes depend on one another in a circle, each through an assembly that holds an
+  edit of the next, only those assemblies are new.
 - What others use only keeps its number if it's a drop-in replacement. It has to fit their
   assemblies as those were saved, and can't drop or loosen a mate. To make such a change for
   everyone, check out all of their mechanisms together.
@@ -164,7 +168,7 @@ and that the checks rightly work out which design you started from, and which it
   fits in place of the revision before it, that a harmless edit beside a breaking one keeps its
   number, and which saves from an old checkout are refused. There are examples, and a slow model on
   random product ranges, with quarter turns, flips, diameters, removed holes, added items and up to
-  three designers.
+  three designers. Clashes that depend on one another have random ranges of their own.
 - Which of several items is reused, which names `as` refuses, and the origins that `list` shows. The
   slow model also asks for names and copies designs within a family, and runs each save twice.
 - That commands and files which name a removed item are refused, and that saves don't reuse it, take

@@ -3,6 +3,7 @@
 // A mated hole comes up through the assemblies that expose it, and any of them may have an edit
 // that moves it. Withdrawing an inner edit splits the assemblies around it too, so the only choice
 // at each end of a mate is how many to withdraw, starting from the outside.
+import ./clash { Clash }
 import ./design { Design, End, HoleSource, Mate, Name }
 import ./geometry { Hole, Placement }
 import ./trial { Edits, PlacedMisfit }
@@ -10,10 +11,10 @@ import ./vault { Vault }
 
 // `clear` has the edits that have to go whatever else is withdrawn. Where small changes have added
 // up, both ends of the mate are to blame, and their edits are in `together`.
-pub data Culprits { clear: List<(Name, PlacedMisfit)>, together: List<(Name, PlacedMisfit)> }
+pub data Culprits { clear: List<(Name, PlacedMisfit)>, together: List<Clash> }
 
 pub fn find(vault: Vault, edits: Edits, misfits: [PlacedMisfit]) -> Culprits {
-  var clear = List<(Name, PlacedMisfit)>(), together = List<(Name, PlacedMisfit)>()
+  var clear = List<(Name, PlacedMisfit)>(), together = List<Clash>()
   for placed in misfits {
     design = (vault.head(placed.assembly) else panic("only saved assemblies can break")).design
     scene = Scene { vault, edits, design }
@@ -24,7 +25,7 @@ pub fn find(vault: Vault, edits: Edits, misfits: [PlacedMisfit]) -> Culprits {
       }
       :out_of_tolerance(mate, _, _) => match scene.blame_for(mate) {
         :clear(items) => for item in items { clear.push((item, placed)) }
-        :together(items) => for item in items { together.push((item, placed)) }
+        :together(items) => together.push(Clash { items, placed })
       }
     }
   }

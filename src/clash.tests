@@ -2,7 +2,6 @@
 import random { Rng }
 import ./plan
 import ./split { Cause }
-import ./vault { Vault }
 import ./work_file
 
 // Someone else's mechanism mates pin N with arm N, whose edit moves its hole. If the pin moves too,
@@ -94,4 +93,27 @@ test "even in a circle, no pin is split if its arm holds another rig's split pin
       expect not rig.passengers.any(((kind, other)) => kind == "pin" and splits.has("pin{other}"))
     }
   }
+}
+
+test "in a circle only the assemblies are new, and a clash that waits on it splits both its edits" {
+  rigs = [1, 0, 0].map(other => Rig { passengers: [("pin", other)] })
+  splits =
+    rig_splits(rigs).keys().filter(item => item.starts_with("pin") or item.starts_with("arm"))
+  expect splits.sorted() == ["arm0", "arm1", "arm2", "pin2"]
+}
+
+test "a pin isn't split for clashing with an arm that would bring the others a reused item" {
+  range = written([Rig {}, Rig {}], is_edited: false)
+  var vault = Vault()
+  for step in plan.make(vault, work_file.parse(range)) { vault.add(step.revision) }
+  for step in plan.make(vault, work_file.parse("part pin1@1 as long\nhole a at -1 0 diameter 8")) {
+    vault.add(step.revision)
+    vault.add_origin("long", design.Id { item: "pin1", number: 1 })
+  }
+
+  edits = written([Rig {}, Rig {}], is_edited: true)
+    .replace("assembly arm0@1\n", "assembly arm0@1\nuse extra long at 0 0\n")
+  steps = plan.make(vault, work_file.parse(edits))
+  expect steps.any(step => step.revision.id.item == "long" and step.outcome.is_reuse())
+  expect steps.any(step => step.revision.id.item == "pin0" and step.outcome is :revised)
 }

@@ -1,7 +1,9 @@
 // Decides which of a designer's items can't be revised in place, and have to be *split*: saved
 // under a new name, while everyone else keeps the old item.
+import graph
 import json { Json }
 import ./blame
+import ./clash { Clash }
 import ./design { Holes, Mate, Misfit, Name }
 import ./drop_in
 import ./trial { Edits, PlacedMisfit, Trial }
@@ -21,6 +23,9 @@ pub type Splits = Map<Name, Cause>
 // One round isn't enough: a split assembly leaves its old design behind, which is one more place
 // for the remaining edits to fit, and an edit may have fitted only beside one that's now withdrawn.
 //
+// An assembly that was split for a clash may turn out to have been new anyway. Then it starts again
+// with that known, so that the other edits in the clash are spared.
+//
 // `reused_by` returns the items that some splits would reuse.
 pub fn find<E>(
   vault: Vault,
@@ -33,14 +38,14 @@ pub fn find<E>(
   others = affected.filter(item => asked.has(item) or not own.offered.has(item))
   used_before = trial.bottom_up(vault, Edits(), others)
 
-  var splits = copy asked, kept = copy edits
+  var splits = copy asked, kept = copy edits, settled = List<Clash>(), new_anyway = Set<Name>()
   loop {
-    withdrawn = with_holders(vault, edits, own, splits)
+    withdrawn = with_holders(vault, edits, own, splits.keys())
     kept.retain((item, _) => not withdrawn.has(item))
 
     theirs = trial.run(vault, kept, others)
-    split_shared_holders(vault, edits, own, theirs.offered, edit splits)
-    var blamed = next_to_withdraw(vault, kept, theirs, used_before)
+    split_shared_holders(vault, edits, own, theirs.offered, new_anyway, edit splits)
+    var blamed = next_to_withdraw(vault, kept, theirs, used_before, new_anyway, edit settled)
     if blamed.is_empty() {
       // An item may have been reaching the others only through an edit that's now withdrawn.
       var needed = copy splits
@@ -51,8 +56,16 @@ pub fn find<E>(
         if not asked.has(item) { cause = loosening(vault, edits, item) else continue }
       }
 
-      blamed = taking_in(vault, kept, theirs, used_before, reused_by(needed))
-      if blamed.is_empty() { return needed }
+      reused = reused_by(needed)
+      blamed = taking_in(vault, kept, theirs, used_before, reused)
+      if blamed.is_empty() {
+        if settled.is_empty() { return needed }
+        takers = taking_in(vault, edits, own, used_before, reused).map(((item, _)) => copy item)
+        found = new_in_hindsight(vault, edits, own, needed, Set.of(takers), settled)
+        if new_anyway.has_all(found) { return needed }
+        new_anyway.add_all(found)
+        (splits, kept, settled) = (copy asked, copy edits, [])
+      }
     }
 
     for (item, cause) in blamed {
@@ -61,12 +74,15 @@ pub fn find<E>(
   }
 }
 
-// Edits that only add up to a misfit come last, because withdrawing the others may mend it.
+// Edits that only add up to a misfit come last, because withdrawing the others may mend it. Their
+// clashes are added to `settled`.
 fn next_to_withdraw(
   vault: Vault,
   kept: Edits,
   theirs: Trial,
   used_before: [Name],
+  new_anyway: Set<Name>,
+  edit settled: List<Clash>,
 ) -> List<(Name, Cause)> {
   culprits = blame.find(vault, kept, theirs.misfits)
   if not culprits.clear.is_empty() { return breaking(culprits.clear) }
@@ -74,7 +90,47 @@ fn next_to_withdraw(
   still_used = used_before.filter(item => theirs.offered.has(item))
   unfit = still_used.filter_map(item => (copy item, try loosening(vault, kept, item)))
     + breaking(drop_in.find_unfit(vault, kept, theirs, used_before))
-  if unfit.is_empty() { breaking(culprits.together) } else { unfit }
+  if not unfit.is_empty() { return unfit }
+
+  due = clash.to_settle(vault, kept, theirs.changed, culprits.together, new_anyway)
+  settled.extend(due)
+  breaking(due.flat_map(found => found.items.map(item => (copy item, copy found.placed))))
+}
+
+// Returns the assemblies in `settled` that would have been split without their clashes, for what's
+// inside them. `takers` are those that would bring the others a reused item.
+fn new_in_hindsight(
+  vault: Vault,
+  edits: Edits,
+  own: Trial,
+  splits: Splits,
+  takers: Set<Name>,
+  settled: [Clash],
+) -> Set<Name> {
+  holders = with_holders(vault, edits, own, splits.keys() + takers.keys())
+  var leads = Map<Name, List<Name>>(), found = Set<Name>()
+  for item in holders {
+    leads[item] = trial.design_of(vault, edits, item).items().filter(used => holders.has(used))
+  }
+
+  for Clash { items, .. } in settled {
+    in_clash = Set.of(items)
+    for item in items {
+      inside = graph.reachable([item], holder => copy (leads.get(holder) else []))
+      is_new_anyway = inside.any(
+        inner => takers.has(inner) or match splits.get(inner) {
+          // The old design is only left to be broken because of the clash.
+          some(:breaks(assembly, _)) => not in_clash.has(inner) and not in_clash.has(assembly)
+          some(:loosens(_) | :asked(_)) => true
+          some(:holds(_)) | none => false
+        }
+      )
+
+      if is_new_anyway { found.add(item) }
+    }
+  }
+
+  found
 }
 
 // A reused item has a name already, so an edit can bring it to the others without going through the
@@ -114,9 +170,9 @@ fn loosening(vault: Vault, edits: Edits, item: Name) -> Cause? {
   :loosens(try (try edits.get(item)).lost_mate(try vault.head(item)?.design))
 }
 
-// Returns the split items, and all of the designer's that have one inside them.
-fn with_holders(vault: Vault, edits: Edits, own: Trial, splits: Splits) -> Set<Name> {
-  var items = Set.of(splits.keys())
+// Returns `held`, and all of the designer's items that have one of those inside them.
+fn with_holders(vault: Vault, edits: Edits, own: Trial, held: [Name]) -> Set<Name> {
+  var items = Set.of(held)
   for item in own.changed {
     if trial.design_of(vault, edits, item).items().any(used => items.has(used)) { items.add(item) }
   }
@@ -126,12 +182,13 @@ fn with_holders(vault: Vault, edits: Edits, own: Trial, splits: Splits) -> Set<N
 
 // Revising an assembly to hold a split item would carry that item to all of the assembly's users.
 // So it's split too if it's one of `in_others`, which is what the others have with the edits that
-// are kept.
+// are kept. For those in `new_anyway`, that's the cause in place of their clash.
 fn split_shared_holders(
   vault: Vault,
   edits: Edits,
   own: Trial,
   in_others: Map<Name, Holes>,
+  new_anyway: Set<Name>,
   edit splits: Splits,
 ) {
   // For each item that's split or has a split item inside it, the nearest such item.
@@ -140,7 +197,13 @@ fn split_shared_holders(
     held = trial.design_of(vault, edits, item).items().filter_map(used => copy nearest.get(used))
     if held.first() is some(inner) {
       nearest[item] = inner
-      if in_others.has(item) and not splits.has(item) { splits[item] = :holds(inner) }
+      lacks_cause = match splits.get(item) {
+        none => in_others.has(item)
+        some(:breaks(_, _)) => new_anyway.has(item)
+        else => false
+      }
+
+      if lacks_cause { splits[item] = :holds(inner) }
     }
 
     if splits.has(item) { nearest[item] = item }
