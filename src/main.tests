@@ -937,3 +937,35 @@ test "a pin that only clashes with an arm that's new anyway keeps its number" wi
       """
   })
 }
+
+test "a note isn't blamed for a clash between the parts of its assembly" with scenarios {
+  scenarios.run(main, autostart: false, files: [("range", five_mechanisms)], () => {
+    expect output_of("init v") == "" and output_of("save v range").ends_with("\nSaved.\n")
+    redraw("hinge", [
+      ("tip at 100 ", "tip at 100.15 "),
+      ("rivet at 0 ", "rivet at -0.15 "),
+      ("hinge@1", each("hinge@1", "hinge@1\n  note painted")),
+    ])
+    expect output_of("preview v work") == """
+      Spread
+        new part      bracket@1 -> bracket-alt1@1
+                      it would break sofa: h.x and h.y are 0.3 mm apart, and may be 0.2
+                      bracket stays in arm, hinge
+        new part      link@1 -> link-alt1@1
+                      it would break sofa: h.x and h.y are 0.3 mm apart, and may be 0.2
+                      link stays in arm, hinge, lift
+        new assembly  hinge@1 -> hinge-alt1@1
+                      it's shared, and would carry the changed bracket to others
+                      hinge stays in sofa
+
+      Parts list of hinge-alt1@1
+        -  1  bracket@1
+        +  1  bracket-alt1@1
+        -  1  link@1
+        +  1  link-alt1@1
+
+      This is a preview. Nothing was saved.
+
+      """
+  })
+}
