@@ -7,6 +7,7 @@ import ./flat_range {
 }
 import ./plan { Refusal }
 import ./saver { Removed, StillUsed }
+import ./split { Cause }
 import ./store { Store }
 import ./vault { Vault }
 import ./work_file
@@ -791,4 +792,49 @@ test "only what others still need is split, however the shared assemblies are re
   listed: List<Text> = ["p", "q", "joined", "inner", "outer"]
   text = listed.map(item => drawn[item].written("{item}@1")).join("")
   expect check_save(edit store, WorkFile { base: was, drawn, listed, text }) is :revised | :split
+}
+
+// Returns the reason for each split that saving the designs in `drawn` would make.
+fn reasons(store: Store, drawn: Range, listed: [Text]) -> Map<Text, Cause> {
+  text = listed.map(item => drawn[item].written("{item}@1")).join("")
+  var causes = Map<Text, Cause>()
+  for step in plan.make(store.vault, work_file.parse(text)) {
+    if step.outcome is :split(from, cause) { causes[from.item] = cause }
+  }
+
+  causes
+}
+
+// Every hole goes up through three assemblies to their mate, and any of those may move one.
+test "a note changes no reason, unless its assembly is no replacement" {
+  was = Range.of_pairs([
+    ("p", pin(0)),
+    ("q", pin(0)),
+    ("inner", pair("p", "q", tolerance: 9)),
+    ("middle", loose("inner")),
+    ("outer", loose("middle")),
+    ("theirs", pair("outer", "outer", tolerance: 1)),
+    ("watcher", pair(each("p", "outer"), "q", tolerance: each(1, 9))),
+  ])
+
+  (store, noted) = (store_of(was), each("inner", "middle", "outer"))
+  listed: List<Text> = ["p", "q", "inner", "middle", "outer"]
+  for n in 0..3.pow(5) {
+    var drawn = copy was
+    for at, item in listed {
+      x = n / 3.pow(at) % 3 - 1
+      match edit drawn[item].body {
+        :part(holes) => for _, edit hole in holes { hole.x = x }
+        :assembly(joint, _) => if item != noted { joint.left.x = x }
+      }
+    }
+
+    plain = reasons(store, drawn, listed)
+    drawn[noted].note = 1
+    causes = reasons(store, drawn, listed)
+    if plain.has(noted) or not causes.has(noted) { expect causes == plain }
+    if contents(drawn, drawn[noted].members()).any(inner => causes.has(inner)) {
+      expect causes[noted] is :holds(_)
+    }
+  }
 }
