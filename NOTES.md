@@ -45,7 +45,8 @@ None.
   saved designs of the assemblies above it that others would still use. Edits beside it or above it
   can't make up for a misfit there. An edit inside it applies wherever that inner item is used.
 - An assembly whose own edit moves no hole isn't said to break anything that a split item inside it
-  breaks. It's said to carry that item.
+  breaks. It's said to carry that item, as it would be if it weren't edited. It's only said to break
+  something if it's no replacement because of edits inside it that all keep their numbers.
 - An item that nobody else uses once the save is done keeps its number. If a shared assembly would
   have brought its breaking edit back to them, that assembly is the one that's new.
 - If edits at the two ends of someone's mate each fit alone but together break it, both become new

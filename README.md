@@ -169,6 +169,7 @@ and that the checks rightly work out which design you started from, and which it
   number, and which saves from an old checkout are refused. There are examples, and a slow model on
   random product ranges, with quarter turns, flips, diameters, removed holes, added items and up to
   three designers. Clashes that depend on one another have random ranges of their own.
+- The reasons that are given, including that a note doesn't change them.
 - Which of several items is reused, which names `as` refuses, and the origins that `list` shows. The
   slow model also asks for names and copies designs within a family, and runs each save twice.
 - That commands and files which name a removed item are refused, and that saves don't reuse it, take

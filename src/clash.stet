@@ -21,8 +21,6 @@ pub fn to_settle(
   clashes: [Clash],
   new_anyway: Set<Name>,
 ) -> List<Clash> {
-  if clashes.is_empty() { return [] }
-
   var edges = List<(Node, Node)>(), users = Map<Name, List<Name>>()
   for item in changed {
     edges.push((:item(item), :contents(item)))

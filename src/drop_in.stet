@@ -22,8 +22,7 @@ pub fn find_unfit(
   var movers = Movers {}, tried = Map<Name, List<PlacedMisfit>>()
   for item in theirs.changed {
     design = trial.design_of(vault, edits, item)
-    is_mover = vault.head(item) is some(head)
-      and head.holes.any((name, _) => not design.has_same_source(head.design, name))
+    is_mover = moves_a_hole(vault, edits, item)
     movers.add(item, is_mover, design.items())
 
     // An edit that moves no hole doesn't take the blame for one that's inside it.
@@ -46,9 +45,16 @@ pub fn find_unfit(
   unfit
 }
 
-// A *mover* is an edit that changes one of its item's holes, or where that comes from. No other
-// edit makes a difference to a try. An item's *top* is the innermost item that still has all of its
-// movers, so items with the same top need only one try between them.
+// Whether an item's own edit changes one of its holes, or where that comes from.
+pub fn moves_a_hole(vault: Vault, edits: Edits, item: Name) -> Bool {
+  design = edits.get(item) else return false
+  head = vault.head(item) else return false
+  head.holes.any((name, _) => not design.has_same_source(head.design, name))
+}
+
+// A *mover* is an edit that moves a hole. No other edit makes a difference to a try. An item's
+// *top* is the innermost item that still has all of its movers, so items with the same top need
+// only one try between them.
 data Movers {
   items: Set<Name> = Set(),
   tops: Map<Name, Name> = Map(),

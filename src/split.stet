@@ -74,8 +74,9 @@ pub fn find<E>(
   }
 }
 
-// Edits that only add up to a misfit come last, because withdrawing the others may mend it. Their
-// clashes are added to `settled`.
+// Edits that only add up to a misfit come late, because withdrawing the others may mend it. Their
+// clashes are added to `settled`. One that moves no hole comes last, since it's only unfit for the
+// edits inside it, and those are judged as if it weren't there.
 fn next_to_withdraw(
   vault: Vault,
   kept: Edits,
@@ -88,9 +89,11 @@ fn next_to_withdraw(
   if not culprits.clear.is_empty() { return breaking(culprits.clear) }
 
   still_used = used_before.filter(item => theirs.offered.has(item))
-  unfit = still_used.filter_map(item => (copy item, try loosening(vault, kept, item)))
-    + breaking(drop_in.find_unfit(vault, kept, theirs, used_before))
-  if not unfit.is_empty() { return unfit }
+  unfit = breaking(drop_in.find_unfit(vault, kept, theirs, used_before))
+  at_fault = still_used.filter_map(item => (copy item, try loosening(vault, kept, item)))
+    + unfit.filter(((item, _)) => drop_in.moves_a_hole(vault, kept, item))
+  if not at_fault.is_empty() { return at_fault }
+  if culprits.together.is_empty() { return unfit }
 
   due = clash.to_settle(vault, kept, theirs.changed, culprits.together, new_anyway)
   settled.extend(due)
@@ -182,7 +185,7 @@ fn with_holders(vault: Vault, edits: Edits, own: Trial, held: [Name]) -> Set<Nam
 
 // Revising an assembly to hold a split item would carry that item to all of the assembly's users.
 // So it's split too if it's one of `in_others`, which is what the others have with the edits that
-// are kept. For those in `new_anyway`, that's the cause in place of their clash.
+// are kept. That takes the place of a misfit, if it's in `new_anyway` or moves no hole itself.
 fn split_shared_holders(
   vault: Vault,
   edits: Edits,
@@ -199,7 +202,7 @@ fn split_shared_holders(
       nearest[item] = inner
       lacks_cause = match splits.get(item) {
         none => in_others.has(item)
-        some(:breaks(_, _)) => new_anyway.has(item)
+        some(:breaks(_, _)) => new_anyway.has(item) or not drop_in.moves_a_hole(vault, edits, item)
         else => false
       }
 
