@@ -1,4 +1,5 @@
 // These tests run the real main on a simulated machine.
+import file_details
 import tasks
 import server/scenarios {
   CommandResult, check_all_or_nothing, check_concurrent, main_host, read_file, run_command,
@@ -967,5 +968,33 @@ test "a note isn't blamed for a clash between the parts of its assembly" with sc
       This is a preview. Nothing was saved.
 
       """
+  })
+}
+
+fn disk_files() -> Map<Text, List<u8>> {
+  var files = Map<Text, List<u8>>()
+  main_host().edit_disk(disk => { files = copy disk.files })
+  files
+}
+
+const cant_rewrite = "access is denied: a save has to write this file and its folder"
+const cant_write = "access is denied: the vault can't be written, so nothing was saved"
+
+test "a command that may not write says where, and saves nothing, but a preview works"
+    with scenarios {
+  with_vault(() => {
+    draft("desk/work", "link", "b at 100 0", "b at 100.1 0")
+    (path, command, message): (Path, Str, Text) = each(
+      ("desk/work", "save v desk/work", "desk/work: {cant_rewrite}"),
+      ("desk", "save v desk/work", "desk/work: {cant_rewrite}"),
+      ("v", "save v desk/work", "v: {cant_write}"),
+      ("v", "release v lift spring", "v: {cant_write}"),
+      ("v", "remove v lift", "v: {cant_write}"),
+    )
+    file_details.chmod(path, 0o555)
+    files = disk_files()
+    expect run_command(command) == error(2, message)
+    expect output_of("preview v desk/work").contains("revised  link@1 -> link@2")
+    expect disk_files() == files
   })
 }
