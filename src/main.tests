@@ -998,3 +998,49 @@ test "a command that may not write says where, and saves nothing, but a preview 
     expect disk_files() == files
   })
 }
+
+test "whatever is read-only, a command is done in full or changes nothing" with scenarios {
+  set_time_limit(120s)
+  with_vault(() => {
+    draft("desk/work", "link", "b at 100 0", "b at 100.1 0")
+    file_details.make_symlink("desk/work", "shortcut")
+
+    // A colleague's save may have been left in the journal, to be finished first.
+    has_journal = each(false, true)
+    write_file("theirs", "part nut")
+    if has_journal {
+      expect run_with_fault("save v theirs", 12).exit_code == 3
+        and read_file("v/journal") is not none
+    }
+
+    var needed: List<Text> = if has_journal { ["v", "v/items", "v/changes"] } else { [] }
+    (command, places): (Str, List<Text>) = each(
+      ("save v desk/work", ["desk/work", "desk", "v", "v/items", "v/changes"]),
+      ("save v shortcut", ["desk/work", "desk", "v", "v/items", "v/changes"]),
+      ("release v lift spring", ["v", "v/changes"]),
+      ("remove v lift", ["v", "v/changes"]),
+      ("recover v", []),
+      ("init v", []),
+      ("preview v desk/work", []),
+    )
+    needed = if command.starts_with("preview") { [] } else { needed + places }
+
+    root: Path = "."
+    locked = ["desk/work", "desk", "v", "v/items", "v/changes"].filter(_ => each(false, true))
+    for place in locked {
+      file_details.chmod(root.inside(place) else panic("it's here"), 0o555)
+    }
+
+    files = disk_files()
+    ending = run_command(command)
+    if locked.any(place => needed.has(place)) {
+      expect ending.exit_code == 2 and ending.stdout == "" and disk_files() == files
+      expect locked.any(place => {
+        named = if place.starts_with("v") { place } else { command.cut_last(' ').1 else "" }
+        ending.stderr.starts_with("linksave: {named}: access is denied")
+      })
+    } else {
+      expect ending.exit_code == 0
+    }
+  })
+}
