@@ -23,6 +23,7 @@ None.
 14. A save never wipes from my file an edit that the range doesn't have.
 15. A release made in a new vault gives exactly the designs that were released, or the damage is
     reported.
+16. A save that plainly can't rewrite my file saves nothing.
 
 ## Other rules
 - Whatever your file uses is yours: "your own" items are those in the work file, and everything
@@ -95,6 +96,10 @@ None.
   the exit code is 3.
 - A save refuses a pipe, a socket or a device with exit code 2, before it opens the vault. It also
   refuses /dev/stdin and /dev/fd/N when they lead to a regular file, since it can't rewrite those.
+  The same goes for a file that's read-only or in a read-only folder, even with nothing to save.
+- A command that has to write to the vault, even just to finish a journal, exits with 2 if it may not
+  write the vault's folder, a subfolder that it needs, or the head. It names that place, and writes
+  nothing. One that has nothing to write still succeeds. A full or failing disk exits with 3.
 - To go back to an old design, check it out, and change its heading to the latest revision.
 - An item can only be removed if no assembly's latest revision uses it. Old revisions, releases and
   removed assemblies don't count. Removing it again changes nothing.

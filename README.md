@@ -62,7 +62,7 @@ isn't saved twice. If what it saved has since been removed or redesigned, it's r
 `linksave list vault` shows what's used where, and what each new item was split from. After a crash,
 the next command that writes finishes the save from the journal, and `linksave recover vault` does
 just that. To share a vault, make its folder setgid for your group, and work with umask 002. Upgrade
-everyone together, since an earlier build can't read a vault that this one has made or changed.
+everyone together, since an earlier build can't read a vault once this one has changed it.
 
 A file that's restored from a copy of the vault that has gone its own way is damage. Every command
 names it and exits with 2, until you restore the right one. These swaps can't be detected:
@@ -72,7 +72,8 @@ names it and exits with 2, until you restore the right one. These swaps can't be
 - A forgery that rewrites the checksums in all the later records and the head as well.
 
 The exit code is 1 if the request was refused, and 2 for a bad command line or a file or vault that
-can't be used. It's 3 if a write failed and the change may have been saved: run the command again.
+can't be used. That includes one that you may not write, which is named, and then nothing is saved.
+It's 3 if a write failed and the change may have been saved: run the command again.
 
 ## The work file
 
@@ -113,12 +114,14 @@ they were written, that they survive a crash, and what the commands print are on
 - A removed item stays removed, gets no new revision, and isn't in any assembly's latest revision.
 - A save, a release or a removal gives the journal every revision that it added, its record and the
   new head. None of those takes the file name of an earlier revision or record.
-- The whole journal is flushed to the disk before any other file is touched. It's only deleted once
+- The whole journal is flushed to the disk before any other file is written. It's only deleted once
   each of its files has been written in full and flushed. A journal that was left behind is finished
   after the vault has loaded, and before anything new is written.
 - `init` only succeeds once it has loaded a vault or made one. In an existing vault, it saves nothing
   but the journal that's there. Telling a vault from another folder, and what a new one holds, are
   only tested.
+- A save only opens the vault once a rehearsal of rewriting your file has passed, and that never
+  replaces the file. Which obstacles it finds is only tested.
 - Your file is only rewritten once the vault is up to date and the output has been written.
 - A design in your file only counts as an edit if the one that you started from is still the latest.
   A heading with `as` is left to the checks below.
@@ -179,5 +182,8 @@ and that the checks rightly work out which design you started from, and which it
 - The refusal of names that a disk can't tell apart.
 - That a save or a removal happens whole or not at all, and that a release reads back from disk: with
   simulated kills, power cuts and disk faults at each file operation, and for a save with real kills.
+- That denied access exits with 2 and changes nothing, for every mix of read-only files and folders,
+  and on the real system for sticky folders too. A work file that's a link to someone else's file in
+  a sticky folder is only found out after the save, which exits with 3.
 - That runs take turns, that a preview matches its save, the exit codes, the work file's format,
   and that a save refuses a pipe.

@@ -7,6 +7,7 @@
 // Callers hold the folder's lock: exclusive to commit or recover, and shared for `pending`.
 import io
 import json { Json }
+import ./access
 import ./sealed
 
 pub const journal_path = "journal"
@@ -17,6 +18,9 @@ const read_only = 0o444
 pub data Batch { files: Map<Text, Text> = Map() }
 pub Batch is Json { is_saved = true }
 
+// This user may not make one of the batch's writes, so none was made.
+pub data Unwritable { cause: io.Error }
+
 // Writing the journal failed. If it was only the last sync, the batch is committed all the same.
 pub data Unconfirmed { cause: io.Error }
 
@@ -24,7 +28,7 @@ pub data Unconfirmed { cause: io.Error }
 pub data Unfinished { cause: io.Error }
 
 // Call `recover` first, since this replaces any journal that's there.
-pub fn commit(folder: io.Folder, batch: Batch) fails Unconfirmed | Unfinished {
+pub fn commit(folder: io.Folder, batch: Batch) fails Unwritable | Unconfirmed | Unfinished {
   // No file is touched until the journal with that very batch is durable.
   claim before install(_, installed) { last record returned _ and identical(installed, batch) }
   claim before record(_, recorded) { identical(recorded, batch) }
@@ -32,8 +36,9 @@ pub fn commit(folder: io.Folder, batch: Batch) fails Unconfirmed | Unfinished {
   // The journal is only removed once every file is written in full and durable.
   claim before retire(_) { install returned _ and is_in_place(batch) }
   claim if succeeds { install returned _ and is_in_place(batch) }
-  claim never uses files except [record, install, retire]
+  claim never uses files except [check_access, record, install, retire]
 
+  check_access(folder, batch)
   record(folder, batch) catch cause { fail Unconfirmed { cause } }
   {
     install(folder, batch)
@@ -95,6 +100,23 @@ fn discard_draft(folder: io.Folder) {
   if folder.exists(draft_path) { folder.remove(draft_path) }
 }
 
+// Otherwise a journal could be committed that its writer can never finish.
+fn check_access(folder: io.Folder, batch: Batch) fails Unwritable {
+  claim never uses files except [access.denial_in, access.is_pinned]
+
+  for path in [""] + subfolders_of(batch) {
+    if access.denial_in(folder, path) is some(reason) {
+      fail Unwritable { cause: folder.error(path, reason) }
+    }
+  }
+
+  for name in [journal_path] + batch.files.keys().filter(path => subfolder_of(path) is none) {
+    if access.is_pinned(folder.handle, name) {
+      fail Unwritable { cause: folder.error(name, :denied) }
+    }
+  }
+}
+
 fn record(folder: io.Folder, batch: Batch) {
   claim if succeeds { io.Folder.rename(to: journal_path, durable: true) returned _ }
 
@@ -122,7 +144,7 @@ fn install(folder: io.Folder, batch: Batch) {
   claim never uses files except [io.Folder.make_folders, write_unsynced, io.Folder.sync_all]
 
   paths = batch.files.keys()
-  subfolders = Set.of(paths.filter_map(path => subfolder_of(path))).keys()
+  subfolders = subfolders_of(batch)
   for subfolder in subfolders { folder.make_folders(subfolder, durable: false) }
   for path, contents in batch.files { write_unsynced(folder, path, contents) }
   folder.sync_all(paths + subfolders + [""])
@@ -133,6 +155,14 @@ fn retire(folder: io.Folder) {
   claim never uses files except [io.Folder.remove]
 
   folder.remove(journal_path)
+}
+
+fn subfolders_of(batch: Batch) -> List<Text> {
+  claim every path, _ in batch.files {
+    if path.cut('/') is (subfolder, some(_)) { result.any(name => name == subfolder) }
+  }
+
+  Set.of(batch.files.keys().filter_map(path => subfolder_of(path))).keys()
 }
 
 fn subfolder_of(path: Str) -> Text? {

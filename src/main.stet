@@ -2,8 +2,9 @@
 import cli
 import file_changes
 import io
+import ./access
 import ./design { Name }
-import ./journal { Unconfirmed, Unfinished }
+import ./journal { Unconfirmed, Unfinished, Unwritable }
 import ./plan { Refusal }
 import ./report
 import ./saver { BadTarget, CaseClash, LabelTaken, Removed, StillUsed, Undone }
@@ -40,8 +41,10 @@ data LostOutput { cause: io.Error }
 
 // A save couldn't rewrite this work file, however often it was run.
 data NotRegularFile { name: Text }
+data NotRewritable { cause: io.Error }
 
-// The only ways to write are the journal's, making the vault's folder, and updating the work file.
+// The only ways to write are the journal's, making the vault's folder, and updating the work file,
+// which is rehearsed first.
 claim never uses files except [
   files.read,
   io.Folder.lock,
@@ -49,6 +52,7 @@ claim never uses files except [
   io.Folder.open_or_create,
   journal.commit,
   journal.recover,
+  access.rehearse_save,
   file_changes.Snapshot.replace_if_unchanged,
 ]
 
@@ -118,12 +122,23 @@ fn save(vault: Path, file: Path) {
     store.update returned _ and io.write_stdout returned _
   }
 
+  claim before store.update(_, _) { check_rewritable(file) returned _ }
+
   snapshot = file_changes.snapshot(file)
   text =
     (snapshot.bytes else fail io.error(file, :missing)).utf8() else fail io.error(file, :not_utf8)
+  check_rewritable(file)
   saved = store.update(vault, (edit store) => saver.save(edit store, text))
   print(describe(saved))
   snapshot.replace_if_unchanged(file, saved.work_text) catch cause { fail StaleWorkFile { cause } }
+}
+
+fn check_rewritable(file: Path) {
+  access.rehearse_save(file) catch cause {
+    // A full or failing disk may pass, and may be why an earlier run has to be repeated.
+    if cause.reason is :full | :other | :busy { fail Unconfirmed { cause } }
+    fail NotRewritable { cause }
+  }
 }
 
 fn describe(saved: saver.Saved) -> Text {
@@ -177,6 +192,10 @@ fn main() -> u8 {
       Damaged(e) => (:unusable, "the vault is damaged: {e.path}: {e.problem}")
       NotRegularFile(e) =>
         (:unusable, "{e.name}: the work file must be a regular file, since a save rewrites it")
+      NotRewritable(e) =>
+        (:unusable, "{e.cause.unquoted()}: a save has to write this file and its folder")
+      Unwritable(e) =>
+        (:unusable, "{e.cause.unquoted()}: the vault can't be written, so nothing was saved")
       io.Error(e) => (:unusable, e.unquoted())
       Unconfirmed(e) =>
         (:incomplete, "{e.cause.unquoted()}: it may not be saved, so run this again")

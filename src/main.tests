@@ -978,6 +978,7 @@ fn disk_files() -> Map<Text, List<u8>> {
 }
 
 const cant_rewrite = "access is denied: a save has to write this file and its folder"
+const cant_replace = "(it's writable, but its replacement couldn't be created in the same folder)"
 const cant_write = "access is denied: the vault can't be written, so nothing was saved"
 
 test "a command that may not write says where, and saves nothing, but a preview works"
@@ -986,7 +987,7 @@ test "a command that may not write says where, and saves nothing, but a preview 
     draft("desk/work", "link", "b at 100 0", "b at 100.1 0")
     (path, command, message): (Path, Str, Text) = each(
       ("desk/work", "save v desk/work", "desk/work: {cant_rewrite}"),
-      ("desk", "save v desk/work", "desk/work: {cant_rewrite}"),
+      ("desk", "save v desk/work", "desk/work {cant_replace}: {cant_rewrite}"),
       ("v", "save v desk/work", "v: {cant_write}"),
       ("v", "release v lift spring", "v: {cant_write}"),
       ("v", "remove v lift", "v: {cant_write}"),
@@ -1036,7 +1037,7 @@ test "whatever is read-only, a command is done in full or changes nothing" with 
     if locked.any(place => needed.has(place)) {
       expect ending.exit_code == 2 and ending.stdout == "" and disk_files() == files
       expect locked.any(place => {
-        named = if place.starts_with("v") { place } else { command.cut_last(' ').1 else "" }
+        named: Text = if place == "desk" { "desk/work {cant_replace}" } else { place }
         ending.stderr.starts_with("linksave: {named}: access is denied")
       })
     } else {

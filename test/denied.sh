@@ -26,7 +26,7 @@ refuses() {
   code=0
   $plain "$PROGRAM" "$@" > out 2> err || code=$?
   test "$code" = 2
-  grep -q "^linksave: $name: " err
+  grep -q "^linksave: ${name}[: ]" err
   state | diff before -
   $plain "$PROGRAM" preview vault desk/work | grep -q 'nut@1 -> nut@2'
 }
@@ -45,7 +45,8 @@ chmod u+w vault
 
 # A descriptor can't be rewritten, whatever name it goes by.
 ln -s /dev/stdin input
-for name in input /dev/./stdin; do refuses "$name" save vault "$name" < desk/work; done
+refuses input save vault input < desk/work
+refuses /dev/stdin save vault /dev/./stdin < desk/work
 
 # In a sticky folder, only a file's owner may replace it.
 if [ -n "$plain" ] && chown 12345 vault vault/head 2> err; then
