@@ -60,3 +60,26 @@ for item in own-yours own-n10000-alt1 own-n9999-alt1; do "$PROGRAM" remove vault
 "$PROGRAM" list vault | tr -s ' ' > after  # The columns are narrower without the longest name.
 test "$(diff before after | grep -c '^<')" = 7
 test "$(diff before after | grep -c '^>')" = 1
+
+# Each of 2,000 arms clashes with its pin, and holds the pin before. So every other pin is split.
+# If the first arm holds the last pin, they make a circle, and only the arms are.
+rigs() {
+  echo "part still$1
+hole a at 0 0 diameter 8"
+  seq 0 1999 | awk -v base="$1" -v move="$2" -v first="$3" '{
+    print "part pin" $1 base "\nhole a at " (0 - move) " 0 diameter 8"
+    print "assembly arm" $1 base "\nuse x still at " move " 0\nexpose x.a as a"
+    print "use held " ($1 == 0 ? first : "pin" ($1 - 1)) " at 0 0"
+    if (base != "") next
+    print "assembly theirs" $1 "\nuse x arm" $1 " at 0 0\nuse y pin" $1 " at 0 0"
+    print "mate x.a y.a within 1 diameter 8 to 8"
+  }'
+}
+
+"$PROGRAM" init rigs
+rigs '' 0 still > work
+"$PROGRAM" save rigs work > out
+rigs @1 1 still > work
+test "$("$PROGRAM" preview rigs work | grep -c '^  new part')" = 1000
+rigs @1 1 pin1999 > work
+test "$("$PROGRAM" preview rigs work | grep -c '^  revised  *pin')" = 2000
