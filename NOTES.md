@@ -97,17 +97,17 @@ None.
 - A save refuses a pipe, a socket or a device with exit code 2, before it opens the vault. It also
   refuses /dev/stdin and /dev/fd/N when they lead to a regular file, since it can't rewrite those.
   The same goes for a file that's read-only or in a read-only folder, even with nothing to save.
-- A command that has to write to the vault, even just to finish a journal, exits with 2 if it may not
-  write the vault's folder, a subfolder that it needs, or the head. It names that place, and writes
-  nothing. One that has nothing to write still succeeds. A full or failing disk exits with 3.
+- A command that has to write to the vault, even just to finish a journal, exits with 2 if it may
+  not write the vault's folder, a subfolder that it needs, or the head. It names that place, and
+  writes nothing. One that has nothing to write still succeeds. A full or failing disk exits with 3.
 - To go back to an old design, check it out, and change its heading to the latest revision.
 - An item can only be removed if no assembly's latest revision uses it. Old revisions, releases and
   removed assemblies don't count. Removing it again changes nothing.
 - A removed item isn't a place where its members are used, so it holds back no edit and isn't updated.
-- `checkout`, `parts` and `release` refuse a removed item's name, with any revision. A file is refused
-  if it has that name in a heading, even after `as`, or as the item of a `use`. That comes before any
-  other refusal but a syntax error, and holds even for a file that was saved before. If that save has
-  been undone as well, one message says both.
+- `checkout`, `parts` and `release` refuse a removed item's name, with any revision. A file is
+  refused if it has that name in a heading, even after `as`, or as the item of a `use`. That comes
+  before any other refusal but a syntax error, and holds even for a file that was saved before. If
+  that save has been undone as well, one message says both.
 - A release outlives its mechanism's removal: `list` keeps its row, and `release:LABEL` still works.
 - No revision is ever deleted, so `recover` counts a removed item's too. A release or an old revision
   that has one inside it can still be listed, checked out and released.
@@ -118,12 +118,13 @@ None.
   micrometer at each level.
 - If the vault's disk ignores case, a new item is refused if its name differs from another's only
   in case, even a removed one's.
-- Every command checks the whole history, which takes about 0.6 s for each 100,000 revisions.
+- Every command checks the whole history, which takes about 0.7 s for each 100,000 small revisions,
+  and longer for large assemblies.
 - One missing or damaged file stops every command on that vault, and is named. Restore it from a
   backup. Links inside a vault aren't followed.
 - A revision or a record that isn't the one that this vault saved is damage, and is named along with
-  the file that vouches for another. A head from another copy shows as a wrong last record. A journal
-  that would replace a whole revision or record with another is damage too.
+  the file that vouches for another. A head from another copy shows as a wrong last record. A
+  journal that would replace a whole revision or record with another is damage too.
 - A revision's or a change's file that the head doesn't account for, as after a partial restore, is
   damage too. Restore the newer head and changes, or move that file away. A journal isn't finished
   while the vault is damaged.

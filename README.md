@@ -6,10 +6,10 @@ the *vault*, after comparing hole positions and sizes with every place where eac
 - An edit that fits everywhere is a **revision**, and every assembly above it is updated to use it.
 - An edit that would break someone else's assembly is a **new part**. Each parent that others also
   use becomes a new assembly too, so only your own mechanism gets the change.
-- Two edits that each fit alone, but together break someone's mate, *clash*, and both are new. But if
-  one is an assembly that has to be new anyway, because it holds a split item, the other isn't split
-  for that. Where clashes depend on one another in a circle, each through an assembly that holds an
-  edit of the next, only those assemblies are new.
+- Two edits that each fit alone, but together break someone's mate, *clash*, and both are new. But
+  if one is an assembly that has to be new anyway, because it holds a split item, the other isn't
+  split for that. Where clashes depend on one another in a circle, each through an assembly that
+  holds an edit of the next, only those assemblies are new.
 - What others use only keeps its number if it's a drop-in replacement. It has to fit their
   assemblies as those were saved, and can't drop or loosen a mate. To make such a change for
   everyone, check out all of their mechanisms together.
@@ -57,7 +57,8 @@ The preview and the save both print the spread, and then each parts list that ch
 
 A save rewrites your file with its new names and revisions, so you can go on editing it. That has to
 be a regular file or a link to one, though `preview` also reads a pipe. An old copy of a saved file
-isn't saved twice. If what it saved has since been removed or redesigned, it's refused and left alone.
+isn't saved twice. If what it saved has since been removed or redesigned, it's refused and left
+alone.
 
 `linksave list vault` shows what's used where, and what each new item was split from. After a crash,
 the next command that writes finishes the save from the journal, and `linksave recover vault` does
@@ -120,8 +121,8 @@ they were written, that they survive a crash, and what the commands print are on
 - `init` only succeeds once it has loaded a vault or made one. In an existing vault, it saves nothing
   but the journal that's there. Telling a vault from another folder, and what a new one holds, are
   only tested.
-- A save only opens the vault once a rehearsal of rewriting your file has passed, and that never
-  replaces the file. Which obstacles it finds is only tested.
+- A save only opens the vault once a rehearsal of rewriting your file has passed. Which obstacles
+  that finds, and that it leaves the file as it was, are only tested.
 - Your file is only rewritten once the vault is up to date and the output has been written.
 - A design in your file only counts as an edit if the one that you started from is still the latest.
   A heading with `as` is left to the checks below.

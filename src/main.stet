@@ -122,7 +122,7 @@ fn save(vault: Path, file: Path) {
     store.update returned _ and io.write_stdout returned _
   }
 
-  claim before store.update(_, _) { check_rewritable(file) returned _ }
+  claim before store.update(_, _) { access.rehearse_save(file) returned _ }
 
   snapshot = file_changes.snapshot(file)
   text =
