@@ -12,8 +12,8 @@ pub data Clash { items: List<Name>, placed: PlacedMisfit }
 type Node = clash(Size) | item(Name) | contents(Name)
 
 // Returns the clashes whose edits are to be withdrawn. One is left out if that withdraws one of its
-// assemblies too, and is cut down to those in `new_anyway` if it has any. Those in a circle are all
-// returned. `changed` has the items that are edited or have an edit inside them.
+// assemblies too, and is cut down to those in `new_anyway` if it has any. Those in a circle are
+// returned or left out together. `changed` has the items that are edited or have an edit inside.
 pub fn to_settle(
   vault: Vault,
   edits: Edits,
@@ -40,11 +40,12 @@ pub fn to_settle(
   nodes = Set.of(edges.map(((from, _)) => copy from)).keys()
   var due = List<Clash?>.filled(clashes.size, none), holders = Set<Name>()
   for circle in graph.strongly_connected_components(nodes, edges) {
+    places = circle.filter_map(node => if node is :clash(at) { at } else { none })
+    if places.any(at => clashes[at].items.any(item => holders.has(item))) { continue }
+
     var withdrawn = List<Name>()
-    for node in circle {
-      :clash(at) = node else continue
+    for at in places {
       Clash { items, placed } = clashes[at]
-      if items.any(item => holders.has(item)) { continue }
       doomed = items.filter(item => new_anyway.has(item))
       blamed = if doomed.is_empty() { items } else { doomed }
       withdrawn.extend(blamed)

@@ -117,3 +117,10 @@ test "a pin isn't split for clashing with an arm that would bring the others a r
   expect steps.any(step => step.revision.id.item == "long" and step.outcome.is_reuse())
   expect steps.any(step => step.revision.id.item == "pin0" and step.outcome is :revised)
 }
+
+test "a circle that's broken from outside is settled like a chain" {
+  var rigs = [3, 0, 1, 2].map(other => Rig { passengers: [("pin", other)] }) + [Rig {}]
+  rigs[0].passengers.push(("pin", 4))
+  expect rig_splits(rigs).keys().filter(item => item.starts_with("pin")).sorted()
+    == ["pin1", "pin3", "pin4"]
+}
