@@ -1,8 +1,9 @@
 // Decides which revisions and new items a work file turns into.
 import json { Json }
 import ./design { Id, Name, RevisionNumber }
+import ./request { Request }
 import ./reuse { Naming }
-import ./split { Cause, Splits }
+import ./split { Cause }
 import ./trial { BadStructure, Edits, PlacedMisfit }
 import ./vault { Revision, Vault }
 import ./work_file { Draft, Drafts }
@@ -49,20 +50,20 @@ pub table NameProblem | message: Str {
 }
 
 pub fn make(vault: Vault, drafts: Drafts) -> List<Step> fails Refusal {
-  asked = asked_splits(vault, drafts)
+  asked = asked_names(vault, drafts)
   var edits = Edits()
   for item, draft in drafts {
     if is_edit(vault, item, draft) or asked.has(item) { edits[item] = draft.design }
   }
 
-  steps_for(vault, edits, drafts.keys(), asked) catch BadStructure(problem) {
+  steps_for(Request(vault, edits, asked, drafts.keys())) catch BadStructure(problem) {
     fail Refusal.bad_structure(problem)
   }
 }
 
 // An item of the family may be asked for. Its design is compared once every member has its name.
-fn asked_splits(vault: Vault, drafts: Drafts) -> Splits fails Refusal {
-  var splits = Splits(), names = Set<Name>()
+fn asked_names(vault: Vault, drafts: Drafts) -> Map<Name, Name> fails Refusal {
+  var asked = Map<Name, Name>(), names = Set<Name>()
   for item, draft in drafts {
     name = draft.asked else continue
     if draft.base is none { fail Refusal.bad_name(item, name, :no_revision) }
@@ -72,10 +73,10 @@ fn asked_splits(vault: Vault, drafts: Drafts) -> Splits fails Refusal {
       fail Refusal.bad_name(item, name, :taken)
     }
 
-    splits[item] = :asked(name)
+    asked[item] = name
   }
 
-  splits
+  asked
 }
 
 // Says whether a draft replaces the latest design. Designs are compared and not revision numbers,
@@ -106,16 +107,12 @@ fn is_edit(vault: Vault, item: Name, draft: Draft) -> Bool fails Refusal {
   fail Refusal.out_of_date(base_id, latest.id)
 }
 
-// The designer's own items are those in `listed`, and everything inside them.
-fn steps_for(vault: Vault, edits: Edits, listed: [Name], asked: Splits) -> List<Step> {
-  own = trial.run(vault, edits, listed)
+fn steps_for(request: Request) -> List<Step> {
+  Request { vault, edits, asked, own } = request
   if not own.misfits.is_empty() { fail Refusal.misfits(own.misfits) }
 
-  splits = split.find(vault, edits, own, asked, found => {
-    reuse.name_splits(vault, edits, own, found).reused()
-  })
-
-  Naming { new_names, reusing } = reuse.name_splits(vault, edits, own, splits)
+  splits = split.find(request)
+  Naming { new_names, reusing } = reuse.name_splits(request, Set.of(splits.keys()))
   var designs = Edits(), outcomes = Map<Name, Outcome>(), reuses = Map<Name, List<Outcome>>()
   for item in own.changed.sorted() {
     name = new_names.get(item) else item

@@ -1,8 +1,8 @@
 // Decides what each split item is saved as. Unless the designer has named it, that's an item of its
 // family that has the same design, if there is one, and otherwise a new item.
 import ./design { Design, Name }
-import ./split { Splits }
-import ./trial { Edits, Trial }
+import ./request { Request }
+import ./trial { Edits }
 import ./vault { Vault }
 
 // Each split item has a new name. Those in `reusing` take an item that's there without them.
@@ -10,10 +10,10 @@ pub data Naming { new_names: Map<Name, Name> = Map(), reusing: Set<Name> = Set()
 
 pub fn Naming.reused(self) -> Set<Name> { Set.of(@reusing.map(item => copy @new_names[item])) }
 
-// `own` is the trial of the designer's items.
-pub fn name_splits(vault: Vault, edits: Edits, own: Trial, splits: Splits) -> Naming {
+pub fn name_splits(request: Request, splits: Set<Name>) -> Naming {
   if splits.is_empty() { return Naming {} }
 
+  Request { vault, edits, asked, own } = request
   var families = Families(vault, splits.keys())
   changed = Set.of(own.changed)
   for item, _ in vault.latest {
@@ -23,8 +23,7 @@ pub fn name_splits(vault: Vault, edits: Edits, own: Trial, splits: Splits) -> Na
   }
 
   var new_names = Map<Name, Name>(), reusing = Set<Name>()
-  for item, cause in splits {
-    :asked(name) = cause else continue
+  for item, name in asked {
     new_names[item] = name
     if vault.latest.has(name) { reusing.add(item) }
   }
@@ -34,14 +33,14 @@ pub fn name_splits(vault: Vault, edits: Edits, own: Trial, splits: Splits) -> Na
   drafted = made_up_names(splits.keys().filter(item => not new_names.has(item)), copy taken)
   for item, name in drafted { new_names[item] = name }
 
-  for level in levels(vault, edits, own) {
+  for level in levels(request) {
     for item in level.filter(item => not drafted.has(item) and not reusing.has(item)) {
-      design = trial.design_of(vault, edits, item).renamed(new_names)
+      design = request.design_of(item).renamed(new_names)
       families.add(item, new_names.get(item) else item, design)
     }
 
     for item in level.filter(item => drafted.has(item)) {
-      design = trial.design_of(vault, edits, item).renamed(new_names)
+      design = request.design_of(item).renamed(new_names)
       if families.first_with(item, design) is some(twin) {
         new_names[item] = twin
         reusing.add(item)
@@ -59,26 +58,46 @@ pub fn name_splits(vault: Vault, edits: Edits, own: Trial, splits: Splits) -> Na
 
 // Groups the designer's changed items by how deep they go, with parts first. Items that come out
 // alike are equally deep, so by then the members of both have their new names.
-fn levels(vault: Vault, edits: Edits, own: Trial) -> List<List<Name>> {
+fn levels(request: Request) -> List<List<Name>> {
   var depths = Map<Name, Int>()
-  for item, _ in own.offered {
-    depths[item] =
-      trial.design_of(vault, edits, item).items().map(used => depths[used] + 1).max() else 0
+  for item, _ in request.own.offered {
+    depths[item] = request.design_of(item).items().map(used => depths[used] + 1).max() else 0
   }
 
-  by_depth = own.changed.sorted().group_by(item => depths[item])
+  by_depth = request.own.changed.sorted().group_by(item => depths[item])
   by_depth.keys().sorted().map(depth => copy by_depth[depth])
 }
 
 fn made_up_names(items: [Name], take taken: Set<Name>) -> Map<Name, Name> {
   var new_names = Map<Name, Name>()
   for item in items.sorted() {
-    new_names[item] = split.new_name(item, name => taken.has(name))
+    new_names[item] = new_name(item, name => taken.has(name))
     taken.add(new_names[item])
   }
 
   new_names
 }
+
+// Returns the first free name of link-alt1, link-alt2 and so on, for link or any of those.
+fn new_name(item: Name, is_taken: fn(Name) -> Bool) -> Name {
+  stem = stem_of(item)
+  var number = 0
+  loop {
+    number += 1
+    suffix = "-alt{number}"
+    name: Name = "{stem.first_bytes(design.max_name_size - suffix.size)}{suffix}"
+    if not is_taken(name) { return name }
+  }
+}
+
+fn stem_of(item: Str) -> Str {
+  (stem, some(suffix)) = item.cut_last('-') else return item
+  if suffix.strip_prefix("alt")?.parse_digits(10) is none { item } else { stem }
+}
+
+expect new_name("LK-100", _ => false) == "LK-100-alt1"
+expect new_name("link-alt1", name => name is "link-alt1" | "link-alt2") == "link-alt3"
+expect new_name("a".repeat(200), _ => false) == "a".repeat(195) + "-alt1"
 
 // The designs that some families will have once the save is done.
 data Families { vault: read Vault, by_founder: Map<Name, List<Relative>> }

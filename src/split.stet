@@ -6,6 +6,8 @@ import ./blame
 import ./clash { Clash }
 import ./design { Holes, Mate, Misfit, Name }
 import ./drop_in
+import ./request { Request }
+import ./reuse
 import ./trial { Edits, PlacedMisfit, Trial }
 import ./vault { Vault }
 
@@ -16,8 +18,8 @@ pub Cause is Json
 
 pub type Splits = Map<Name, Cause>
 
-// `own` is the trial of the designer's items, which have to fit with all of the edits. `asked` has
-// the splits that the designer asked for, whose old items count as someone else's.
+// The designer's own items have to fit with all of the edits. The old items that they asked to
+// split count as someone else's.
 //
 // It tries the edits in everyone else's assemblies, withdraws those that are to blame, and repeats.
 // One round isn't enough: a split assembly leaves its old design behind, which is one more place
@@ -25,22 +27,16 @@ pub type Splits = Map<Name, Cause>
 //
 // An assembly that was split for a clash may turn out to have been new anyway. Then it starts again
 // with that known, so that the other edits in the clash are spared.
-//
-// `reused_by` returns the items that some splits would reuse.
-pub fn find<E>(
-  vault: Vault,
-  edits: Edits,
-  own: Trial,
-  asked: Splits,
-  reused_by: fn(Splits) -> Set<Name> fails E,
-) -> Splits {
+pub fn find(request: Request) -> Splits {
+  Request { vault, edits, own, .. } = request
+  asked = Splits.of_pairs(request.asked.map((item, name) => (copy item, Cause.asked(name))))
   affected = trial.run(vault, edits, vault.latest.keys()).changed
   others = affected.filter(item => asked.has(item) or not own.offered.has(item))
   used_before = trial.bottom_up(vault, Edits(), others)
 
   var splits = copy asked, kept = copy edits, settled = List<Clash>(), new_anyway = Set<Name>()
   loop {
-    withdrawn = with_holders(vault, edits, own, splits.keys())
+    withdrawn = request.with_holders(splits.keys())
     kept.retain((item, _) => not withdrawn.has(item))
 
     theirs = trial.run(vault, kept, others)
@@ -56,12 +52,12 @@ pub fn find<E>(
         if not asked.has(item) { cause = loosening(vault, edits, item) else continue }
       }
 
-      reused = reused_by(needed)
+      reused = reuse.name_splits(request, Set.of(needed.keys())).reused()
       blamed = taking_in(vault, kept, theirs, used_before, reused)
       if blamed.is_empty() {
         if settled.is_empty() { return needed }
         takers = taking_in(vault, edits, own, used_before, reused).map(((item, _)) => copy item)
-        found = new_in_hindsight(vault, edits, own, needed, Set.of(takers), settled)
+        found = new_in_hindsight(request, needed, Set.of(takers), settled)
         if new_anyway.has_all(found) { return needed }
         new_anyway.add_all(found)
         (splits, kept, settled) = (copy asked, copy edits, [])
@@ -103,17 +99,15 @@ fn next_to_withdraw(
 // Returns the assemblies in `settled` that would have been split without their clashes, for what's
 // inside them. `takers` are those that would bring the others a reused item.
 fn new_in_hindsight(
-  vault: Vault,
-  edits: Edits,
-  own: Trial,
+  request: Request,
   splits: Splits,
   takers: Set<Name>,
   settled: [Clash],
 ) -> Set<Name> {
-  holders = with_holders(vault, edits, own, splits.keys() + takers.keys())
+  holders = request.with_holders(splits.keys() + takers.keys())
   var leads = Map<Name, List<Name>>(), found = Set<Name>()
   for item in holders {
-    leads[item] = trial.design_of(vault, edits, item).items().filter(used => holders.has(used))
+    leads[item] = request.design_of(item).items().filter(used => holders.has(used))
   }
 
   for Clash { items, .. } in settled {
@@ -173,16 +167,6 @@ fn loosening(vault: Vault, edits: Edits, item: Name) -> Cause? {
   :loosens(try (try edits.get(item)).lost_mate(try vault.head(item)?.design))
 }
 
-// Returns `held`, and all of the designer's items that have one of those inside them.
-fn with_holders(vault: Vault, edits: Edits, own: Trial, held: [Name]) -> Set<Name> {
-  var items = Set.of(held)
-  for item in own.changed {
-    if trial.design_of(vault, edits, item).items().any(used => items.has(used)) { items.add(item) }
-  }
-
-  items
-}
-
 // Revising an assembly to hold a split item would carry that item to all of the assembly's users.
 // So it's split too if it's one of `in_others`, which is what the others have with the edits that
 // are kept. That takes the place of a misfit, if it's in `new_anyway` or moves no hole itself.
@@ -212,24 +196,3 @@ fn split_shared_holders(
     if splits.has(item) { nearest[item] = item }
   }
 }
-
-// Returns the first free name of link-alt1, link-alt2 and so on, for link or any of those.
-pub fn new_name(item: Name, is_taken: fn(Name) -> Bool) -> Name {
-  stem = stem_of(item)
-  var number = 0
-  loop {
-    number += 1
-    suffix = "-alt{number}"
-    name: Name = "{stem.first_bytes(design.max_name_size - suffix.size)}{suffix}"
-    if not is_taken(name) { return name }
-  }
-}
-
-fn stem_of(item: Str) -> Str {
-  (stem, some(suffix)) = item.cut_last('-') else return item
-  if suffix.strip_prefix("alt")?.parse_digits(10) is none { item } else { stem }
-}
-
-expect new_name("LK-100", _ => false) == "LK-100-alt1"
-expect new_name("link-alt1", name => name is "link-alt1" | "link-alt2") == "link-alt3"
-expect new_name("a".repeat(200), _ => false) == "a".repeat(195) + "-alt1"
