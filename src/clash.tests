@@ -1,7 +1,7 @@
 // Previews ranges with many clashes, which wait on one another in every way.
 import random { Rng }
 import ./plan
-import ./split { Cause }
+import ./cause { Cause }
 import ./work_file
 
 // Someone else's mechanism mates pin N with arm N, whose edit moves its hole. If the pin moves too,

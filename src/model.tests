@@ -7,7 +7,7 @@ import ./flat_range {
 }
 import ./plan { Refusal }
 import ./saver { Removed, StillUsed }
-import ./split { Cause }
+import ./cause { Cause }
 import ./store { Store }
 import ./vault { Vault }
 import ./work_file

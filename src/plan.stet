@@ -1,9 +1,10 @@
 // Decides which revisions and new items a work file turns into.
 import json { Json }
+import ./cause { Cause }
 import ./design { Id, Name, RevisionNumber }
 import ./request { Request }
 import ./reuse { Naming }
-import ./split { Cause }
+import ./split
 import ./trial { BadStructure, Edits, PlacedMisfit }
 import ./vault { Revision, Vault }
 import ./work_file { Draft, Drafts }

@@ -1,22 +1,14 @@
 // Decides which of a designer's items can't be revised in place, and have to be *split*: saved
 // under a new name, while everyone else keeps the old item.
-import graph
-import json { Json }
 import ./blame
-import ./clash { Clash }
-import ./design { Holes, Mate, Misfit, Name }
+import ./cause { Cause, Splits }
+import ./clash { Referee }
+import ./design { Holes, Name }
 import ./drop_in
 import ./request { Request }
 import ./reuse
 import ./trial { Edits, PlacedMisfit, Trial }
 import ./vault { Vault }
-
-// An item is split because it would break an assembly, holds another item that others mustn't get,
-// drops or loosens one of its saved mates, or has a heading that asks for another name.
-pub type Cause = breaks(assembly: Name, misfit: Misfit) | holds(Name) | loosens(Mate) | asked(Name)
-pub Cause is Json
-
-pub type Splits = Map<Name, Cause>
 
 // The designer's own items have to fit with all of the edits. The old items that they asked to
 // split count as someone else's.
@@ -34,14 +26,14 @@ pub fn find(request: Request) -> Splits {
   others = affected.filter(item => asked.has(item) or not own.offered.has(item))
   used_before = trial.bottom_up(vault, Edits(), others)
 
-  var splits = copy asked, kept = copy edits, settled = List<Clash>(), new_anyway = Set<Name>()
+  var splits = copy asked, kept = copy edits, referee = Referee()
   loop {
     withdrawn = request.with_holders(splits.keys())
     kept.retain((item, _) => not withdrawn.has(item))
 
     theirs = trial.run(vault, kept, others)
-    split_shared_holders(vault, edits, own, theirs.offered, new_anyway, edit splits)
-    var blamed = next_to_withdraw(vault, kept, theirs, used_before, new_anyway, edit settled)
+    split_shared_holders(vault, edits, own, theirs.offered, referee, edit splits)
+    var blamed = next_to_withdraw(vault, kept, theirs, used_before, edit referee)
     if blamed.is_empty() {
       // An item may have been reaching the others only through an edit that's now withdrawn.
       var needed = copy splits
@@ -55,12 +47,10 @@ pub fn find(request: Request) -> Splits {
       reused = reuse.name_splits(request, Set.of(needed.keys())).reused()
       blamed = taking_in(vault, kept, theirs, used_before, reused)
       if blamed.is_empty() {
-        if settled.is_empty() { return needed }
+        if not referee.has_settled_any() { return needed }
         takers = taking_in(vault, edits, own, used_before, reused).map(((item, _)) => copy item)
-        found = new_in_hindsight(request, needed, Set.of(takers), settled)
-        if new_anyway.has_all(found) { return needed }
-        new_anyway.add_all(found)
-        (splits, kept, settled) = (copy asked, copy edits, [])
+        if not referee.reconsider(request, needed, Set.of(takers)) { return needed }
+        (splits, kept) = (copy asked, copy edits)
       }
     }
 
@@ -70,16 +60,15 @@ pub fn find(request: Request) -> Splits {
   }
 }
 
-// Edits that only add up to a misfit come late, because withdrawing the others may mend it. Their
-// clashes are added to `settled`. One that moves no hole comes last, since it's only unfit for the
+// Edits that only add up to a misfit come late, because withdrawing the others may mend it. One
+// that moves no hole comes last, since it's only unfit for the
 // edits inside it, and those are judged as if it weren't there.
 fn next_to_withdraw(
   vault: Vault,
   kept: Edits,
   theirs: Trial,
   used_before: [Name],
-  new_anyway: Set<Name>,
-  edit settled: List<Clash>,
+  edit referee: Referee,
 ) -> List<(Name, Cause)> {
   culprits = blame.find(vault, kept, theirs.misfits)
   if not culprits.clear.is_empty() { return breaking(culprits.clear) }
@@ -91,43 +80,8 @@ fn next_to_withdraw(
   if not at_fault.is_empty() { return at_fault }
   if culprits.together.is_empty() { return unfit }
 
-  due = clash.to_settle(vault, kept, theirs.changed, culprits.together, new_anyway)
-  settled.extend(due)
+  due = referee.settle(vault, kept, theirs.changed, culprits.together)
   breaking(due.flat_map(found => found.items.map(item => (copy item, copy found.placed))))
-}
-
-// Returns the assemblies in `settled` that would have been split without their clashes, for what's
-// inside them. `takers` are those that would bring the others a reused item.
-fn new_in_hindsight(
-  request: Request,
-  splits: Splits,
-  takers: Set<Name>,
-  settled: [Clash],
-) -> Set<Name> {
-  holders = request.with_holders(splits.keys() + takers.keys())
-  var leads = Map<Name, List<Name>>(), found = Set<Name>()
-  for item in holders {
-    leads[item] = request.design_of(item).items().filter(used => holders.has(used))
-  }
-
-  for Clash { items, .. } in settled {
-    in_clash = Set.of(items)
-    for item in items {
-      inside = graph.reachable([item], holder => copy (leads.get(holder) else []))
-      is_new_anyway = inside.any(
-        inner => takers.has(inner) or match splits.get(inner) {
-          // The old design is only left to be broken because of the clash.
-          some(:breaks(assembly, _)) => not in_clash.has(inner) and not in_clash.has(assembly)
-          some(:loosens(_) | :asked(_)) => true
-          some(:holds(_)) | none => false
-        }
-      )
-
-      if is_new_anyway { found.add(item) }
-    }
-  }
-
-  found
 }
 
 // A reused item has a name already, so an edit can bring it to the others without going through the
@@ -169,13 +123,13 @@ fn loosening(vault: Vault, edits: Edits, item: Name) -> Cause? {
 
 // Revising an assembly to hold a split item would carry that item to all of the assembly's users.
 // So it's split too if it's one of `in_others`, which is what the others have with the edits that
-// are kept. That takes the place of a misfit, if it's in `new_anyway` or moves no hole itself.
+// are kept. That takes the place of a misfit, if it's new anyway or moves no hole itself.
 fn split_shared_holders(
   vault: Vault,
   edits: Edits,
   own: Trial,
   in_others: Map<Name, Holes>,
-  new_anyway: Set<Name>,
+  referee: Referee,
   edit splits: Splits,
 ) {
   // For each item that's split or has a split item inside it, the nearest such item.
@@ -186,7 +140,8 @@ fn split_shared_holders(
       nearest[item] = inner
       lacks_cause = match splits.get(item) {
         none => in_others.has(item)
-        some(:breaks(_, _)) => new_anyway.has(item) or not drop_in.moves_a_hole(vault, edits, item)
+        some(:breaks(_, _)) =>
+          referee.is_new_anyway(item) or not drop_in.moves_a_hole(vault, edits, item)
         else => false
       }
 
