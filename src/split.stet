@@ -193,10 +193,13 @@ data Nearest { targets: read Set<Name>, inside: Map<Name, Name> = Map() }
 // Each of `items` comes after those that it uses.
 fn Nearest.new(vault: Vault, edits: Edits, items: [Name], targets: Set<Name>) -> Nearest {
   var nearest = Nearest { targets }
+  if targets.is_empty() { return nearest }
+
   for item in items {
-    held =
-      trial.design_of(vault, edits, item).items().filter_map(used => nearest.at_or_inside(used))
-    nearest.inside[item] = held.first() else continue
+    for used in trial.design_of(vault, edits, item).items() {
+      nearest.inside[item] = nearest.at_or_inside(used) else continue
+      break
+    }
   }
 
   nearest
