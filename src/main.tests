@@ -5,14 +5,14 @@ import server/scenarios {
   CommandResult, check_all_or_nothing, check_concurrent, main_host, read_file, run_command,
   start_command, wait, write_file,
 }
-import ./recliners { edited, recliners }
+import ./recliners { edited, example, recliners }
 
-// Runs a scene on a machine with the recliners in the vault v.
-fn with_vault(scene: fn()) {
+// Runs a scene on a machine with a range saved in the vault v.
+fn with_vault(range: Str = recliners, scene: fn()) {
   scenarios.run(
     main,
     autostart: false,
-    files: [("range", recliners)],
+    files: [("range", range)],
     other_programs: hold_vault,
     () => {
       expect output_of("init v") == ""
@@ -466,47 +466,8 @@ fn hold_vault(_name: Str) -> u8 {
   0
 }
 
-// The range in README.md's example.
-const three_mechanisms = """
-  assembly arm
-    note the scissor arm, which the rocker and the glider share
-    use link link at 0 0
-    use bracket bracket at 100 0 turn 90
-    mate link.tip bracket.rivet within 0.5 diameter 8 to 8.5
-    expose link.pivot as pivot
-
-  assembly rocker
-    use arm arm at 40 0 turn 30
-    use base rail at 0 0
-    mate arm.pivot base.front within 0.5 diameter 8 to 8.5
-
-  assembly glider
-    use left arm at 40 0 turn 15
-    use right arm at 40 0 turn -15 flipped
-    use base rail at 0 0
-    mate left.pivot base.front within 0.3 diameter 8 to 8.5
-    mate right.pivot base.front within 0.3 diameter 8 to 8.5
-
-  assembly lift
-    use link link at 140 0 turn 180
-    use base rail at 0 0
-    mate link.tip base.front within 0.2 diameter 8 to 8.2
-
-  part link
-    note 3 mm steel
-    hole pivot at 0 0 diameter 8
-    hole tip at 100 0 diameter 8
-
-  part bracket
-    hole rivet at 0 0 diameter 8.1
-
-  part rail
-    hole front at 40 0 diameter 8.2
-
-  """
-
-// The same, with a third user of the arm.
-const four_mechanisms = three_mechanisms + """
+// README.md's range, with a third user of the arm.
+const four_mechanisms = example + """
   assembly swivel
     use arm arm at 40 0 turn 45
     use base post at 0 0
@@ -526,9 +487,7 @@ fn redraw(item: Str, edits: [(Text, Text)]) {
 }
 
 test "one designer names a longer link, and the next one reuses it" with scenarios {
-  scenarios.run(main, autostart: false, files: [("range", four_mechanisms)], () => {
-    expect output_of("init v") == "" and output_of("save v range").ends_with("\nSaved.\n")
-
+  with_vault(four_mechanisms, () => {
     redraw("rocker", [("link@1", "link@1 as LK-300"), ("steel", "aluminium")])
     expect output_of("preview v work") == """
       Spread
@@ -677,8 +636,7 @@ test "whatever fails, a save that names one item and reuses another happens once
 
 test "a trial part and a dropped mechanism are removed, but not a link that's in use"
     with scenarios {
-  scenarios.run(main, autostart: false, files: [("range", three_mechanisms)], () => {
-    expect output_of("init v") == "" and output_of("save v range").ends_with("\nSaved.\n")
+  with_vault(example, () => {
     redraw("link", [("link@1", "link@1 as LK-900"), ("steel", "aluminium")])
     expect output_of("save v work") == """
       Spread
@@ -798,8 +756,7 @@ test "a removal that runs during another command acts as if it came before or af
 
 test "an old copy of a saved file is left alone once its edit is no longer in the range"
     with scenarios {
-  scenarios.run(main, autostart: false, files: [("range", three_mechanisms)], () => {
-    expect output_of("init v") == "" and output_of("save v range").ends_with("\nSaved.\n")
+  with_vault(example, () => {
     redraw("link rail", [("tip at 100 ", "tip at 100.3 "), ("rail@1", "rail@1\n  note painted")])
     old_copy = text_of("work")
     _ = output_of("save v work")
@@ -828,7 +785,7 @@ test "an old copy of a saved file is left alone once its edit is no longer in th
 fn with_diverged_copies(scene: fn()) {
   scenarios.run(main, autostart: false, () => {
     for (vault, steel, item) in [("v", "4 mm", "rocker"), ("w", "2 mm", "lift")] {
-      write_file("work", three_mechanisms)
+      write_file("work", example)
       _ = output_of("init {vault}") + output_of("save {vault} work")
       write_file("work", edited(text_of("work"), "3 mm", steel))
       _ = output_of("save {vault} work") + output_of("release {vault} {item} spring")
@@ -872,7 +829,7 @@ test "a file that's restored from the wrong copy is damage, until the right one 
 }
 
 // The swivel mates a pin with the arm, and the sofa mates two holes of one hinge.
-const five_mechanisms = three_mechanisms + """
+const five_mechanisms = example + """
   part pin
     hole eye at 0 0 diameter 8
 
@@ -894,8 +851,7 @@ const five_mechanisms = three_mechanisms + """
   """
 
 test "a pin that only clashes with an arm that's new anyway keeps its number" with scenarios {
-  scenarios.run(main, autostart: false, files: [("range", five_mechanisms)], () => {
-    expect output_of("init v") == "" and output_of("save v range").ends_with("\nSaved.\n")
+  with_vault(five_mechanisms, () => {
     redraw("rocker pin", [
       ("tip at 100 ", "tip at 100.15 "),
       ("front at 40 ", "front at 40.1 "),
@@ -940,8 +896,7 @@ test "a pin that only clashes with an arm that's new anyway keeps its number" wi
 }
 
 test "a note isn't blamed for a clash between the parts of its assembly" with scenarios {
-  scenarios.run(main, autostart: false, files: [("range", five_mechanisms)], () => {
-    expect output_of("init v") == "" and output_of("save v range").ends_with("\nSaved.\n")
+  with_vault(five_mechanisms, () => {
     redraw("hinge", [
       ("tip at 100 ", "tip at 100.15 "),
       ("rivet at 0 ", "rivet at -0.15 "),

@@ -31,6 +31,9 @@ pub const recliners = """
 
   """
 
+// The range in README.md's example.
+pub const example: Str = embed "../examples/recliners.txt"
+
 // Replaces text that has to be there exactly once, so that a test can't miss its target.
 pub fn edited(text: Str, from: Str, to: Str) -> Text {
   expect text.count(from) == 1

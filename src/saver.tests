@@ -1,38 +1,12 @@
 // Saves edits to the range in README.md's example, without its lift, and reads the reports.
-import ./recliners { edited }
-
-const example = """
-  assembly arm
-    note the scissor arm, which the rocker and the glider share
-    use link link at 0 0
-    use bracket bracket at 100 0 turn 90
-    mate link.tip bracket.rivet within 0.5 diameter 8 to 8.5
-    expose link.pivot as pivot
-  assembly rocker
-    use arm arm at 40 0 turn 30
-    use base rail at 0 0
-    mate arm.pivot base.front within 0.5 diameter 8 to 8.5
-  assembly glider
-    use left arm at 40 0 turn 15
-    use right arm at 40 0 turn -15 flipped
-    use base rail at 0 0
-    mate left.pivot base.front within 0.3 diameter 8 to 8.5
-    mate right.pivot base.front within 0.3 diameter 8 to 8.5
-  part link
-    note 3 mm steel
-    hole pivot at 0 0 diameter 8
-    hole tip at 100 0 diameter 8
-  part bracket
-    hole rivet at 0 0 diameter 8.1
-  part rail
-    hole front at 40 0 diameter 8.2
-  """
+import ./recliners { edited, example }
 
 const arm_mate = "mate link.tip bracket.rivet within 0.5 diameter 8 to 8.5"
 
 fn stocked() -> Store {
   var store = Store()
-  _ = save(edit store, example)
+  (before, some(rest)) = example.cut_text("assembly lift") else panic("the range has a lift")
+  _ = save(edit store, before + (rest.cut_text("\n\n").1 else ""))
   store
 }
 
