@@ -1,18 +1,13 @@
 // The audit only fails if the planner has a bug. So these tests save one work file, and have the
 // audit judge that as the save of another. Fair saves are in model.tests.
-import ./recliners { edited, recliners }
+import ./helpers { edited, stocked, work_on }
 import ./saver
 import ./sealed
 import ./store { Store }
 import ./vault { Revision }
 
-fn stocked() -> Store {
-  var store = Store()
-  _ = saver.save(edit store, recliners)
-  store
-}
-
-fn work_on(items: [Text]) -> Text { saver.check_out(stocked().vault, items) }
+// Checks the items out, before anything else has been saved.
+fn first_file(items: [Text]) -> Text { work_on(stocked(), items) }
 
 fn judge(take store: Store, asked: Str, done: Str, rule: fn(Saving) -> Bool) -> Bool {
   before = copy store.vault.latest
@@ -27,20 +22,20 @@ fn spares(asked: Str, done: Str) -> Bool {
 }
 
 test "someone else's assembly can't be changed, even to suit an edit" {
-  loosened = edited(work_on(["lift"]), "within 0.2", "within 0.4")
-  expect not spares(work_on(["rocker"]), loosened)
-  expect spares(work_on(["rocker", "lift"]), loosened)
+  loosened = edited(first_file(["lift"]), "within 0.2", "within 0.4")
+  expect not spares(first_file(["rocker"]), loosened)
+  expect spares(first_file(["rocker", "lift"]), loosened)
 }
 
 test "a shared assembly can't carry a split item to someone else" {
   carrier =
-    edited(edited(work_on(["arm"]), "link link at", "link link-alt1 at"), "link@1", "link-alt1")
-  expect not spares(work_on(["rocker"]), carrier)
+    edited(edited(first_file(["arm"]), "link link at", "link link-alt1 at"), "link@1", "link-alt1")
+  expect not spares(first_file(["rocker"]), carrier)
   expect spares(carrier, carrier)  // A part that the designer has added isn't a split one.
 
-  split = edited(work_on(["rocker", "glider"]), "b at 100 0", "b at 100.3 0")
-  expect not spares(work_on(["rocker"]), split)
-  expect spares(work_on(["rocker", "glider"]), split)
+  split = edited(first_file(["rocker", "glider"]), "b at 100 0", "b at 100.3 0")
+  expect not spares(first_file(["rocker"]), split)
+  expect spares(first_file(["rocker", "glider"]), split)
 }
 
 test "an item that was split has to stay as it was" {
@@ -52,31 +47,31 @@ test "an item that was split has to stay as it was" {
   expect not Saving { vault: store.vault, before, drafts, new_names }.leaves_others_alone()
 }
 
-// A colleague has revised the link since `work_on` checked it out.
+// A colleague has revised the link since `first_file` checked it out.
 fn keeps(asked: Str, done: Str) -> Bool {
   var store = stocked()
-  _ = saver.save(edit store, edited(work_on(["link"]), "b at 100 0", "b at 100.1 0"))
+  _ = saver.save(edit store, edited(first_file(["link"]), "b at 100 0", "b at 100.1 0"))
   judge(store, asked, done, saving => saving.keeps_all_work())
 }
 
 test "an old draft can't replace a colleague's design, whether it's edited or not" {
-  stale = work_on(["link"]) + each("", "note painted")
+  stale = first_file(["link"]) + each("", "note painted")
   expect not keeps(stale, edited(stale, "link@1", "link@2"))
   expect not keeps(edited(stale, "link@1", each("link", "link@3")), edited(stale, "@1", "@2"))
 }
 
 test "a design that the file doesn't have can't change" {
-  expect not keeps(work_on(["rail"]), work_on(["plate"]) + "note painted")
+  expect not keeps(first_file(["rail"]), first_file(["plate"]) + "note painted")
 }
 
 test "an edit can't be dropped, though an untouched draft may lag behind" {
-  other = work_on(["plate"]) + "note painted\n"
-  expect keeps(other + work_on(["link"]), other)
-  expect not keeps(other + work_on([each("link", "rail")]) + "note oiled", other)
+  other = first_file(["plate"]) + "note painted\n"
+  expect keeps(other + first_file(["link"]), other)
+  expect not keeps(other + first_file([each("link", "rail")]) + "note oiled", other)
 }
 
 test "what's saved has to be just what was drawn" {
-  work = edited(work_on(["lift"]), "lift@1", "lift@1\nnote oiled")
+  work = edited(first_file(["lift"]), "lift@1", "lift@1\nnote oiled")
   (from, to) = each(
     ("note oiled", "note waxed"),
     ("within 0.2", "within 0.3"),
@@ -91,8 +86,8 @@ test "what's saved has to be just what was drawn" {
 test "a mate can only be dropped or loosened where nobody else uses it" {
   mate = "mate link.b bracket.a within 0.5 diameter 8 to 8.5"
   changed = each("", edited(mate, "0.5", "0.6"), edited(mate, "8 to", "7 to"))
-  done = edited(work_on(["rocker", "glider"]), mate, changed)
-  expect not judge(stocked(), work_on(["rocker"]), done, saving => saving.keeps_shared_mates())
+  done = edited(first_file(["rocker", "glider"]), mate, changed)
+  expect not judge(stocked(), first_file(["rocker"]), done, saving => saving.keeps_shared_mates())
   expect judge(stocked(), done, done, saving => saving.keeps_shared_mates())
 }
 
@@ -103,7 +98,7 @@ fn with_longer_link() -> Store {
   store
 }
 
-fn longer_link(x: Str) -> Text { edited(work_on(["link"]), "b at 100 0", "b at {x} 0") }
+fn longer_link(x: Str) -> Text { edited(first_file(["link"]), "b at 100 0", "b at {x} 0") }
 
 // Has the audit judge a save of `done` as one of `asked` in which the link has reused `name`.
 fn judge_reuse(asked: Str, done: Str, name: Name, rule: fn(Saving) -> Bool) -> Bool {
@@ -122,9 +117,9 @@ test "a reused item has to be in the family, and have the design that was drawn"
 }
 
 test "a shared assembly can't carry a reused item to someone else" {
-  arm = edited(work_on(["arm"]), "link link at", "link link-alt1 at")
+  arm = edited(first_file(["arm"]), "link link at", "link link-alt1 at")
   expect not judge_reuse(arm, arm, "link-alt1", saving => saving.leaves_others_alone())
-  all = edited(work_on(["rocker", "glider"]), "link link at", "link link-alt1 at")
+  all = edited(first_file(["rocker", "glider"]), "link link at", "link link-alt1 at")
   expect judge_reuse(all, all, "link-alt1", saving => saving.leaves_others_alone())
 }
 
@@ -149,10 +144,10 @@ test "a name can't be made up for a design that the family has" {
 }
 
 test "a heading gets the name that it asks for, unless a colleague has changed that design" {
-  work = edited(work_on(["rail"]), "@1", "@1 as R-2")
+  work = edited(first_file(["rail"]), "@1", "@1 as R-2")
   expect keeps(work, work)
   expect not keeps(work, each("", edited(work, "R-2", "R-3")))
 
-  stale = edited(work_on(["link"]), "@1", "@1 as LK")
+  stale = edited(first_file(["link"]), "@1", "@1 as LK")
   expect not keeps(stale, edited(longer_link("100.1"), "@1", "@2 as LK"))
 }

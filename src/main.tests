@@ -5,7 +5,8 @@ import server/scenarios {
   CommandResult, check_all_or_nothing, check_concurrent, main_host, read_file, run_command,
   start_command, wait, write_file,
 }
-import ./recliners { edited, example, recliners }
+import ./helpers { Edit, edited, with_edits }
+import ./recliners { example, recliners }
 
 // Runs a scene on a machine with a range saved in the vault v.
 fn with_vault(range: Str = recliners, scene: fn()) {
@@ -34,14 +35,14 @@ fn error(exit_code: Int, message: Str) -> CommandResult {
 
 fn text_of(file: Str) -> Text { read_file(file) else panic("{file} is missing") }
 
-// Checks an item out into a file, with one edit.
-fn draft(file: Str, item: Str, from: Str, to: Str) {
-  write_file(file, edited(output_of("checkout v {item}"), from, to))
+// Checks the items out of the vault v into a file, with the edits made.
+fn draft(file: Str, items: Str, edits: [Edit]) {
+  write_file(file, with_edits(output_of("checkout v {items}"), edits))
 }
 
 test "a preview changes nothing, and the save does what it showed" with scenarios {
   with_vault(() => {
-    draft("work", "rocker", "b at 100 0", each("b at 100.1 0", "b at 100.3 0"))
+    draft("work", "rocker", [("b at 100 0", each("b at 100.1 0", "b at 100.3 0"))])
     (listed, work) = (output_of("list v"), text_of("work"))
     shown = output_of("preview v work")
     expect output_of("list v") == listed and text_of("work") == work
@@ -53,7 +54,7 @@ test "a preview changes nothing, and the save does what it showed" with scenario
 test "a breaking edit stays in its own mechanism, and the work file follows it" with scenarios {
   with_vault(() => {
     others = output_of("checkout v glider lift")
-    draft("work", "rocker", "b at 100 0", "b at 100.3 0")
+    draft("work", "rocker", [("b at 100 0", "b at 100.3 0")])
     _ = output_of("save v work")
     expect output_of("checkout v glider lift") == others
     expect text_of("work") == output_of("checkout v rocker")
@@ -68,7 +69,7 @@ test "a breaking edit stays in its own mechanism, and the work file follows it" 
 
 test "saving the same file twice makes one new part" with scenarios {
   with_vault(() => {
-    draft("work", "link", "b at 100 0", "b at 120 0")
+    draft("work", "link", [("b at 100 0", "b at 120 0")])
     write_file("twin", text_of("work"))
     _ = output_of("save v work")
     expect output_of("save v twin")
@@ -79,7 +80,7 @@ test "saving the same file twice makes one new part" with scenarios {
 
 test "a reuse that leaves nothing to write is shown, and still rewrites the file" with scenarios {
   with_vault(() => {
-    draft("work", "link", "b at 100 0", "b at 120 0")
+    draft("work", "link", [("b at 100 0", "b at 120 0")])
     write_file("twin", text_of("work") + "\n")
     _ = output_of("save v work")
     head = text_of("v/head")
@@ -101,9 +102,9 @@ test "a reuse that leaves nothing to write is shown, and still rewrites the file
 
 test "a save that reused an item reads back, and isn't made again" with scenarios {
   with_vault(() => {
-    draft("work", "link", "b at 100 0", "b at 100.3 0")
+    draft("work", "link", [("b at 100 0", "b at 100.3 0")])
     _ = output_of("save v work")
-    draft("work", each("arm", "rocker"), "b at 100 0", "b at 100.3 0")
+    draft("work", each("arm", "rocker"), [("b at 100 0", "b at 100.3 0")])
     write_file("twin", text_of("work"))
     (report, _) = output_of("save v work").cut_text("Saved.")
     expect report.contains("reused        link@1 -> link-alt1@1")
@@ -115,7 +116,7 @@ test "a save that reused an item reads back, and isn't made again" with scenario
 
 test "a file that asks for names is rewritten with them, and isn't saved twice" with scenarios {
   with_vault(() => {
-    draft("work", "rocker", "rocker@1", "rocker@1 as XL")
+    draft("work", "rocker", [("rocker@1", "rocker@1 as XL")])
     write_file("work", edited(text_of("work"), "link@1", "link@1 as LK-200"))
     write_file("twin", text_of("work"))
     (report, _) = output_of("save v work").cut_text("Saved.")
@@ -128,7 +129,7 @@ test "a file that asks for names is rewritten with them, and isn't saved twice" 
 
 test "a split for a loosened mate reads back from the vault, with its reason" with scenarios {
   with_vault(() => {
-    draft("work", "arm", "within 0.5", "within 0.6")
+    draft("work", "arm", [("within 0.5", "within 0.6")])
     write_file("twin", text_of("work"))
     (report, _) = output_of("save v work").cut_text("Saved.")
     expect report.contains("drops or loosens the mate of link.b and bracket.a")
@@ -139,12 +140,12 @@ test "a split for a loosened mate reads back from the vault, with its reason" wi
 
 test "an edit that was split off is a revision if it's made again once it fits" with scenarios {
   with_vault(() => {
-    draft("work", "link", "b at 100 0", "b at 100.3 0")
+    draft("work", "link", [("b at 100 0", "b at 100.3 0")])
     _ = output_of("save v work")
-    draft("work", "lift", "within 0.2", "within 0.5")
+    draft("work", "lift", [("within 0.2", "within 0.5")])
     _ = output_of("save v work")
 
-    draft("work", "link", "b at 100 0", "b at 100.3 0")
+    draft("work", "link", [("b at 100 0", "b at 100.3 0")])
     expect output_of("save v work").contains("revised  link@1 -> link@2")
     expect output_of("checkout v glider").contains("b at 100.3 0")
   })
@@ -152,12 +153,12 @@ test "an edit that was split off is a revision if it's made again once it fits" 
 
 test "an edit that's made again isn't swapped for what its new part has become" with scenarios {
   with_vault(() => {
-    draft("work", "link", "b at 100 0", "b at 120 0")
+    draft("work", "link", [("b at 100 0", "b at 120 0")])
     _ = output_of("save v work")
-    draft("work", "link-alt1", "b at 120 0", "b at 130 0")
+    draft("work", "link-alt1", [("b at 120 0", "b at 130 0")])
     _ = output_of("save v work")
 
-    draft("work", "link", "b at 100 0", "b at 120 0")
+    draft("work", "link", [("b at 100 0", "b at 120 0")])
     _ = output_of("save v work")
     expect text_of("work").starts_with("part link-alt2@1") and text_of("work").contains("120")
   })
@@ -169,7 +170,7 @@ test "an edit that's made again doesn't bring back a split that it no longer nee
       + "assembly plate@1\nuse x arm at 0 0\n"
     write_file("work", work)
     expect output_of("save v work").contains("arm@1 -> arm-alt1@1")
-    draft("work", "arm", "use link link ", "use link link-alt1 ")
+    draft("work", "arm", [("use link link ", "use link link-alt1 ")])
     _ = output_of("save v work")
 
     write_file("work", work)
@@ -250,7 +251,7 @@ test "damage stops every command, and is named" with scenarios {
 
 test "one work file can't have two revisions of an item" with scenarios {
   with_vault(() => {
-    draft("work", "link", "b at 100 0", "b at 100.1 0")
+    draft("work", "link", [("b at 100 0", "b at 100.1 0")])
     _ = output_of("save v work")
     expect run_command("checkout v arm@1 link")
       == error(1, "link@2 and link@1 can't be in one work file")
@@ -298,7 +299,7 @@ const state: List<Text> = ["list v", "checkout v rocker glider lift"]
 test "whatever fails, a save that splits happens once or not at all" with scenarios {
   set_time_limit(300s)
   with_vault(() => {
-    draft("work", "rocker", "b at 100 0", "b at 100.3 0")
+    draft("work", "rocker", [("b at 100 0", "b at 100.3 0")])
     check_all_or_nothing("save v work", reads: state)
   })
 }
@@ -306,7 +307,7 @@ test "whatever fails, a save that splits happens once or not at all" with scenar
 test "whatever fails, a revision reaches all of its users or none" with scenarios {
   set_time_limit(300s)
   with_vault(() => {
-    draft("work", "bracket", "8.1", "8.2")
+    draft("work", "bracket", [("8.1", "8.2")])
     check_all_or_nothing("save v work", reads: state)
   })
 }
@@ -360,7 +361,7 @@ test "whichever writes fail, a change that's been made exits with 0 or 3" with s
 
 test "a save whose report is lost prints it when it's run again" with scenarios {
   with_vault(() => {
-    draft("work", "rocker", "b at 100 0", each("b at 100.1 0", "b at 100.3 0"))
+    draft("work", "rocker", [("b at 100 0", each("b at 100.1 0", "b at 100.3 0"))])
     (report, _) = output_of("preview v work").cut_text("This is a preview")
     saving = start_command("save v work")
     saving.close_output()
@@ -373,9 +374,9 @@ test "a save whose report is lost prints it when it's run again" with scenarios 
 
 // Each of these edits fits alone. The first two add up to a misfit, and the third is a rival edit.
 fn draft_rivals() {
-  draft("link", "link", "b at 100 0", "b at 100.15 0")
-  draft("plate", "plate", "a at 100 0", "a at 99.85 0")
-  draft("rival", "link", "b at 100 0", "b at 99.9 0")
+  draft("link", "link", [("b at 100 0", "b at 100.15 0")])
+  draft("plate", "plate", [("a at 100 0", "a at 99.85 0")])
+  draft("rival", "link", [("b at 100 0", "b at 99.9 0")])
 }
 
 test "a command that runs during a save acts as if it came before or after" with scenarios {
@@ -403,7 +404,7 @@ test "a release stays as it was through revisions, splits and new members" with 
       ("100.1", "100.4"),
       ("base rail", "base bracket"),
     ] {
-      draft("work", "rocker", from, to)
+      draft("work", "rocker", [(from, to)])
       _ = output_of("save v work")
       expect output_of("checkout v release:spring") == designs
       expect output_of("parts v release:spring") == parts and output_of("parts v rocker") != parts
@@ -438,9 +439,9 @@ test "a release that's made during a save or another release is of one whole rev
 
 test "an old design comes back when it's saved under the latest revision" with scenarios {
   with_vault(() => {
-    draft("work", "link", "b at 100 0", "b at 100.1 0")
+    draft("work", "link", [("b at 100 0", "b at 100.1 0")])
     _ = output_of("save v work")
-    draft("work", "link@1", "link@1", "link@2")
+    draft("work", "link@1", [("link@1", "link@2")])
     _ = output_of("save v work")
     expect text_of("work") == edited(output_of("checkout v link@1"), "link@1", "link@3")
   })
@@ -448,7 +449,7 @@ test "an old design comes back when it's saved under the latest revision" with s
 
 test "a work file that's edited while its save waits for the vault is left alone" with scenarios {
   with_vault(() => {
-    draft("work", "link", "b at 100 0", "b at 100.1 0")
+    draft("work", "link", [("b at 100 0", "b at 100.1 0")])
     holder = start_command("", program: "holder")
     wait(100ms)
     saving = start_command("save v work")
@@ -478,17 +479,9 @@ const four_mechanisms = example + """
 
   """
 
-// Checks an item out of the vault v into the file work, and replaces each first text with its
-// second.
-fn redraw(item: Str, edits: [(Text, Text)]) {
-  var text = output_of("checkout v {item}")
-  for (from, to) in edits { text = edited(text, from, to) }
-  write_file("work", text)
-}
-
 test "one designer names a longer link, and the next one reuses it" with scenarios {
   with_vault(four_mechanisms, () => {
-    redraw("rocker", [("link@1", "link@1 as LK-300"), ("steel", "aluminium")])
+    draft("work", "rocker", [("link@1", "link@1 as LK-300"), ("steel", "aluminium")])
     expect output_of("preview v work") == """
       Spread
         new part      link@1 -> LK-300@1
@@ -513,7 +506,7 @@ test "one designer names a longer link, and the next one reuses it" with scenari
 
       """
 
-    redraw("rocker", [("link@1", "link@1 as LK-200"), ("tip at 100 ", "tip at 100.3 ")])
+    draft("work", "rocker", [("link@1", "link@1 as LK-200"), ("tip at 100 ", "tip at 100.3 ")])
     expect output_of("save v work") == """
       Spread
         new part      link@1 -> LK-200@1
@@ -538,7 +531,7 @@ test "one designer names a longer link, and the next one reuses it" with scenari
 
       """
 
-    redraw("glider", [("tip at 100 ", "tip at 100.3 ")])
+    draft("work", "glider", [("tip at 100 ", "tip at 100.3 ")])
     expect output_of("save v work") == """
       Spread
         reused   link@1 -> LK-200@1
@@ -558,7 +551,7 @@ test "one designer names a longer link, and the next one reuses it" with scenari
 
       """
 
-    redraw("swivel", [
+    draft("work", "swivel", [
       ("swivel@1", "swivel@1 as swivel-xl"),
       ("arm at 40", "arm at 60"),
       ("front at 40", "front at 60"),
@@ -580,7 +573,7 @@ test "one designer names a longer link, and the next one reuses it" with scenari
 
       """
 
-    redraw("swivel", [("link@1", "link@1 as LK-200"), ("tip at 100 ", "tip at 100.4 ")])
+    draft("work", "swivel", [("link@1", "link@1 as LK-200"), ("tip at 100 ", "tip at 100.4 ")])
     expect run_command("save v work") == error(
       1,
       "link can't be saved as LK-200: that name is taken, by an item of its family with another design",
@@ -610,7 +603,7 @@ test "one designer names a longer link, and the next one reuses it" with scenari
 // The rocker and the glider are each about to get the same longer link.
 fn draft_twins(heading: Str) {
   for item in ["rocker", "glider"] {
-    draft(item, item, "b at 100 0", "b at 100.3 0")
+    draft(item, item, [("b at 100 0", "b at 100.3 0")])
     write_file(item, edited(text_of(item), "link@1", heading))
   }
 }
@@ -637,7 +630,7 @@ test "whatever fails, a save that names one item and reuses another happens once
 test "a trial part and a dropped mechanism are removed, but not a link that's in use"
     with scenarios {
   with_vault(example, () => {
-    redraw("link", [("link@1", "link@1 as LK-900"), ("steel", "aluminium")])
+    draft("work", "link", [("link@1", "link@1 as LK-900"), ("steel", "aluminium")])
     expect output_of("save v work") == """
       Spread
         new part  link@1 -> LK-900@1
@@ -682,7 +675,7 @@ test "a removal that's refused or repeated changes nothing" with scenarios {
 
 test "every command refuses a removed item, and leaves the file alone" with scenarios {
   with_vault(() => {
-    draft("work", "lift", "within 0.2", "within 0.1")
+    draft("work", "lift", [("within 0.2", "within 0.1")])
     _ = output_of("remove v lift")
     (listed, work) = (output_of("list v"), text_of("work"))
     for command in [
@@ -719,7 +712,7 @@ test "a release stays as it was when all that's in it is removed" with scenarios
 test "an item's origin is still shown once that has been removed" with scenarios {
   with_vault(() => {
     for (from, to) in [("lift", "XL"), ("XL", "XXL")] {
-      draft("work", from, "{from}@1", "{from}@1 as {to}")
+      draft("work", from, [("{from}@1", "{from}@1 as {to}")])
       _ = output_of("save v work")
     }
 
@@ -746,7 +739,7 @@ test "a removal that runs during another command acts as if it came before or af
   set_time_limit(300s)
   with_vault(() => {
     write_file("user", "assembly bed\nuse x lift at 0 0")
-    draft("work", "link", "b at 100 0", "b at 100.3 0")
+    draft("work", "link", [("b at 100 0", "b at 100.3 0")])
     other =
       each("save v user", "save v work", "release v lift spring", "remove v lift", "remove v plate")
     (first, second) = each(("remove v lift", other), (other, "remove v lift"))
@@ -757,7 +750,10 @@ test "a removal that runs during another command acts as if it came before or af
 test "an old copy of a saved file is left alone once its edit is no longer in the range"
     with scenarios {
   with_vault(example, () => {
-    redraw("link rail", [("tip at 100 ", "tip at 100.3 "), ("rail@1", "rail@1\n  note painted")])
+    draft("work", "link rail", [
+      ("tip at 100 ", "tip at 100.3 "),
+      ("rail@1", "rail@1\n  note painted"),
+    ])
     old_copy = text_of("work")
     _ = output_of("save v work")
 
@@ -768,7 +764,7 @@ test "an old copy of a saved file is left alone once its edit is no longer in th
     )
     if removes { _ = output_of("remove v link-alt1") }
     if reverts {
-      redraw("rail", [("  note painted\n", "")])
+      draft("work", "rail", [("  note painted\n", "")])
       _ = output_of("save v work")
     }
 
@@ -852,7 +848,7 @@ const five_mechanisms = example + """
 
 test "a pin that only clashes with an arm that's new anyway keeps its number" with scenarios {
   with_vault(five_mechanisms, () => {
-    redraw("rocker pin", [
+    draft("work", "rocker pin", [
       ("tip at 100 ", "tip at 100.15 "),
       ("front at 40 ", "front at 40.1 "),
       ("link at 0 0", "link at 0 0.2"),
@@ -897,7 +893,7 @@ test "a pin that only clashes with an arm that's new anyway keeps its number" wi
 
 test "a note isn't blamed for a clash between the parts of its assembly" with scenarios {
   with_vault(five_mechanisms, () => {
-    redraw("hinge", [
+    draft("work", "hinge", [
       ("tip at 100 ", "tip at 100.15 "),
       ("rivet at 0 ", "rivet at -0.15 "),
       ("hinge@1", each("hinge@1", "hinge@1\n  note painted")),
@@ -939,7 +935,7 @@ const cant_write = "access is denied: the vault can't be written, so nothing was
 test "a command that may not write says where, and saves nothing, but a preview works"
     with scenarios {
   with_vault(() => {
-    draft("desk/work", "link", "b at 100 0", "b at 100.1 0")
+    draft("desk/work", "link", [("b at 100 0", "b at 100.1 0")])
     (path, command, message): (Path, Str, Text) = each(
       ("desk/work", "save v desk/work", "desk/work: {cant_rewrite}"),
       ("desk", "save v desk/work", "desk/work {cant_replace}: {cant_rewrite}"),
@@ -958,7 +954,7 @@ test "a command that may not write says where, and saves nothing, but a preview 
 test "whatever is read-only, a command is done in full or changes nothing" with scenarios {
   set_time_limit(120s)
   with_vault(() => {
-    draft("desk/work", "link", "b at 100 0", "b at 100.1 0")
+    draft("desk/work", "link", [("b at 100 0", "b at 100.1 0")])
     file_details.make_symlink("desk/work", "shortcut")
 
     // A colleague's save may have been left in the journal, to be finished first.

@@ -5,6 +5,7 @@ import ./flat_range {
   has_cycle, joint_fits, Hole, Joint, Range, Shape, Use, contents, fits, hole_names, placed_hole,
   range_in, smallest,
 }
+import ./helpers { padded, stocked }
 import ./plan { Refusal }
 import ./saver { Removed, StillUsed }
 import ./cause { Cause }
@@ -483,9 +484,7 @@ fn new_names_in(saved: saver.Saved) -> Map<Text, Text> {
 }
 
 fn store_of(range: Range) -> Store {
-  var store = Store()
-  _ = saver.save(edit store, range.map((item, shape) => shape.written(item)).join(""))
-  store
+  stocked(range.map((item, shape) => shape.written(item)).join(""))
 }
 
 // Tries to remove an item. That's refused if an assembly uses it, and changes no other item.
@@ -552,7 +551,7 @@ test "an old copy never loses an edit, whatever has been saved or removed since"
     var copies = List<OldCopy>()
     for turn in 0..10 {
       var work = random_family_work(edit rng, store.vault)
-      work.text += "\n".repeat(turn)
+      work.text = padded(work.text, turn)
 
       // A colleague may have saved one of the same edits first.
       if rng.choice(work.listed) is some(item) and rng.chance(0.3) and work.base.has(item) {
@@ -594,7 +593,7 @@ fn check_history(
   var desks = List.filled_by(designers, _ => draw(edit rng, store.vault)), old_files = List<Text>()
   List.filled_by(turns, turn => {
     edit work = desks[rng.below(designers)]
-    work.text += "\n".repeat(turn)  // This stops it from passing for a file that was saved before.
+    work.text = padded(work.text, turn)
     ending = check_save(edit store, work)
     if removes and store.vault.latest.size > 3 {
       // Items that were split off are the likeliest to be wanted again.
@@ -638,6 +637,8 @@ test "histories that once failed keep the rules" {
 fn check_repeat(take store: Store, work: WorkFile) {
   was = range_in(store.vault)
   var other = copy store
+
+  // `padded` never adds a space, so this is unlike every file that has been saved.
   if check_save(edit other, WorkFile { ..work, text: work.text + " " }) is :conflict | :misfit {
     expect saver.save(edit store, work.text) fails Refusal(_)
     return
@@ -668,7 +669,7 @@ test "edits that are made again are judged by the range as it is now" {
       repeats += 1
 
       var next = random_work(edit rng, store.vault)
-      next.text += "\n".repeat(turn)
+      next.text = padded(next.text, turn)
       _ = check_save(edit store, next)
     }
   }

@@ -34,8 +34,6 @@ pub const recliners = """
 // The range in README.md's example.
 pub const example: Str = embed "../examples/recliners.txt"
 
-// Replaces text that has to be there exactly once, so that a test can't miss its target.
-pub fn edited(text: Str, from: Str, to: Str) -> Text {
-  expect text.count(from) == 1
-  text.replace(from, to)
+pub fn without_lift() -> Text {
+  example.split_text("\n\n").filter(item => not item.starts_with("assembly lift")).join("\n\n")
 }

@@ -1,27 +1,9 @@
-import ./plan
-import ./recliners { edited, recliners }
-import ./store { Store }
-import ./work_file
-
-fn save(edit store: Store, text: Str) -> Text {
-  drafts = work_file.parse(text)
-  saved = store.add_save(text, drafts, plan.make(store.vault, drafts))
-  of_save(store.vault, saved)
-}
-
-fn stocked() -> Store {
-  var store = Store()
-  _ = save(edit store, recliners)
-  store
-}
-
-fn rocker_file(store: Store) -> Text {
-  work_file.render(plan.check_out(store.vault, [Id { item: "rocker", number: 1 }]))
-}
+import ./helpers { edited, save_edits, stocked, work_on }
+import ./saver
 
 test "a split says why, who keeps the old item, and what changes in each list" {
   var store = stocked()
-  expect save(edit store, edited(rocker_file(store), "b at 100 0", "b at 100.3 0")) == """
+  expect save_edits(edit store, ["rocker"], [("b at 100 0", "b at 100.3 0")]).report == """
     Spread
       new part      link@1 -> link-alt1@1
                     it would break lift: link.b and base.a are 0.3 mm apart, and may be 0.2
@@ -46,9 +28,9 @@ test "a split says why, who keeps the old item, and what changes in each list" {
 
 test "a list is printed if a quantity changes, and not if only a note does" {
   var store = stocked()
-  noted = edited(rocker_file(store), "rocker@1", "rocker@1\nnote oiled")
-  expect save(edit store, noted) == "Spread\n  revised  rocker@1 -> rocker@2\n"
-  expect save(edit store, edited(noted, "rocker@1", "rocker@2\nuse spare rail at 0 0"))
+  noted = work_on(store, ["rocker"], [("rocker@1", "rocker@1\nnote oiled")])
+  expect saver.save(edit store, noted).report == "Spread\n  revised  rocker@1 -> rocker@2\n"
+  expect saver.save(edit store, edited(noted, "rocker@1", "rocker@2\nuse spare rail at 0 0")).report
     .ends_with("Parts list of rocker@3\n     1  arm@1\n  -  1  rail@1\n  +  2  rail@1\n")
 }
 
@@ -64,26 +46,24 @@ test "a full parts list multiplies quantities through the levels" {
 }
 
 test "a quantity can be beyond 64 bits" {
-  var store = Store(), text = "part n0\n"
+  var text = "part n0\n"
   for n in 0..70 {
     text += "assembly n{n + 1}\nuse a n{n} at 0 0\nuse b n{n} at 0 0\n"
   }
 
-  _ = save(edit store, text)
-  expect parts_list(store.vault, Id { item: "n70", number: 1 })
+  expect parts_list(stocked(text).vault, Id { item: "n70", number: 1 })
     .contains("1180591620717411303424  n0@1")
 }
 
 test "the catalog says where each item is used" {
-  var store = Store()
-  _ = save(edit store, "part nut\nassembly b\nuse x nut at 0 0\nassembly a\nuse x nut at 0 0")
+  store = stocked("part nut\nassembly b\nuse x nut at 0 0\nassembly a\nuse x nut at 0 0")
   expect catalog(store.vault)
     == "Items\n  a@1    assembly\n  b@1    assembly\n  nut@1  part      in a, b\n"
 }
 
 test "the catalog says where each item that was split off came from" {
   var store = stocked()
-  _ = save(edit store, edited(rocker_file(store), "b at 100 0", "b at 100.3 0"))
+  _ = save_edits(edit store, ["rocker"], [("b at 100 0", "b at 100.3 0")])
   _ = store.add_release("spring", Id { item: "lift", number: 1 })
   expect catalog(store.vault).ends_with("""
     rocker@2     assembly

@@ -1,26 +1,8 @@
 // Saves edits to the recliners, and reads the reports. A link of 100.3 breaks only the lift.
+import ./helpers { Edit, save_edits, stocked, work_on }
 import ./plan
-import ./recliners { edited, recliners }
 import ./saver { Saved }
 import ./store { Store }
-
-fn stocked() -> Store {
-  var store = Store()
-  _ = saver.save(edit store, recliners)
-  store
-}
-
-// Checks the items out, makes each edit, which is written as "from > to", and saves the file.
-fn save_edits(edit store: Store, items: [Text], edits: [Text]) -> Saved {
-  var work = saver.check_out(store.vault, items)
-  for change in edits {
-    (from, some(to)) = change.cut_text(" > ") else panic("an edit is written as from > to")
-    work = edited(work, from, to)
-  }
-
-  // The blank lines stop it from passing for a file that was saved before.
-  saver.save(edit store, work + "\n".repeat(store.vault.revisions.size))
-}
 
 // Returns the first line of each row in the spread.
 fn rows(saved: Saved) -> Text {
@@ -29,7 +11,7 @@ fn rows(saved: Saved) -> Text {
   lines.map(line => line.words().list().join(" ")).join(", ")
 }
 
-const longer = "b at 100 0 > b at 100.3 0"
+const longer: Edit = ("b at 100 0", "b at 100.3 0")
 
 // The rocker has link-alt1 in arm-alt1, and a spare mechanism keeps the arm shared.
 fn with_longer_rocker() -> Store {
@@ -81,21 +63,21 @@ test "an item outside the family isn't reused, whatever its name" {
 
 test "a family goes both ways, at any remove" {
   var store = with_longer_rocker()
-  _ = save_edits(edit store, ["link"], ["b at 100 > b at 120"])
+  _ = save_edits(edit store, ["link"], [("b at 100", "b at 120")])
   _ = saver.save(edit store, "assembly s\nuse x link-alt2 at 0 0\nexpose x.b as b")
-  _ = save_edits(edit store, ["link-alt2"], ["hole b > hole c"])
-  expect rows(save_edits(edit store, ["link-alt1"], ["b at 100.3 > c at 120"]))
+  _ = save_edits(edit store, ["link-alt2"], [("hole b", "hole c")])
+  expect rows(save_edits(edit store, ["link-alt1"], [("b at 100.3", "c at 120")]))
     == "reused link-alt1@1 -> link-alt3@1"
 }
 
 test "of several, the first in the list is reused, at its latest revision" {
   var store = stocked()
   for x in 1..=10 {
-    _ = save_edits(edit store, ["link"], ["b at 100 > b at {110 + x}"])
+    _ = save_edits(edit store, ["link"], [("b at 100", "b at {110 + x}")])
   }
 
-  _ = save_edits(edit store, ["link-alt10"], ["b at 120 > b at 112"])
-  expect rows(save_edits(edit store, ["link"], ["b at 100 > b at 112"]))
+  _ = save_edits(edit store, ["link-alt10"], [("b at 120", "b at 112")])
+  expect rows(save_edits(edit store, ["link"], [("b at 100", "b at 112")]))
     == "reused link@1 -> link-alt10@2"
 }
 
@@ -105,19 +87,19 @@ test "an item is compared as it will be once the save is done" {
     ("100.4", "revised link-alt1@1 -> link-alt1@2, reused link@1 -> link-alt1@2, "),
     ("100.3", "revised link-alt1@1 -> link-alt1@2, updated arm-alt1@1 -> arm-alt1@2, new part"),
   )
-  edits: List<Text> = ["b at 100.3 > b at 100.4", "b at 100 0 > b at {x} 0"]
+  edits: List<Edit> = [("b at 100.3", "b at 100.4"), ("b at 100 0", "b at {x} 0")]
   expect rows(save_edits(edit store, ["link", "link-alt1"], edits)).starts_with(start)
 }
 
 test "someone else's assembly is reused with the revision that the same save gives it" {
   var store = with_longer_rocker()
-  expect rows(save_edits(edit store, ["glider"], [longer, "diameter 8.1 > diameter 8.15"]))
+  expect rows(save_edits(edit store, ["glider"], [longer, ("diameter 8.1", "diameter 8.15")]))
     .contains("updated arm-alt1@1 -> arm-alt1@2, reused arm@1 -> arm-alt1@2, updated glider@1")
 }
 
 test "two splits that come out alike make one item, and use up one name" {
   var store = with_longer_rocker()
-  edits: List<Text> = ["b at 100.3 > b at 120", "b at 100 > b at 120"]
+  edits: List<Edit> = [("b at 100.3", "b at 120"), ("b at 100", "b at 120")]
   expect rows(save_edits(edit store, ["link", "link-alt1"], edits))
     == "new part link@1 -> link-alt2@1, reused link-alt1@1 -> link-alt2@1"
   expect store.vault.origins["link-alt2"].from.item == "link"
@@ -125,7 +107,7 @@ test "two splits that come out alike make one item, and use up one name" {
 
 test "a split that reuses an item doesn't use up a name" {
   var store = with_longer_rocker()
-  expect rows(save_edits(edit store, ["link", "link-alt1"], ["b at 100.3 > b at 120", longer]))
+  expect rows(save_edits(edit store, ["link", "link-alt1"], [("b at 100.3", "b at 120"), longer]))
     == "reused link@1 -> link-alt1@1, new part link-alt1@1 -> link-alt2@1"
 }
 
@@ -154,7 +136,7 @@ test "two items that swap designs reuse each other, and nothing is written" {
 test "an assembly that reuse leaves as it was gets no revision, and if it's shared reuses itself" {
   var store = with_both_held()
   (mine, more) = each(("rocker", ""), ("arm-alt1", ", reused arm-alt1@1 -> arm-alt1@1"))
-  saved = save_edits(edit store, [mine, "link"], ["link link-alt1 at > link link at", longer])
+  saved = save_edits(edit store, [mine, "link"], [("link link-alt1 at", "link link at"), longer])
   expect rows(saved) == "reused link@1 -> link-alt1@1" + more and saved.status is :unchanged
   expect saved.work_text == saver.check_out(store.vault, [mine])
 }
@@ -164,7 +146,7 @@ test "a shared assembly doesn't take in a reused item, even by its name" {
   others = saver.check_out(store.vault, ["glider"])
   (used, name) = each(("link-alt1", "arm-alt1"), ("wrap", "arm-alt2"))
   wrap = "assembly wrap\nuse x link-alt1 at 0 0\nexpose x.a as a\nexpose x.b as b"
-  edits: List<Text> = [longer, "link link at > link {used} at", "as pivot > as pivot\n{wrap}"]
+  edits: List<Edit> = [longer, ("link link at", "link {used} at"), ("as pivot", "as pivot\n{wrap}")]
   saved = save_edits(edit store, ["arm"], edits)
   expect saved.new_names["link"] == "link-alt1" and saved.new_names["arm"] == name
   expect saved.report.contains("it's shared, and would carry the changed link-alt1 to others")
@@ -173,17 +155,17 @@ test "a shared assembly doesn't take in a reused item, even by its name" {
 
 test "a shared assembly may take in an item that isn't being reused, and keep one that is" {
   var store = with_longer_rocker()
-  expect rows(save_edits(edit store, ["arm"], ["link link at > link link-alt1 at"]))
+  expect rows(save_edits(edit store, ["arm"], [("link link at", "link link-alt1 at")]))
     .starts_with("revised arm@1 -> arm@2, updated glider@1 -> glider@2")
-  expect rows(save_edits(edit store, ["arm", "link"], ["arm@2 > arm@2\nnote oiled", longer]))
+  expect rows(save_edits(edit store, ["arm", "link"], [("arm@2", "arm@2\nnote oiled"), longer]))
     .starts_with("reused link@1 -> link-alt1@1, revised arm@2 -> arm@3")
 }
 
 test "a heading may name an item of the family with the same design, and a free name is new" {
   var store = with_longer_rocker()
-  expect rows(save_edits(edit store, ["link"], [longer, "@1 > @1 as next"]))
+  expect rows(save_edits(edit store, ["link"], [longer, ("@1", "@1 as next")]))
     == "new part link@1 -> next@1"
-  saved = save_edits(edit store, ["glider"], [longer, "link@1 > link@1 as next"])
+  saved = save_edits(edit store, ["glider"], [longer, ("link@1", "link@1 as next")])
   expect saved.report.contains("link@1 -> next@1\n                you asked for it\n")
   expect rows(saved)
     == "reused link@1 -> next@1, new assembly arm@1 -> arm-alt2@1, updated glider@1 -> glider@2"
@@ -201,7 +183,7 @@ test "two headings can't ask for one name, even to reuse that item" {
 
 test "an assembly that's named is compared with its members' new names" {
   var store = with_longer_rocker()
-  named = "arm@1 > arm@1 as arm-alt1"
+  named: Edit = ("arm@1", "arm@1 as arm-alt1")
   expect save_edits(edit store, ["glider"], [named]) fails plan.Refusal.bad_name(
     "arm",
     "arm-alt1",
@@ -213,16 +195,20 @@ test "an assembly that's named is compared with its members' new names" {
 
 test "an item that's named is compared as it will be once the save is done" {
   var store = with_longer_rocker()
-  edits: List<Text> = ["link@1 > link@1 as link-alt1", "b at 100.3 > b at 100.4"]
+  edits: List<Edit> = [("link@1", "link@1 as link-alt1"), ("b at 100.3", "b at 100.4")]
   both: List<Text> = ["link", "link-alt1"]
   expect save_edits(edit store, both, edits + [longer]) fails plan.Refusal.bad_name(_, _, _)
-  expect rows(save_edits(edit store, both, edits + ["b at 100 0 > b at 100.4 0"]))
+  expect rows(save_edits(edit store, both, edits + [("b at 100 0", "b at 100.4 0")]))
     .contains("reused link@1 -> link-alt1@2")
 }
 
 test "a split reuses an item that the same save is asked for" {
   var store = with_longer_rocker()
-  edits: List<Text> = ["b at 100.3 > b at 120", "b at 100 > b at 120", "alt1@1 > alt1@1 as zed"]
+  edits: List<Edit> = [
+    ("b at 100.3", "b at 120"),
+    ("b at 100", "b at 120"),
+    ("alt1@1", "alt1@1 as zed"),
+  ]
   expect rows(save_edits(edit store, ["link", "link-alt1"], edits))
     == "new part link-alt1@1 -> zed@1, reused link@1 -> zed@1"
 }
@@ -230,7 +216,7 @@ test "a split reuses an item that the same save is asked for" {
 test "a save that gave a reused item to an assembly that its file left out isn't made twice" {
   var store = with_both_held()
   _ = saver.save(edit store, "assembly wrap\nuse x link at 0 0")
-  work = edited(saver.check_out(store.vault, ["link"]), "100 0", "100.3 0")
+  work = work_on(store, ["link"], [("100 0", "100.3 0")])
     + "part link-alt1@1\nassembly rail@1\nuse x wrap at 0 0\n"
   saved = saver.save(edit store, work)
   expect rows(saved).contains("updated wrap@1 -> wrap@2")
@@ -272,7 +258,7 @@ test "a family stays one family when its founder, or an item in between, is remo
 
 test "a file that's made again isn't passed over for an item that has been removed" {
   var store = stocked()
-  work = edited(saver.check_out(store.vault, ["arm"]), "b at 100 0", "b at 100.3 0")
+  work = work_on(store, ["arm"], [("b at 100 0", "b at 100.3 0")])
   _ = saver.save(edit store, work)
   remove_all(edit store, ["arm-alt1"])
   expect rows(saver.save(edit store, work))
@@ -285,9 +271,9 @@ test "a file that's made again isn't passed over for an item that has been remov
 
 test "an old file doesn't redo a split that was reverted and removed, and is refused" {
   var store = stocked()
-  work = edited(saver.check_out(store.vault, ["rocker"]), "b at 100 0", "b at 100.3 0")
+  work = work_on(store, ["rocker"], [("b at 100 0", "b at 100.3 0")])
   _ = saver.save(edit store, work)
-  _ = save_edits(edit store, ["rocker"], ["arm arm-alt1 at > arm arm at"])
+  _ = save_edits(edit store, ["rocker"], [("arm arm-alt1 at", "arm arm at")])
   remove_all(edit store, ["arm-alt1", "link-alt1"])
 
   before = copy store.vault.latest

@@ -1,25 +1,12 @@
 // Saves edits to the range in README.md's example, without its lift, and reads the reports.
-import ./recliners { edited, example }
+import ./helpers { Edit, save_edits, stocked, work_on }
+import ./recliners { without_lift }
 
 const arm_mate = "mate link.tip bracket.rivet within 0.5 diameter 8 to 8.5"
 
-fn stocked() -> Store {
-  var store = Store()
-  (before, some(rest)) = example.cut_text("assembly lift") else panic("the range has a lift")
-  _ = save(edit store, before + (rest.cut_text("\n\n").1 else ""))
-  store
-}
-
-// Checks the items out, replaces each first text with its second, and returns the save's report.
-fn save_edits(edit store: Store, items: [Text], edits: [(Text, Text)]) -> Text {
-  var work = check_out(store.vault, items)
-  for (from, to) in edits { work = edited(work, from, to) }
-  save(edit store, work).report
-}
-
-fn report_of(items: [Text], edits: [(Text, Text)]) -> Text {
-  var store = stocked()
-  save_edits(edit store, items, edits)
+fn report_of(items: [Text], edits: [Edit]) -> Text {
+  var store = stocked(without_lift())
+  save_edits(edit store, items, edits).report
 }
 
 test "a shared mate can't be deleted to let its hole move" {
@@ -47,7 +34,7 @@ test "a shared mate can't be deleted to let its hole move" {
 }
 
 test "a shared mate can't be loosened in one save to let its hole move in the next" {
-  var store = stocked()
+  var store = stocked(without_lift())
   glider = check_out(store.vault, ["glider"])
   _ = save_edits(edit store, ["rocker"], [("rivet within 0.5", "rivet within 25")])
   _ = save_edits(edit store, ["rocker"], [("rivet at 0 0", "rivet at 20 0")])
@@ -106,8 +93,8 @@ test "a shared mate may be tightened, turned around or joined by another" {
 }
 
 test "a lost mate is the reason that's given, whatever else is wrong" {
-  loosened: (Text, Text) = ("rivet within 0.5", "rivet within 5")
-  edits: List<(Text, Text)> = each(
+  loosened: Edit = ("rivet within 0.5", "rivet within 5")
+  edits: List<Edit> = each(
     [("use bracket", "use clip"), ("bracket.rivet", "clip.rivet")],
     [loosened, ("use link link at 0 0", "use link link at 0 0.4")],
     [loosened, ("pivot at 0 0", "pivot at 0 0.4")],
@@ -119,12 +106,13 @@ test "a lost mate is the reason that's given, whatever else is wrong" {
 }
 
 test "the first mate that's lost is named, as it was saved" {
-  var store = stocked()
+  var store = stocked(without_lift())
   _ = save(edit store, "assembly pair\nuse x glider at 0 0")
   right = ("right.pivot base.front within 0.3", "base.front right.pivot within 0.4")
   left = ("left.pivot base.front within 0.3", "base.front left.pivot within 0.4")
-  expect save_edits(edit store, ["glider"], [right]).contains("of right.pivot and base.front\n")
-  expect save_edits(edit store, ["glider"], [left, right])
+  expect save_edits(edit store, ["glider"], [right]).report
+    .contains("of right.pivot and base.front\n")
+  expect save_edits(edit store, ["glider"], [left, right]).report
     .contains("of left.pivot and base.front\n")
 }
 
@@ -135,7 +123,7 @@ test "a mate that only my own mechanisms have may be loosened" {
     .starts_with("Spread\n  revised  arm@1 -> arm@2\n")
 }
 
-const longer_link: List<(Text, Text)> = [
+const longer_link: List<Edit> = [
   ("tip at 100 0", "tip at 120 0"),
   ("bracket at 100 0", "bracket at 120 0"),
 ]
@@ -193,7 +181,7 @@ test "a longer link and a looser mate are revisions if every mechanism is checke
 
 // The glider has been dropped from the range, along with a spare part.
 fn without_glider() -> Store {
-  var store = stocked()
+  var store = stocked(without_lift())
   _ = save(edit store, "part spare")
   _ = release(edit store, "glider", "spring")
   expect store.add_removal("glider") and store.add_removal("spare")
@@ -202,8 +190,8 @@ fn without_glider() -> Store {
 
 test "a removed assembly holds back no edit, and isn't updated" {
   var store = without_glider()
-  edits: List<(Text, Text)> = each([(arm_mate, "")], [("link at 0 0", "link at 0 0.4")])
-  expect save_edits(edit store, ["rocker"], edits)
+  edits: List<Edit> = each([(arm_mate, "")], [("link at 0 0", "link at 0 0.4")])
+  expect save_edits(edit store, ["rocker"], edits).report
     .starts_with("Spread\n  revised  arm@1 -> arm@2\n  updated  rocker@1 -> rocker@2\n\n")
 }
 
@@ -214,7 +202,8 @@ test "a removed item's name is refused, with any revision, but its release is as
   expect release(edit store, target, each("spring", "fall")) fails Removed { item: "glider" }
 
   _ = save_edits(edit store, ["rocker"], longer_link)
-  expect check_out(store.vault, ["release:spring"]) == check_out(stocked().vault, ["glider"])
+  expect check_out(store.vault, ["release:spring"])
+    == check_out(stocked(without_lift()).vault, ["glider"])
 }
 
 test "a file that names a removed item is refused" {
@@ -240,7 +229,7 @@ test "a removed item's name may still be that of a member, a hole or a label" {
 }
 
 test "an old revision still has a removed member, but can't be saved again" {
-  var store = stocked()
+  var store = stocked(without_lift())
   _ = save(edit store, "part spare\nassembly kit\nuse x spare at 0 0")
   old_kit = check_out(store.vault, ["kit"])
   _ = save(edit store, "assembly kit@1\nuse x rail at 0 0")
@@ -267,15 +256,15 @@ test "a file that names a removed item is refused, even if it was saved before" 
   expect save(edit store, "part spare") fails Undone { removed: ["spare"], redesigned: [] }
 
   // This save only updated the rocker.
-  work = edited(check_out(store.vault, ["rocker"]), "3 mm", "4 mm")
+  work = work_on(store, ["rocker"], [("3 mm", "4 mm")])
   _ = save(edit store, work)
   expect store.add_removal("rocker")
   expect save(edit store, work) fails Removed { item: "rocker" }
 }
 
 test "an old copy is passed over while the designs that it saved are the latest" {
-  var store = stocked()
-  work = edited(check_out(store.vault, ["arm"]), "the scissor arm", "the long arm")
+  var store = stocked(without_lift())
+  work = work_on(store, ["arm"], [("the scissor arm", "the long arm")])
   _ = save(edit store, work)
 
   // A member is revised, a user that was only updated changes, and the edit is undone and redone.
@@ -291,8 +280,8 @@ test "an old copy is passed over while the designs that it saved are the latest"
 }
 
 test "an old copy keeps an edit that a colleague saved first, and that was reverted since" {
-  var store = stocked()
-  work = edited(check_out(store.vault, ["link", "rail"]), "3 mm", "4 mm") + "note painted\n"
+  var store = stocked(without_lift())
+  work = work_on(store, ["link", "rail"], [("3 mm", "4 mm")]) + "note painted\n"
   _ = save_edits(edit store, ["link"], [("3 mm", "4 mm")])
   expect not save(edit store, work).report.contains("link@")
   _ = save_edits(edit store, ["link"], [("4 mm", "3 mm")])
