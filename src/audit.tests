@@ -33,7 +33,7 @@ test "a shared assembly can't carry a split item to someone else" {
   expect not spares(first_file(["rocker"]), carrier)
   expect spares(carrier, carrier)  // A part that the designer has added isn't a split one.
 
-  split = edited(first_file(["rocker", "glider"]), "b at 100 0", "b at 100.3 0")
+  split = edited(first_file(["rocker", "glider"]), "tip at 100 0", "tip at 100.3 0")
   expect not spares(first_file(["rocker"]), split)
   expect spares(first_file(["rocker", "glider"]), split)
 }
@@ -41,7 +41,7 @@ test "a shared assembly can't carry a split item to someone else" {
 test "an item that was split has to stay as it was" {
   before = stocked().vault.latest
   var store = stocked()
-  work = "part link@1\nhole a at 0 0 diameter 8\nhole b at 100.1 0 diameter 8"
+  work = "part link@1\nhole pivot at 0 0 diameter 8\nhole tip at 100.1 0 diameter 8"
   _ = saver.save(edit store, work + "\npart link-alt1")
   (drafts, new_names) = (work_file.parse(work), Map<Name, Name>.of_pairs([("link", "link-alt1")]))
   expect not Saving { vault: store.vault, before, drafts, new_names }.leaves_others_alone()
@@ -50,7 +50,7 @@ test "an item that was split has to stay as it was" {
 // A colleague has revised the link since `first_file` checked it out.
 fn keeps(asked: Str, done: Str) -> Bool {
   var store = stocked()
-  _ = saver.save(edit store, edited(first_file(["link"]), "b at 100 0", "b at 100.1 0"))
+  _ = saver.save(edit store, edited(first_file(["link"]), "tip at 100 0", "tip at 100.1 0"))
   judge(store, asked, done, saving => saving.keeps_all_work())
 }
 
@@ -61,11 +61,11 @@ test "an old draft can't replace a colleague's design, whether it's edited or no
 }
 
 test "a design that the file doesn't have can't change" {
-  expect not keeps(first_file(["rail"]), first_file(["plate"]) + "note painted")
+  expect not keeps(first_file(["rail"]), first_file(["bracket"]) + "note painted")
 }
 
 test "an edit can't be dropped, though an untouched draft may lag behind" {
-  other = first_file(["plate"]) + "note painted\n"
+  other = first_file(["bracket"]) + "note painted\n"
   expect keeps(other + first_file(["link"]), other)
   expect not keeps(other + first_file([each("link", "rail")]) + "note oiled", other)
 }
@@ -75,16 +75,16 @@ test "what's saved has to be just what was drawn" {
   (from, to) = each(
     ("note oiled", "note waxed"),
     ("within 0.2", "within 0.3"),
-    ("plate at 0 0", "plate at 0 0 flipped"),
+    ("rail at 0 0", "rail at 0 0 flipped"),
     ("note oiled", "note oiled\nuse extra rail at 0 0"),
-    ("note oiled", "note oiled\nexpose link.a as pivot"),
+    ("note oiled", "note oiled\nexpose link.pivot as pivot"),
   )
   expect keeps(work, work)
   expect not keeps(work, edited(work, from, to)) and not keeps(edited(work, from, to), work)
 }
 
 test "a mate can only be dropped or loosened where nobody else uses it" {
-  mate = "mate link.b bracket.a within 0.5 diameter 8 to 8.5"
+  mate = "mate link.tip bracket.rivet within 0.5 diameter 8 to 8.5"
   changed = each("", edited(mate, "0.5", "0.6"), edited(mate, "8 to", "7 to"))
   done = edited(first_file(["rocker", "glider"]), mate, changed)
   expect not judge(stocked(), first_file(["rocker"]), done, saving => saving.keeps_shared_mates())
@@ -98,7 +98,7 @@ fn with_longer_link() -> Store {
   store
 }
 
-fn longer_link(x: Str) -> Text { edited(first_file(["link"]), "b at 100 0", "b at {x} 0") }
+fn longer_link(x: Str) -> Text { edited(first_file(["link"]), "tip at 100 0", "tip at {x} 0") }
 
 // Has the audit judge a save of `done` as one of `asked` in which the link has reused `name`.
 fn judge_reuse(asked: Str, done: Str, name: Name, rule: fn(Saving) -> Bool) -> Bool {

@@ -6,7 +6,7 @@ import server/scenarios {
   start_command, wait, write_file,
 }
 import ./helpers { Edit, edited, with_edits }
-import ./recliners { example, recliners }
+import ./recliners { recliners, with_plate }
 
 // Runs a scene on a machine with a range saved in the vault v.
 fn with_vault(range: Str = recliners, scene: fn()) {
@@ -42,7 +42,7 @@ fn draft(file: Str, items: Str, edits: [Edit]) {
 
 test "a preview changes nothing, and the save does what it showed" with scenarios {
   with_vault(() => {
-    draft("work", "rocker", [("b at 100 0", each("b at 100.1 0", "b at 100.3 0"))])
+    draft("work", "rocker", [("tip at 100 0", each("tip at 100.1 0", "tip at 100.3 0"))])
     (listed, work) = (output_of("list v"), text_of("work"))
     shown = output_of("preview v work")
     expect output_of("list v") == listed and text_of("work") == work
@@ -54,7 +54,7 @@ test "a preview changes nothing, and the save does what it showed" with scenario
 test "a breaking edit stays in its own mechanism, and the work file follows it" with scenarios {
   with_vault(() => {
     others = output_of("checkout v glider lift")
-    draft("work", "rocker", [("b at 100 0", "b at 100.3 0")])
+    draft("work", "rocker", [("tip at 100 0", "tip at 100.3 0")])
     _ = output_of("save v work")
     expect output_of("checkout v glider lift") == others
     expect text_of("work") == output_of("checkout v rocker")
@@ -69,7 +69,7 @@ test "a breaking edit stays in its own mechanism, and the work file follows it" 
 
 test "saving the same file twice makes one new part" with scenarios {
   with_vault(() => {
-    draft("work", "link", [("b at 100 0", "b at 120 0")])
+    draft("work", "link", [("tip at 100 0", "tip at 120 0")])
     write_file("twin", text_of("work"))
     _ = output_of("save v work")
     expect output_of("save v twin")
@@ -80,7 +80,7 @@ test "saving the same file twice makes one new part" with scenarios {
 
 test "a reuse that leaves nothing to write is shown, and still rewrites the file" with scenarios {
   with_vault(() => {
-    draft("work", "link", [("b at 100 0", "b at 120 0")])
+    draft("work", "link", [("tip at 100 0", "tip at 120 0")])
     write_file("twin", text_of("work") + "\n")
     _ = output_of("save v work")
     head = text_of("v/head")
@@ -88,7 +88,7 @@ test "a reuse that leaves nothing to write is shown, and still rewrites the file
       expect output_of(command) == """
         Spread
           reused  link@1 -> link-alt1@1
-                  it would break arm: link.b and bracket.a are 20 mm apart, and may be 0.5
+                  it would break arm: link.tip and bracket.rivet are 20 mm apart, and may be 0.5
                   link stays in arm, lift
 
         There is nothing to save.
@@ -102,9 +102,9 @@ test "a reuse that leaves nothing to write is shown, and still rewrites the file
 
 test "a save that reused an item reads back, and isn't made again" with scenarios {
   with_vault(() => {
-    draft("work", "link", [("b at 100 0", "b at 100.3 0")])
+    draft("work", "link", [("tip at 100 0", "tip at 100.3 0")])
     _ = output_of("save v work")
-    draft("work", each("arm", "rocker"), [("b at 100 0", "b at 100.3 0")])
+    draft("work", each("arm", "rocker"), [("tip at 100 0", "tip at 100.3 0")])
     write_file("twin", text_of("work"))
     (report, _) = output_of("save v work").cut_text("Saved.")
     expect report.contains("reused        link@1 -> link-alt1@1")
@@ -132,7 +132,7 @@ test "a split for a loosened mate reads back from the vault, with its reason" wi
     draft("work", "arm", [("within 0.5", "within 0.6")])
     write_file("twin", text_of("work"))
     (report, _) = output_of("save v work").cut_text("Saved.")
-    expect report.contains("drops or loosens the mate of link.b and bracket.a")
+    expect report.contains("drops or loosens the mate of link.tip and bracket.rivet")
     expect output_of("save v twin")
       == report + "This file was saved before. Nothing more was saved.\n"
   })
@@ -140,33 +140,33 @@ test "a split for a loosened mate reads back from the vault, with its reason" wi
 
 test "an edit that was split off is a revision if it's made again once it fits" with scenarios {
   with_vault(() => {
-    draft("work", "link", [("b at 100 0", "b at 100.3 0")])
+    draft("work", "link", [("tip at 100 0", "tip at 100.3 0")])
     _ = output_of("save v work")
     draft("work", "lift", [("within 0.2", "within 0.5")])
     _ = output_of("save v work")
 
-    draft("work", "link", [("b at 100 0", "b at 100.3 0")])
+    draft("work", "link", [("tip at 100 0", "tip at 100.3 0")])
     expect output_of("save v work").contains("revised  link@1 -> link@2")
-    expect output_of("checkout v glider").contains("b at 100.3 0")
+    expect output_of("checkout v glider").contains("tip at 100.3 0")
   })
 }
 
 test "an edit that's made again isn't swapped for what its new part has become" with scenarios {
   with_vault(() => {
-    draft("work", "link", [("b at 100 0", "b at 120 0")])
+    draft("work", "link", [("tip at 100 0", "tip at 120 0")])
     _ = output_of("save v work")
-    draft("work", "link-alt1", [("b at 120 0", "b at 130 0")])
+    draft("work", "link-alt1", [("tip at 120 0", "tip at 130 0")])
     _ = output_of("save v work")
 
-    draft("work", "link", [("b at 100 0", "b at 120 0")])
+    draft("work", "link", [("tip at 100 0", "tip at 120 0")])
     _ = output_of("save v work")
     expect text_of("work").starts_with("part link-alt2@1") and text_of("work").contains("120")
   })
 }
 
 test "an edit that's made again doesn't bring back a split that it no longer needs" with scenarios {
-  with_vault(() => {
-    work = edited(output_of("checkout v link"), "b at 100 0", "b at 100.3 0")
+  with_vault(with_plate(), () => {
+    work = edited(output_of("checkout v link"), "tip at 100 0", "tip at 100.3 0")
       + "assembly plate@1\nuse x arm at 0 0\n"
     write_file("work", work)
     expect output_of("save v work").contains("arm@1 -> arm-alt1@1")
@@ -200,7 +200,7 @@ test "a refused save says why, and leaves the vault and the file alone" with sce
       (
         "part link@1\nassembly a\nuse x arm at 0 0",
         "your own assemblies don't fit:\n"
-          + "  in arm, there is no hole link.b\n  in arm, there is no hole link.a",
+          + "  in arm, there is no hole link.tip\n  in arm, there is no hole link.pivot",
       ),
     )
     write_file("work", text)
@@ -217,7 +217,7 @@ test "unknown items, files and folders are reported" with scenarios {
     expect run_command("list .") == error(2, "that folder isn't a vault")
     expect run_command("init .") == error(2, "a new vault needs an empty folder")
     expect run_command("checkout v").exit_code == 2
-    expect output_of("recover v") == "The vault is sound, and has 8 revisions.\n"
+    expect output_of("recover v") == "The vault is sound, and has 7 revisions.\n"
   })
 }
 
@@ -251,7 +251,7 @@ test "damage stops every command, and is named" with scenarios {
 
 test "one work file can't have two revisions of an item" with scenarios {
   with_vault(() => {
-    draft("work", "link", [("b at 100 0", "b at 100.1 0")])
+    draft("work", "link", [("tip at 100 0", "tip at 100.1 0")])
     _ = output_of("save v work")
     expect run_command("checkout v arm@1 link")
       == error(1, "link@2 and link@1 can't be in one work file")
@@ -299,7 +299,7 @@ const state: List<Text> = ["list v", "checkout v rocker glider lift"]
 test "whatever fails, a save that splits happens once or not at all" with scenarios {
   set_time_limit(300s)
   with_vault(() => {
-    draft("work", "rocker", [("b at 100 0", "b at 100.3 0")])
+    draft("work", "rocker", [("tip at 100 0", "tip at 100.3 0")])
     check_all_or_nothing("save v work", reads: state)
   })
 }
@@ -338,7 +338,7 @@ test "a save that's in the journal still exits with 3 if it can't be finished" w
 
 test "whichever writes fail, a change that's been made exits with 0 or 3" with scenarios {
   set_time_limit(120s)
-  with_vault(() => {
+  with_vault(with_plate(), () => {
     write_file("work", "part nut")
     (command, listing, sign) = each(
       ("save v work", "list v", "nut@1"),
@@ -361,7 +361,7 @@ test "whichever writes fail, a change that's been made exits with 0 or 3" with s
 
 test "a save whose report is lost prints it when it's run again" with scenarios {
   with_vault(() => {
-    draft("work", "rocker", [("b at 100 0", each("b at 100.1 0", "b at 100.3 0"))])
+    draft("work", "rocker", [("tip at 100 0", each("tip at 100.1 0", "tip at 100.3 0"))])
     (report, _) = output_of("preview v work").cut_text("This is a preview")
     saving = start_command("save v work")
     saving.close_output()
@@ -374,14 +374,14 @@ test "a save whose report is lost prints it when it's run again" with scenarios 
 
 // Each of these edits fits alone. The first two add up to a misfit, and the third is a rival edit.
 fn draft_rivals() {
-  draft("link", "link", [("b at 100 0", "b at 100.15 0")])
-  draft("plate", "plate", [("a at 100 0", "a at 99.85 0")])
-  draft("rival", "link", [("b at 100 0", "b at 99.9 0")])
+  draft("link", "link", [("tip at 100 0", "tip at 100.15 0")])
+  draft("plate", "plate", [("front at 100 0", "front at 99.85 0")])
+  draft("rival", "link", [("tip at 100 0", "tip at 99.9 0")])
 }
 
 test "a command that runs during a save acts as if it came before or after" with scenarios {
   set_time_limit(300s)
-  with_vault(() => {
+  with_vault(with_plate(), () => {
     draft_rivals()
     other = each("save v plate", "save v rival", "preview v plate", "parts v lift", "recover v")
     check_concurrent("save v link", other, reads: state)
@@ -389,7 +389,7 @@ test "a command that runs during a save acts as if it came before or after" with
 }
 
 test "a reader never sees part of a save" with scenarios {
-  with_vault(() => {
+  with_vault(with_plate(), () => {
     draft_rivals()
     check_concurrent("checkout v lift", "save v link", reads: state)
   })
@@ -399,12 +399,14 @@ test "a release stays as it was through revisions, splits and new members" with 
   with_vault(() => {
     (designs, parts) = (output_of("checkout v rocker"), output_of("parts v rocker"))
     expect output_of("release v rocker spring") == "rocker@1 is released as spring.\n"
-    for (from, to) in [
-      ("b at 100 0", "b at 100.1 0"),
-      ("100.1", "100.4"),
-      ("base rail", "base bracket"),
-    ] {
-      draft("work", "rocker", [(from, to)])
+    saves: List<List<Edit>> = [
+      [("tip at 100 0", "tip at 100.1 0")],
+      [("100.1", "100.4")],
+      [("base rail at 0", "base bracket at 40"), ("base.front", "base.rivet")],
+    ]
+
+    for edits in saves {
+      draft("work", "rocker", edits)
       _ = output_of("save v work")
       expect output_of("checkout v release:spring") == designs
       expect output_of("parts v release:spring") == parts and output_of("parts v rocker") != parts
@@ -430,7 +432,7 @@ test "whatever fails, a release is made or isn't" with scenarios {
 
 test "a release that's made during a save or another release is of one whole revision"
     with scenarios {
-  with_vault(() => {
+  with_vault(with_plate(), () => {
     draft_rivals()
     other = each("save v link", "release v rocker spring")
     check_concurrent("release v lift spring", other, reads: ["list v", "checkout v release:spring"])
@@ -439,7 +441,7 @@ test "a release that's made during a save or another release is of one whole rev
 
 test "an old design comes back when it's saved under the latest revision" with scenarios {
   with_vault(() => {
-    draft("work", "link", [("b at 100 0", "b at 100.1 0")])
+    draft("work", "link", [("tip at 100 0", "tip at 100.1 0")])
     _ = output_of("save v work")
     draft("work", "link@1", [("link@1", "link@2")])
     _ = output_of("save v work")
@@ -449,7 +451,7 @@ test "an old design comes back when it's saved under the latest revision" with s
 
 test "a work file that's edited while its save waits for the vault is left alone" with scenarios {
   with_vault(() => {
-    draft("work", "link", [("b at 100 0", "b at 100.1 0")])
+    draft("work", "link", [("tip at 100 0", "tip at 100.1 0")])
     holder = start_command("", program: "holder")
     wait(100ms)
     saving = start_command("save v work")
@@ -468,7 +470,7 @@ fn hold_vault(_name: Str) -> u8 {
 }
 
 // README.md's range, with a third user of the arm.
-const four_mechanisms = example + """
+const four_mechanisms = recliners + """
   assembly swivel
     use arm arm at 40 0 turn 45
     use base post at 0 0
@@ -603,7 +605,7 @@ test "one designer names a longer link, and the next one reuses it" with scenari
 // The rocker and the glider are each about to get the same longer link.
 fn draft_twins(heading: Str) {
   for item in ["rocker", "glider"] {
-    draft(item, item, [("b at 100 0", "b at 100.3 0")])
+    draft(item, item, [("tip at 100 0", "tip at 100.3 0")])
     write_file(item, edited(text_of(item), "link@1", heading))
   }
 }
@@ -629,7 +631,7 @@ test "whatever fails, a save that names one item and reuses another happens once
 
 test "a trial part and a dropped mechanism are removed, but not a link that's in use"
     with scenarios {
-  with_vault(example, () => {
+  with_vault(() => {
     draft("work", "link", [("link@1", "link@1 as LK-900"), ("steel", "aluminium")])
     expect output_of("save v work") == """
       Spread
@@ -695,7 +697,7 @@ test "every command refuses a removed item, and leaves the file alone" with scen
 }
 
 test "a release stays as it was when all that's in it is removed" with scenarios {
-  with_vault(() => {
+  with_vault(with_plate(), () => {
     (designs, parts) = (output_of("checkout v rocker"), output_of("parts v rocker"))
     _ = output_of("release v rocker spring")
     for item in ["rocker", "glider", "lift", "arm", "link", "bracket", "rail", "plate"] {
@@ -737,9 +739,9 @@ test "whatever fails, an item is removed or isn't" with scenarios {
 test "a removal that runs during another command acts as if it came before or after"
     with scenarios {
   set_time_limit(300s)
-  with_vault(() => {
+  with_vault(with_plate(), () => {
     write_file("user", "assembly bed\nuse x lift at 0 0")
-    draft("work", "link", [("b at 100 0", "b at 100.3 0")])
+    draft("work", "link", [("tip at 100 0", "tip at 100.3 0")])
     other =
       each("save v user", "save v work", "release v lift spring", "remove v lift", "remove v plate")
     (first, second) = each(("remove v lift", other), (other, "remove v lift"))
@@ -749,7 +751,7 @@ test "a removal that runs during another command acts as if it came before or af
 
 test "an old copy of a saved file is left alone once its edit is no longer in the range"
     with scenarios {
-  with_vault(example, () => {
+  with_vault(() => {
     draft("work", "link rail", [
       ("tip at 100 ", "tip at 100.3 "),
       ("rail@1", "rail@1\n  note painted"),
@@ -781,7 +783,7 @@ test "an old copy of a saved file is left alone once its edit is no longer in th
 fn with_diverged_copies(scene: fn()) {
   scenarios.run(main, autostart: false, () => {
     for (vault, steel, item) in [("v", "4 mm", "rocker"), ("w", "2 mm", "lift")] {
-      write_file("work", example)
+      write_file("work", recliners)
       _ = output_of("init {vault}") + output_of("save {vault} work")
       write_file("work", edited(text_of("work"), "3 mm", steel))
       _ = output_of("save {vault} work") + output_of("release {vault} {item} spring")
@@ -825,7 +827,7 @@ test "a file that's restored from the wrong copy is damage, until the right one 
 }
 
 // The swivel mates a pin with the arm, and the sofa mates two holes of one hinge.
-const five_mechanisms = example + """
+const five_mechanisms = recliners + """
   part pin
     hole eye at 0 0 diameter 8
 
@@ -935,7 +937,7 @@ const cant_write = "access is denied: the vault can't be written, so nothing was
 test "a command that may not write says where, and saves nothing, but a preview works"
     with scenarios {
   with_vault(() => {
-    draft("desk/work", "link", [("b at 100 0", "b at 100.1 0")])
+    draft("desk/work", "link", [("tip at 100 0", "tip at 100.1 0")])
     (path, command, message): (Path, Str, Text) = each(
       ("desk/work", "save v desk/work", "desk/work: {cant_rewrite}"),
       ("desk", "save v desk/work", "desk/work {cant_replace}: {cant_rewrite}"),
@@ -954,7 +956,7 @@ test "a command that may not write says where, and saves nothing, but a preview 
 test "whatever is read-only, a command is done in full or changes nothing" with scenarios {
   set_time_limit(120s)
   with_vault(() => {
-    draft("desk/work", "link", [("b at 100 0", "b at 100.1 0")])
+    draft("desk/work", "link", [("tip at 100 0", "tip at 100.1 0")])
     file_details.make_symlink("desk/work", "shortcut")
 
     // A colleague's save may have been left in the journal, to be finished first.

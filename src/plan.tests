@@ -1,4 +1,5 @@
-import ./helpers { Edit, edited, stocked, work_on }
+import ./helpers { Edit, edited, stocked, with_edits, work_on }
+import ./recliners { with_plate }
 import ./store { Store }
 import ./work_file
 
@@ -32,8 +33,8 @@ test "new items get their first revisions, and saving them again does nothing" {
 }
 
 test "a compatible edit is a revision, and reaches every assembly above it" {
-  var store = stocked()
-  expect save(edit store, work_on(store, ["rocker"], [("b at 100 0", "b at 100.2 0")]))
+  var store = stocked(with_plate())
+  expect save(edit store, work_on(store, ["rocker"], [("tip at 100 0", "tip at 100.2 0")]))
     == "revised link@2, updated arm@2, updated glider@2, updated lift@2, updated rocker@2"
   expect save(edit store, work_on(store, ["plate"], [("@1", "@1\nnote zinc plated")]))
     == "revised plate@2, updated lift@3"
@@ -43,7 +44,7 @@ test "an edit that doesn't fit the designer's own assembly is refused" {
   var store = stocked()
   expect save(
     edit store,
-    work_on(store, ["lift"], [("b at 100 0", "b at 100.3 0")]),
+    work_on(store, ["lift"], [("tip at 100 0", "tip at 100.3 0")]),
   ) fails Refusal.misfits([PlacedMisfit { assembly: "lift", .. }])
 }
 
@@ -63,22 +64,27 @@ test "unknown items, unknown revisions, cycles and taken names are refused" {
 test "of two edits of one part, the second is refused" {
   var store = stocked()
   work = work_on(store, ["rocker"])
-  _ = save(edit store, edited(work, "b at 100 0", "b at 100.1 0"))
-  expect save(edit store, edited(work, "b at 100 0", "b at 99.9 0")) fails Refusal.out_of_date(_, _)
+  _ = save(edit store, edited(work, "tip at 100 0", "tip at 100.1 0"))
+  expect save(edit store, edited(work, "tip at 100 0", "tip at 99.9 0")) fails Refusal.out_of_date(
+    _, _,
+  )
 }
 
 test "edits of different items merge, even though one renumbered the other" {
   var store = stocked()
   work = work_on(store, ["rocker"])
-  _ = save(edit store, edited(work, "b at 100 0", "b at 100.1 0"))
+  _ = save(edit store, edited(work, "tip at 100 0", "tip at 100.1 0"))
   expect save(edit store, edited(work, "rocker@1", "rocker@1\nnote oiled")) == "revised rocker@3"
-  expect work_on(store, ["rocker"]).contains("b at 100.1 0")
+  expect work_on(store, ["rocker"]).contains("tip at 100.1 0")
 }
 
 test "a work file whose assembly has since changed its members is refused" {
   var store = stocked()
   work = work_on(store, ["rocker"])
-  _ = save(edit store, edited(work, "base rail at 0 0", "base bracket at 0 0"))
+  _ = save(edit store, with_edits(work, [
+    ("base rail at 0", "base bracket at 40"),
+    ("base.front", "base.rivet"),
+  ]))
   expect save(edit store, edited(work, "diameter 8.2", "diameter 8.3")) fails Refusal.out_of_date(
     _, _,
   )
@@ -86,14 +92,14 @@ test "a work file whose assembly has since changed its members is refused" {
 
 test "an edit that breaks another mechanism is a new part, and its shared parent is new too" {
   var store = stocked()
-  expect save(edit store, work_on(store, ["rocker"], [("b at 100 0", "b at 100.3 0")]))
+  expect save(edit store, work_on(store, ["rocker"], [("tip at 100 0", "tip at 100.3 0")]))
     == "arm@1 holds link: arm-alt1@1, link@1 breaks lift: link-alt1@1, updated rocker@2"
   expect store.vault.head("rocker")?.member_id("arm") == Id { item: "arm-alt1", number: 1 }
 }
 
 test "a parent that nobody else uses keeps its number" {
-  var store = stocked()
-  work = work_on(store, ["lift"], [("b at 100 0", "b at 110 0")])
+  var store = stocked(with_plate())
+  work = work_on(store, ["lift"], [("tip at 100 0", "tip at 110 0")])
   expect save(edit store, edited(work, "base plate at 0", "base plate at 10"))
     == "link@1 breaks arm: link-alt1@1, revised lift@2"
 }
@@ -103,51 +109,51 @@ test "a hole's size counts, and so does a hole that's gone" {
   work = work_on(store, ["link"])
   expect save(edit store, edited(work, "100 0 diameter 8", "100 0 diameter 8.3"))
     == "link@1 breaks lift: link-alt1@1"
-  expect save(edit store, edited(work, "hole b", "hole c")) == "link@1 breaks arm: link-alt2@1"
+  expect save(edit store, edited(work, "hole tip", "hole end")) == "link@1 breaks arm: link-alt2@1"
 }
 
 test "a hole is followed up through the assembly that exposes it" {
   var store = stocked()
-  expect save(edit store, work_on(store, ["link"], [("a at 0 0", "a at 0 0.4")]))
+  expect save(edit store, work_on(store, ["link"], [("pivot at 0 0", "pivot at 0 0.4")]))
     == "link@1 breaks glider: link-alt1@1"
 }
 
 test "an assembly that moves its exposed hole is new, while its parts stay shared" {
   var store = stocked()
   work = work_on(store, ["rocker"], [("link link at 0 0", "link link at 0 0.4")])
-  expect save(edit store, edited(work, "b at 100 0", "b at 100.1 0"))
+  expect save(edit store, edited(work, "tip at 100 0", "tip at 100.1 0"))
     == "arm@1 breaks glider: arm-alt1@1, revised link@2, updated arm@2, updated glider@2, "
       + "updated lift@2, updated rocker@2"
 }
 
 test "an edit has to fit the old assembly that a split leaves behind" {
   var store = stocked()
-  work = work_on(store, ["rocker"], [("b at 100 0", "b at 110 0")])
-  expect save(edit store, edited(work, "a at 0 0 diameter 8.1", "a at 10 0 diameter 8.1"))
+  work = work_on(store, ["rocker"], [("tip at 100 0", "tip at 110 0")])
+  expect save(edit store, edited(work, "rivet at 0 0", "rivet at 0 -10"))
     == "arm@1 holds link: arm-alt1@1, bracket@1 breaks arm: bracket-alt1@1, "
       + "link@1 breaks lift: link-alt1@1, updated rocker@2"
 }
 
 // Edits the link and the plate, which meet in the lift, without checking the lift out.
 fn move_both(edit store: Store, link_x: Str, plate_x: Str) -> Text {
-  link = work_on(store, ["link"], [("b at 100 0", "b at {link_x} 0")])
-  save(edit store, link + work_on(store, ["plate"], [("a at 100 0", "a at {plate_x} 0")]))
+  link = work_on(store, ["link"], [("tip at 100 0", "tip at {link_x} 0")])
+  save(edit store, link + work_on(store, ["plate"], [("front at 100 0", "front at {plate_x} 0")]))
 }
 
 test "a harmless edit isn't blamed for its neighbor's" {
-  var store = stocked()
+  var store = stocked(with_plate())
   expect move_both(edit store, "101", "100.1")
     == "link@1 breaks arm: link-alt1@1, revised plate@2, updated lift@2"
 }
 
 test "two small edits that add up to a misfit are both new parts" {
-  var store = stocked()
+  var store = stocked(with_plate())
   expect move_both(edit store, "100.15", "99.85")
     == "link@1 breaks lift: link-alt1@1, plate@1 breaks lift: plate-alt1@1"
 }
 
 test "small revisions can't creep past a tolerance" {
-  var store = stocked()
+  var store = stocked(with_plate())
   expect move_both(edit store, "100.15", "100").contains("revised link@2")
   expect save(edit store, work_on(store, ["link"], [("100.15", "100.3")]))
     == "link@2 breaks lift: link-alt1@1"
@@ -367,7 +373,7 @@ test "a part needn't be a replacement in an assembly that only I use" {
 }
 
 test "an item that's asked for is new, even if it's unedited or has no other user" {
-  var store = stocked()
+  var store = stocked(with_plate())
   expect save(edit store, work_on(store, ["rocker"], [("link@1", "link@1 as LK-200")]))
     == "arm@1 holds link: arm-alt1@1, link@1 as LK-200@1, updated rocker@2"
   expect save(edit store, work_on(store, ["lift"], [("plate@1", "plate@1 as PL-2")]))
@@ -384,7 +390,7 @@ test "asking is the reason that's given, whatever else is wrong" {
 }
 
 test "the old item counts as someone else's, and only gets the edits that fit it" {
-  var store = stocked()
+  var store = stocked(with_plate())
   work = work_on(store, ["lift"], [("lift@1", "lift@1 as XL")])
   (from, to, result) = each(
     ("8.1", "8.2", "lift@1 as XL@1, revised plate@2, updated lift@2"),
@@ -402,7 +408,7 @@ test "a name that's made up avoids those that are asked for" {
 test "asking counts as an edit when a colleague has changed that design" {
   var store = stocked()
   work = work_on(store, ["arm"])
-  theirs = edited(work, "b at 100 0", "b at 100.1 0")
+  theirs = edited(work, "tip at 100 0", "tip at 100.1 0")
   _ = save(edit store, theirs)
   expect save(edit store, edited(work, "link@1", "link@1 as LK")) fails Refusal.out_of_date(_, _)
   expect save(edit store, edited(work, "arm@1", "arm@1 as A-7")) == "arm@2 as A-7@1"

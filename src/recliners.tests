@@ -1,39 +1,16 @@
-// A small product range for the tests. The rocker and the glider share an arm, and so its link and
-// its bracket. The lift uses the link directly, and holds it more tightly.
-pub const recliners = """
-  assembly arm
-    use link link at 0 0
-    use bracket bracket at 100 0
-    mate link.b bracket.a within 0.5 diameter 8 to 8.5
-    expose link.a as pivot
-  assembly rocker
-    use arm arm at 0 0
-    use base rail at 0 0
-    mate arm.pivot base.a within 0.5 diameter 8 to 8.5
-  assembly glider
-    use left arm at 0 0
-    use right arm at 0 0 flipped
-    use base rail at 0 0
-    mate left.pivot base.a within 0.3 diameter 8 to 8.5
-  assembly lift
-    use link link at 0 0
-    use base plate at 0 0
-    mate link.b base.a within 0.2 diameter 8 to 8.2
-  part link
-    hole a at 0 0 diameter 8
-    hole b at 100 0 diameter 8
-  part bracket
-    hole a at 0 0 diameter 8.1
-  part rail
-    hole a at 0 0 diameter 8.2
-  part plate
-    hole a at 100 0 diameter 8.1
+// The product range in README.md's example, and the variations of it that the tests need.
+import ./helpers { edited }
 
-  """
-
-// The range in README.md's example.
-pub const example: Str = embed "../examples/recliners.txt"
+// The rocker and the glider share an arm, and so its link and its bracket. The lift uses the link
+// directly, and holds it more tightly. All three are on the rail.
+pub const recliners: Str = embed "../examples/recliners.txt"
 
 pub fn without_lift() -> Text {
-  example.split_text("\n\n").filter(item => not item.starts_with("assembly lift")).join("\n\n")
+  recliners.split_text("\n\n").filter(item => not item.starts_with("assembly lift")).join("\n\n")
+}
+
+// The lift mates its link with a plate, which nothing else uses, in place of the rail.
+pub fn with_plate() -> Text {
+  edited(recliners, "at 140 0 turn 180\n  use base rail", "at 0 0\n  use base plate")
+    + "part plate\n  hole front at 100 0 diameter 8.1\n"
 }

@@ -3,10 +3,10 @@ import ./saver
 
 test "a split says why, who keeps the old item, and what changes in each list" {
   var store = stocked()
-  expect save_edits(edit store, ["rocker"], [("b at 100 0", "b at 100.3 0")]).report == """
+  expect save_edits(edit store, ["rocker"], [("tip at 100 0", "tip at 100.3 0")]).report == """
     Spread
       new part      link@1 -> link-alt1@1
-                    it would break lift: link.b and base.a are 0.3 mm apart, and may be 0.2
+                    it would break lift: link.tip and base.front are 0.3 mm apart, and may be 0.2
                     link stays in arm, lift
       new assembly  arm@1 -> arm-alt1@1
                     it's shared, and would carry the changed link to others
@@ -63,7 +63,7 @@ test "the catalog says where each item is used" {
 
 test "the catalog says where each item that was split off came from" {
   var store = stocked()
-  _ = save_edits(edit store, ["rocker"], [("b at 100 0", "b at 100.3 0")])
+  _ = save_edits(edit store, ["rocker"], [("tip at 100 0", "tip at 100.3 0")])
   _ = store.add_release("spring", Id { item: "lift", number: 1 })
   expect catalog(store.vault).ends_with("""
     rocker@2     assembly

@@ -11,7 +11,7 @@ fn rows(saved: Saved) -> Text {
   lines.map(line => line.words().list().join(" ")).join(", ")
 }
 
-const longer: Edit = ("b at 100 0", "b at 100.3 0")
+const longer: Edit = ("tip at 100 0", "tip at 100.3 0")
 
 // The rocker has link-alt1 in arm-alt1, and a spare mechanism keeps the arm shared.
 fn with_longer_rocker() -> Store {
@@ -27,7 +27,7 @@ test "a reused link leads to a reused arm, and neither gets a revision or a part
   expect saved.report == """
     Spread
       reused   link@1 -> link-alt1@1
-               it would break lift: link.b and base.a are 0.3 mm apart, and may be 0.2
+               it would break lift: link.tip and base.front are 0.3 mm apart, and may be 0.2
                link stays in arm, lift
       reused   arm@1 -> arm-alt1@1
                it's shared, and would carry the changed link to others
@@ -46,9 +46,12 @@ test "a reused link leads to a reused arm, and neither gets a revision or a part
 test "notes count, but the order of holes and the spelling of numbers don't" {
   var store = with_longer_rocker()
   (lines, row) = each(
-    ("hole b at 100.300 0 diameter 8.0\nhole a at 0 0 diameter 8", "reused link@1 -> link-alt1@1"),
     (
-      "note steel\nhole a at 0 0 diameter 8\nhole b at 100.3 0 diameter 8",
+      "note 3 mm steel\nhole tip at 100.300 0 diameter 8.0\nhole pivot at 0 0 diameter 8",
+      "reused link@1 -> link-alt1@1",
+    ),
+    (
+      "note steel\nhole pivot at 0 0 diameter 8\nhole tip at 100.3 0 diameter 8",
       "new part link@1 -> link-alt2@1",
     ),
   )
@@ -63,21 +66,21 @@ test "an item outside the family isn't reused, whatever its name" {
 
 test "a family goes both ways, at any remove" {
   var store = with_longer_rocker()
-  _ = save_edits(edit store, ["link"], [("b at 100", "b at 120")])
-  _ = saver.save(edit store, "assembly s\nuse x link-alt2 at 0 0\nexpose x.b as b")
-  _ = save_edits(edit store, ["link-alt2"], [("hole b", "hole c")])
-  expect rows(save_edits(edit store, ["link-alt1"], [("b at 100.3", "c at 120")]))
+  _ = save_edits(edit store, ["link"], [("tip at 100", "tip at 120")])
+  _ = saver.save(edit store, "assembly s\nuse x link-alt2 at 0 0\nexpose x.tip as tip")
+  _ = save_edits(edit store, ["link-alt2"], [("hole tip", "hole end")])
+  expect rows(save_edits(edit store, ["link-alt1"], [("tip at 100.3", "end at 120")]))
     == "reused link-alt1@1 -> link-alt3@1"
 }
 
 test "of several, the first in the list is reused, at its latest revision" {
   var store = stocked()
   for x in 1..=10 {
-    _ = save_edits(edit store, ["link"], [("b at 100", "b at {110 + x}")])
+    _ = save_edits(edit store, ["link"], [("tip at 100", "tip at {110 + x}")])
   }
 
-  _ = save_edits(edit store, ["link-alt10"], [("b at 120", "b at 112")])
-  expect rows(save_edits(edit store, ["link"], [("b at 100", "b at 112")]))
+  _ = save_edits(edit store, ["link-alt10"], [("tip at 120", "tip at 112")])
+  expect rows(save_edits(edit store, ["link"], [("tip at 100", "tip at 112")]))
     == "reused link@1 -> link-alt10@2"
 }
 
@@ -87,7 +90,7 @@ test "an item is compared as it will be once the save is done" {
     ("100.4", "revised link-alt1@1 -> link-alt1@2, reused link@1 -> link-alt1@2, "),
     ("100.3", "revised link-alt1@1 -> link-alt1@2, updated arm-alt1@1 -> arm-alt1@2, new part"),
   )
-  edits: List<Edit> = [("b at 100.3", "b at 100.4"), ("b at 100 0", "b at {x} 0")]
+  edits: List<Edit> = [("tip at 100.3", "tip at 100.4"), ("tip at 100 0", "tip at {x} 0")]
   expect rows(save_edits(edit store, ["link", "link-alt1"], edits)).starts_with(start)
 }
 
@@ -99,7 +102,7 @@ test "someone else's assembly is reused with the revision that the same save giv
 
 test "two splits that come out alike make one item, and use up one name" {
   var store = with_longer_rocker()
-  edits: List<Edit> = [("b at 100.3", "b at 120"), ("b at 100", "b at 120")]
+  edits: List<Edit> = [("tip at 100.3", "tip at 120"), ("tip at 100", "tip at 120")]
   expect rows(save_edits(edit store, ["link", "link-alt1"], edits))
     == "new part link@1 -> link-alt2@1, reused link-alt1@1 -> link-alt2@1"
   expect store.vault.origins["link-alt2"].from.item == "link"
@@ -107,8 +110,9 @@ test "two splits that come out alike make one item, and use up one name" {
 
 test "a split that reuses an item doesn't use up a name" {
   var store = with_longer_rocker()
-  expect rows(save_edits(edit store, ["link", "link-alt1"], [("b at 100.3", "b at 120"), longer]))
-    == "reused link@1 -> link-alt1@1, new part link-alt1@1 -> link-alt2@1"
+  expect rows(
+    save_edits(edit store, ["link", "link-alt1"], [("tip at 100.3", "tip at 120"), longer])
+  ) == "reused link@1 -> link-alt1@1, new part link-alt1@1 -> link-alt2@1"
 }
 
 // The lift can't take link-alt1's design, and a holder keeps link-alt1 from taking the link's.
@@ -117,8 +121,8 @@ fn with_both_held() -> Store {
   _ = saver.save(edit store, """
     assembly holder
       use x link-alt1 at 0 0
-      use y plate at 0.3 0
-      mate x.b y.a within 0 diameter 8 to 9
+      use y bracket at 100.3 0
+      mate x.tip y.rivet within 0 diameter 8 to 9
     """)
   store
 }
@@ -126,8 +130,9 @@ fn with_both_held() -> Store {
 test "two items that swap designs reuse each other, and nothing is written" {
   var store = with_both_held()
   before = copy store.vault.latest
-  work = "part link@1\nhole a at 0 0 diameter 8\nhole b at 100.3 0 diameter 8\n"
-    + "part link-alt1@1\nhole a at 0 0 diameter 8\nhole b at 100 0 diameter 8\n"
+  work =
+    "part link@1\nnote 3 mm steel\nhole pivot at 0 0 diameter 8\nhole tip at 100.3 0 diameter 8\n"
+      + "part link-alt1@1\nnote 3 mm steel\nhole pivot at 0 0 diameter 8\nhole tip at 100 0 diameter 8\n"
   saved = saver.save(edit store, work)
   expect rows(saved) == "reused link-alt1@1 -> link@1, reused link@1 -> link-alt1@1"
   expect saved.status is :unchanged and store.vault.latest == before
@@ -145,7 +150,7 @@ test "a shared assembly doesn't take in a reused item, even by its name" {
   var store = with_longer_rocker()
   others = saver.check_out(store.vault, ["glider"])
   (used, name) = each(("link-alt1", "arm-alt1"), ("wrap", "arm-alt2"))
-  wrap = "assembly wrap\nuse x link-alt1 at 0 0\nexpose x.a as a\nexpose x.b as b"
+  wrap = "assembly wrap\nuse x link-alt1 at 0 0\nexpose x.pivot as pivot\nexpose x.tip as tip"
   edits: List<Edit> = [longer, ("link link at", "link {used} at"), ("as pivot", "as pivot\n{wrap}")]
   saved = save_edits(edit store, ["arm"], edits)
   expect saved.new_names["link"] == "link-alt1" and saved.new_names["arm"] == name
@@ -195,18 +200,18 @@ test "an assembly that's named is compared with its members' new names" {
 
 test "an item that's named is compared as it will be once the save is done" {
   var store = with_longer_rocker()
-  edits: List<Edit> = [("link@1", "link@1 as link-alt1"), ("b at 100.3", "b at 100.4")]
+  edits: List<Edit> = [("link@1", "link@1 as link-alt1"), ("tip at 100.3", "tip at 100.4")]
   both: List<Text> = ["link", "link-alt1"]
   expect save_edits(edit store, both, edits + [longer]) fails plan.Refusal.bad_name(_, _, _)
-  expect rows(save_edits(edit store, both, edits + [("b at 100 0", "b at 100.4 0")]))
+  expect rows(save_edits(edit store, both, edits + [("tip at 100 0", "tip at 100.4 0")]))
     .contains("reused link@1 -> link-alt1@2")
 }
 
 test "a split reuses an item that the same save is asked for" {
   var store = with_longer_rocker()
   edits: List<Edit> = [
-    ("b at 100.3", "b at 120"),
-    ("b at 100", "b at 120"),
+    ("tip at 100.3", "tip at 120"),
+    ("tip at 100", "tip at 120"),
     ("alt1@1", "alt1@1 as zed"),
   ]
   expect rows(save_edits(edit store, ["link", "link-alt1"], edits))
@@ -258,7 +263,7 @@ test "a family stays one family when its founder, or an item in between, is remo
 
 test "a file that's made again isn't passed over for an item that has been removed" {
   var store = stocked()
-  work = work_on(store, ["arm"], [("b at 100 0", "b at 100.3 0")])
+  work = work_on(store, ["arm"], [("tip at 100 0", "tip at 100.3 0")])
   _ = saver.save(edit store, work)
   remove_all(edit store, ["arm-alt1"])
   expect rows(saver.save(edit store, work))
@@ -271,7 +276,7 @@ test "a file that's made again isn't passed over for an item that has been remov
 
 test "an old file doesn't redo a split that was reverted and removed, and is refused" {
   var store = stocked()
-  work = work_on(store, ["rocker"], [("b at 100 0", "b at 100.3 0")])
+  work = work_on(store, ["rocker"], [("tip at 100 0", "tip at 100.3 0")])
   _ = saver.save(edit store, work)
   _ = save_edits(edit store, ["rocker"], [("arm arm-alt1 at", "arm arm at")])
   remove_all(edit store, ["arm-alt1", "link-alt1"])

@@ -1,5 +1,5 @@
 import system { FakeDisk }
-import ./recliners { recliners }
+import ./recliners { recliners, with_plate }
 
 with Fs, Disk, FileInfo, FileControl = FakeDisk.new()
 
@@ -12,7 +12,7 @@ fn save_text(text: Str) { update("vault", (edit store) => store.add_text(text)) 
 
 fn stock() {
   create("vault")
-  save_text(recliners)
+  save_text(with_plate())
 }
 
 // Gets around the file's being read-only, as a careless restore might.
@@ -26,7 +26,7 @@ test "what's saved is there when the vault is opened again" {
   create("vault")
   store = view("vault")
   expect store.vault.latest.size == 8 and store.vault.head("link")?.holes.size == 2
-  expect store.find_save(sealed.digest(recliners))?.items.size == 8
+  expect store.find_save(sealed.digest(with_plate()))?.items.size == 8
 }
 
 test "a folder with other files in it isn't used" {
@@ -104,7 +104,7 @@ test "a reader sees a commit that's only in the journal, and leaves it there" {
 
 test "an assembly that has missed a member's revision is noticed, even with a good checksum" {
   stock()
-  save_text("part plate@1\nnote zinc plated\nhole a at 100 0 diameter 8.1")
+  save_text("part plate@1\nnote zinc plated\nhole front at 100 0 diameter 8.1")
   var lift = sealed.decode<Revision>("", io.read("vault/items/lift@2"))
   lift.pins["plate"] = 1
   overwrite("vault/items/lift@2", sealed.encode(lift))
