@@ -1,7 +1,8 @@
 // Checks out, previews and saves, and makes requests that are refused.
 import server/scenarios { run_command, write_file }
 import ../helpers { edited }
-import ../main { draft, error, output_of, text_of, with_vault }
+import ../main { draft, error, on_machine, output_of, text_of, with_vault }
+import ../recliners { recliners }
 
 test "a preview changes nothing, and the save does what it showed" with scenarios {
   with_vault(() => {
@@ -88,5 +89,114 @@ test "one work file can't have two revisions of an item" with scenarios {
     _ = output_of("save v work")
     expect run_command("checkout v arm@1 link")
       == error(1, "link@2 and link@1 can't be in one work file")
+  })
+}
+
+test "the first save adds each item, and lists the members of each assembly" with scenarios {
+  on_machine([("range", recliners)], () => {
+    expect output_of("init v") == ""
+    expect output_of("save v range") == """
+      Spread
+        added  bracket@1
+        added  link@1
+        added  arm@1
+        added  rail@1
+        added  glider@1
+        added  lift@1
+        added  rocker@1
+
+      Parts list of arm@1
+        +  1  bracket@1
+        +  1  link@1
+
+      Parts list of glider@1
+        +  2  arm@1
+        +  1  rail@1
+
+      Parts list of lift@1
+        +  1  link@1
+        +  1  rail@1
+
+      Parts list of rocker@1
+        +  1  arm@1
+        +  1  rail@1
+
+      Saved.
+
+      """
+  })
+}
+
+test "an edit right on its tolerance is saved once, and leaves a rival and a release alone"
+    with scenarios {
+  with_vault(() => {
+    expect output_of("release v glider spring") == "glider@1 is released as spring.\n"
+    for (file, x) in [("edge", "100.2"), ("rival", "99.9"), ("copy", "100.2")] {
+      draft(file, "link", [("tip at 100 ", "tip at {x} ")])
+    }
+
+    report = """
+      Spread
+        revised  link@1 -> link@2
+        updated  arm@1 -> arm@2
+        updated  glider@1 -> glider@2
+        updated  lift@1 -> lift@2
+        updated  rocker@1 -> rocker@2
+
+      Parts list of arm@2
+           1  bracket@1
+        -  1  link@1
+        +  1  link@2
+
+      Parts list of glider@2
+        -  2  arm@1
+        +  2  arm@2
+           1  rail@1
+
+      Parts list of lift@2
+        -  1  link@1
+        +  1  link@2
+           1  rail@1
+
+      Parts list of rocker@2
+        -  1  arm@1
+        +  1  arm@2
+           1  rail@1
+
+      """
+    expect output_of("save v edge") == report + "\nSaved.\n"
+
+    rival = text_of("rival")
+    expect run_command("save v rival")
+      == error(1, "link@1 has been changed by another save, and is now link@2: check it out again")
+    expect text_of("rival") == rival
+
+    expect output_of("save v copy")
+      == report + "\nThis file was saved before. Nothing more was saved.\n"
+    expect text_of("copy").starts_with("part link@2\n")
+
+    expect output_of("parts v release:spring") == """
+      Parts list of glider@1
+        2  arm@1      assembly
+        2  bracket@1  part
+        2  link@1     part
+        1  rail@1     part
+
+      """
+    expect output_of("checkout v lift") == """
+      assembly lift@2
+        use link link at 140 0 turn 180
+        use base rail at 0 0
+        mate link.tip base.front within 0.2 diameter 8 to 8.2
+
+      part link@2
+        note 3 mm steel
+        hole pivot at 0 0 diameter 8
+        hole tip at 100.2 0 diameter 8
+
+      part rail@1
+        hole front at 40 0 diameter 8.2
+
+      """
   })
 }
