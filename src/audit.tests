@@ -1,5 +1,5 @@
 // The audit only fails if the planner has a bug. So these tests save one work file, and have the
-// audit judge that as the save of another. Fair saves are in model.tests.
+// audit judge that as the save of another. Fair saves are tested in model/.
 import ./helpers { edited, stocked, work_on }
 import ./saver
 import ./sealed

@@ -1,7 +1,7 @@
 // A slow model of a product range, which shares no code with the program. Lengths are whole
 // millimeters and turns are quarter turns, so all of its arithmetic is exact.
-import ./design { Id }
-import ./vault { Revision, Vault }
+import ../design { Id }
+import ../vault { Revision, Vault }
 
 pub type Range = Map<Text, Shape>
 pub data Shape { note: Int = 0, body: Body }
