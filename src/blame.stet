@@ -16,7 +16,8 @@ pub data Culprits { clear: List<(Name, PlacedMisfit)>, together: List<Clash> }
 pub fn find(vault: Vault, edits: Edits, misfits: [PlacedMisfit]) -> Culprits {
   var clear = List<(Name, PlacedMisfit)>(), together = List<Clash>()
   for placed in misfits {
-    design = (vault.head(placed.assembly) else panic("only saved assemblies can break")).design
+    design =
+      (vault.latest_revision(placed.assembly) else panic("only saved assemblies can break")).design
     scene = Scene { vault, edits, design }
     match placed.misfit {
       :no_hole(end) => {
@@ -117,7 +118,8 @@ fn Scene.follow(self, end: End, withdrawn: Set<Name>) -> Route {
 }
 
 fn Scene.saved(self, item: Name) -> read Design {
-  (@vault.head(item) else panic("only an edit brings in an item that isn't saved")).design
+  (@vault.latest_revision(item)
+    else panic("only an edit brings in an item that isn't saved")).design
 }
 
 fn Scene.latest(self, item: Name) -> read Design { @edits.get(item) else @saved(item) }

@@ -48,8 +48,8 @@ pub fn find_unfit(
 // Whether an item's own edit changes one of its holes, or where that comes from.
 pub fn moves_a_hole(vault: Vault, edits: Edits, item: Name) -> Bool {
   design = edits.get(item) else return false
-  head = vault.head(item) else return false
-  head.holes.any((name, _) => not design.has_same_source(head.design, name))
+  latest = vault.latest_revision(item) else return false
+  latest.holes.any((name, _) => not design.has_same_source(latest.design, name))
 }
 
 // A *mover* is an edit that moves a hole. No other edit makes a difference to a try. An item's
@@ -174,5 +174,5 @@ fn Bench.first_above(self, item: Name, misfits: [PlacedMisfit]) -> PlacedMisfit?
 }
 
 fn saved(vault: Vault, item: Name) -> read Revision {
-  vault.head(item) else panic("only saved items are tried")
+  vault.latest_revision(item) else panic("only saved items are tried")
 }

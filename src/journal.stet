@@ -30,16 +30,19 @@ pub data Unfinished { cause: io.Error }
 // Call `recover` first, since this replaces any journal that's there.
 pub fn commit(folder: io.Folder, batch: Batch) fails Unwritable | Unconfirmed | Unfinished {
   // No file is touched until the journal with that very batch is durable.
-  claim before install(_, installed) { last record returned _ and identical(installed, batch) }
-  claim before record(_, recorded) { identical(recorded, batch) }
+  claim before install(_, installed) {
+    last write_journal returned _ and identical(installed, batch)
+  }
+
+  claim before write_journal(_, written) { identical(written, batch) }
 
   // The journal is only removed once every file is written in full and durable.
   claim before retire(_) { install returned _ and is_in_place(batch) }
   claim if succeeds { install returned _ and is_in_place(batch) }
-  claim never uses files except [check_access, record, install, retire]
+  claim never uses files except [check_access, write_journal, install, retire]
 
   check_access(folder, batch)
-  record(folder, batch) catch cause { fail Unconfirmed { cause } }
+  write_journal(folder, batch) catch cause { fail Unconfirmed { cause } }
   {
     install(folder, batch)
     retire(folder)
@@ -117,7 +120,7 @@ fn check_access(folder: io.Folder, batch: Batch) fails Unwritable {
   }
 }
 
-fn record(folder: io.Folder, batch: Batch) {
+fn write_journal(folder: io.Folder, batch: Batch) {
   claim if succeeds { io.Folder.rename(to: journal_path, durable: true) returned _ }
 
   // What gets that name is the whole batch, and no other file is touched.

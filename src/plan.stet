@@ -84,20 +84,20 @@ fn asked_names(vault: Vault, drafts: Drafts) -> Map<Name, Name> fails Refusal {
 // since a colleague's edit of a part gives a new number to every assembly above it.
 fn is_edit(vault: Vault, item: Name, draft: Draft) -> Bool fails Refusal {
   // A design is only replaced by someone who started from it.
-  claim if succeeds and result and vault.head(item) is some(latest) {
+  claim if succeeds and result and vault.latest_revision(item) is some(latest) {
     draft.base is some(number) and vault.revisions.get(Id { item, number })?.design == latest.design
   }
 
-  head = vault.head(item)
+  found = vault.latest_revision(item)
   number = draft.base else {
-    taken = head else return true
+    taken = found else return true
     if taken.design == draft.design { return false }
     fail Refusal.name_taken(taken.id)
   }
 
   base_id = Id { item, number }
   base = vault.revisions.get(base_id) else fail Refusal.unknown_base(base_id)
-  latest = head else panic("an item that has a revision has a latest one")
+  latest = found else panic("an item that has a revision has a latest one")
   if draft.design == latest.design { return false }
   if base.design == latest.design { return true }
 
@@ -126,7 +126,7 @@ fn steps_for(request: Request) -> List<Step> {
       }
 
       outcomes[name] = :split(from, cause)
-    } else if vault.head(item)?.design == design {
+    } else if vault.latest_revision(item)?.design == design {
       continue  // Even an edit ends here, if reuse gives it back the members that it had.
     } else if edits.has(item) {
       outcomes[name] = if vault.latest.has(item) { :revised } else { :added }

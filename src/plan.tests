@@ -94,7 +94,8 @@ test "an edit that breaks another mechanism is a new part, and its shared parent
   var store = stocked()
   expect save(edit store, work_on(store, ["rocker"], [("tip at 100 0", "tip at 100.3 0")]))
     == "arm@1 holds link: arm-alt1@1, link@1 breaks lift: link-alt1@1, updated rocker@2"
-  expect store.vault.head("rocker")?.member_id("arm") == Id { item: "arm-alt1", number: 1 }
+  expect store.vault.latest_revision("rocker")?.member_id("arm")
+    == Id { item: "arm-alt1", number: 1 }
 }
 
 test "a parent that nobody else uses keeps its number" {

@@ -87,7 +87,8 @@ spec fn has_every_edit(vault: Vault, drafts: Drafts, new_names: Map<Name, Name>)
   every item, draft in drafts {
     (draft.base is some(number)
         and vault.revisions.get(Id { item, number })?.design == draft.design)
-      or vault.head(new_names.get(item) else item)?.design == draft.design.renamed(new_names)
+      or vault.latest_revision(new_names.get(item) else item)?.design
+        == draft.design.renamed(new_names)
   }
 }
 
@@ -100,7 +101,9 @@ fn undone_items(vault: Vault, drafts: Drafts, earlier: Save) -> List<Name> {
     design = vault.revisions[id].design
     only_follows_members =
       outcome is :updated and vault.revisions[Id { ..id, number: id.number - 1 }].design == design
-    if not only_follows_members and vault.head(id.item)?.design != design { undone.push(id.item) }
+    if not only_follows_members and vault.latest_revision(id.item)?.design != design {
+      undone.push(id.item)
+    }
   }
 
   // The save doesn't list an edit that the range had already, as when a colleague made it first.
@@ -112,7 +115,7 @@ fn undone_items(vault: Vault, drafts: Drafts, earlier: Save) -> List<Name> {
     }
 
     name = new_names.get(item) else item
-    if vault.head(name)?.design != draft.design.renamed(new_names) { undone.push(name) }
+    if vault.latest_revision(name)?.design != draft.design.renamed(new_names) { undone.push(name) }
   }
 
   undone

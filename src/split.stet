@@ -77,7 +77,7 @@ fn Others.taking_in(self, vault: Vault, edits: Edits, tried: Trial, reused: Set<
 
   nearest = Nearest(vault, edits, tried.offered.keys(), reused)
   @used_in(tried).filter_map(item => {
-    saved = try vault.head(item)
+    saved = try vault.latest_revision(item)
     taken = (try edits.get(item)).members.filter_map((name, member) => {
       if saved.design.members.get(name)?.item == member.item { return none }
       nearest.at_or_inside(member.item)
@@ -184,7 +184,7 @@ fn breaking(culprits: [(Name, PlacedMisfit)]) -> Blames {
 }
 
 fn lost_mate(vault: Vault, edits: Edits, item: Name) -> Mate? {
-  (try edits.get(item)).lost_mate(try vault.head(item)?.design)
+  (try edits.get(item)).lost_mate(try vault.latest_revision(item)?.design)
 }
 
 // For each item that has one of `targets` inside it, the first that its members lead to.

@@ -1,11 +1,12 @@
 // A vault on disk. Its folder has:
-//   head           the number of changes so far, which is the only file that's ever replaced
-//   changes/N      what the Nth change did
+//   head           how many records there are, and the checksum of the last
+//   changes/N      the Nth *record*, which says what one save, release or removal did
 //   items/NAME@N   one revision
 //
-// The head *vouches* for the last change by having its checksum, and each change vouches for the
-// one before it and for the revisions that it added. So no file can be swapped for its namesake in
-// another copy of the vault. Earlier builds vouched for nothing, and their files have none there.
+// The head is the only file that's ever replaced. It *vouches* for the last record by having its
+// checksum, and each record vouches for the one before it and for the revisions that it added. So
+// no file can be swapped for its namesake in another copy of the vault. Earlier builds vouched for
+// nothing, and their files have none there.
 import io
 import json { Json }
 import ./audit { Saving, loses_no_work, makes_no_twin, spares_mates, spares_others }
@@ -18,12 +19,16 @@ import ./work_file { Drafts }
 
 const head_path = "head"
 
-data Head { change_count: Size, last: Text? = none }
-Head is Json { is_saved = true }
+data Head { record_count: Size, last: Text? = none }
 
-// The first change's `previous` is empty.
-data Change { number: Size, event: Event, previous: Text? = none }
-Change is Json { is_saved = true }
+Head is Json {
+  is_saved = true
+  record_count as "change_count"
+}
+
+// The first record's `previous` is empty.
+data Record { number: Size, event: Event, previous: Text? = none }
+Record is Json { is_saved = true }
 
 type Event = saved(Save) | released(Release) | removed(Name)
 
@@ -61,7 +66,7 @@ pub type Store {
   // Whether its disk takes names that differ only in case for one file.
   pub readonly ignores_case: Bool = false,
   saves: Map<Text, Save> = Map(),
-  change_count: Size = 0,
+  record_count: Size = 0,
   last_checksum: Text = "",
   // The files for the changes that have been made since it was loaded.
   unwritten: Batch = Batch {},
@@ -74,14 +79,14 @@ pub type Store {
   // The batch has every revision that's been added, and names no file of one that was loaded.
   claim every id, _ in @loaded { @vault.revisions.has(id) }
   claim has_new_revisions(@unwritten, @vault.revisions, @loaded)
-  // The same goes for changes, and its head counts them all.
-  claim @loaded_count <= @change_count
-  claim every number in 1..=@change_count {
-    @unwritten.files.has(change_path(number)) == (number > @loaded_count)
+  // The same goes for records, and its head counts them all.
+  claim @loaded_count <= @record_count
+  claim every number in 1..=@record_count {
+    @unwritten.files.has(record_path(number)) == (number > @loaded_count)
   }
-  claim @change_count == @loaded_count
+  claim @record_count == @loaded_count
     or @unwritten.files.get(head_path)
-      == sealed.encode(Head { change_count: @change_count, last: @last_checksum })
+      == sealed.encode(Head { record_count: @record_count, last: @last_checksum })
 
 spec fn has_new_revisions(batch: Batch, revisions: Revisions, loaded: Revisions) -> Bool {
   every id, revision in revisions {
@@ -125,7 +130,7 @@ pub fn create(path: Path) {
 
   if folder.list_names().any(name => name != journal.draft_path) { fail WrongFolder.not_empty }
   var batch = Batch {}
-  batch.files[head_path] = sealed.encode(Head { change_count: 0 })
+  batch.files[head_path] = sealed.encode(Head { record_count: 0 })
   journal.commit(folder, batch)
 }
 
@@ -197,7 +202,7 @@ pub fn Store.add_save(edit self, work_digest: Str, drafts: Drafts, steps: [Step]
     spares_others(done) and spares_mates(done) and loses_no_work(done) and makes_no_twin(done)
   }
 
-  // The next change lists every revision that was added, which is how a load finds them.
+  // The next record lists every revision that was added, which is how a load finds them.
   claim has_logged(self, old self, :saved(result))
   claim every id, _ in @vault.revisions {
     (old @vault).revisions.has(id)
@@ -213,7 +218,7 @@ pub fn Store.add_save(edit self, work_digest: Str, drafts: Drafts, steps: [Step]
 
     invariant every id, _ in @loaded { @vault.revisions.has(id) }
     invariant has_new_revisions(@unwritten, @vault.revisions, @loaded)
-    invariant has_same_changes(@unwritten, old @unwritten)
+    invariant has_same_records(@unwritten, old @unwritten)
 
     if step.outcome.is_reuse() { continue }
     @vault.add(step.revision) catch e { panic("the planner proposed a bad revision: {e}") }
@@ -267,17 +272,17 @@ pub fn Store.add_removal(edit self, item: Name) -> Bool {
 }
 
 spec fn has_logged(now: Store, was: Store, event: Event) -> Bool {
-  change = Change { number: now.change_count, event, previous: was.last_checksum }
-  now.change_count == was.change_count + 1
-    and now.unwritten.files.get(change_path(now.change_count)) == sealed.encode(change)
-    and now.last_checksum == checksum_of(change)
+  record = Record { number: now.record_count, event, previous: was.last_checksum }
+  now.record_count == was.record_count + 1
+    and now.unwritten.files.get(record_path(now.record_count)) == sealed.encode(record)
+    and now.last_checksum == checksum_of(record)
 }
 
 fn Store.log(edit self, take event: Event) {
-  @change_count += 1
-  change = Change { number: @change_count, event, previous: @last_checksum }
-  @last_checksum = checksum_of(change)
-  put_change(edit @unwritten, change, Head { change_count: @change_count, last: @last_checksum })
+  @record_count += 1
+  record = Record { number: @record_count, event, previous: @last_checksum }
+  @last_checksum = checksum_of(record)
+  put_record(edit @unwritten, record, Head { record_count: @record_count, last: @last_checksum })
 }
 
 fn put_revision(edit batch: Batch, revision: Revision) {
@@ -286,7 +291,7 @@ fn put_revision(edit batch: Batch, revision: Revision) {
     id == revision.id or batch.files.get(item_path(id)) == (old batch).files.get(item_path(id))
   }
 
-  claim has_same_changes(batch, old batch)
+  claim has_same_records(batch, old batch)
 
   prove every id: Id { id == revision.id or item_path(id) != item_path(revision.id) } by {
     item_paths_differ(id, revision.id)
@@ -295,59 +300,59 @@ fn put_revision(edit batch: Batch, revision: Revision) {
   batch.files[item_path(revision.id)] = sealed.encode(revision)
 }
 
-spec fn has_same_changes(a: Batch, b: Batch) -> Bool {
+spec fn has_same_records(a: Batch, b: Batch) -> Bool {
   a.files.get(head_path) == b.files.get(head_path) and every number: Int {
-    a.files.get(change_path(number)) == b.files.get(change_path(number))
+    a.files.get(record_path(number)) == b.files.get(record_path(number))
   }
 }
 
-fn put_change(edit batch: Batch, change: Change, head: Head) {
-  claim batch.files.get(change_path(change.number)) == sealed.encode(change)
+fn put_record(edit batch: Batch, record: Record, head: Head) {
+  claim batch.files.get(record_path(record.number)) == sealed.encode(record)
   claim batch.files.get(head_path) == sealed.encode(head)
   claim every number: Int {
-    number == change.number
-      or batch.files.get(change_path(number)) == (old batch).files.get(change_path(number))
+    number == record.number
+      or batch.files.get(record_path(number)) == (old batch).files.get(record_path(number))
   }
 
   claim every id: Id {
     batch.files.get(item_path(id)) == (old batch).files.get(item_path(id))
   }
 
-  batch.files[change_path(change.number)] = sealed.encode(change)
+  batch.files[record_path(record.number)] = sealed.encode(record)
   batch.files[head_path] = sealed.encode(head)
 }
 
 fn item_path(id: Id) -> Text { "items/{id}" }
-fn change_path(number: Int) -> Text { "changes/{number}" }
+fn record_path(number: Int) -> Text { "changes/{number}" }
 
 proof fn item_paths_differ(a: Id, b: Id) {
   claim if item_path(a) == item_path(b) { a == b }
 }
 
 fn is_vault(folder: io.Folder) -> Bool {
-  [head_path, journal.journal_path, change_path(1)].any(path => folder.exists(path))
+  [head_path, journal.journal_path, record_path(1)].any(path => folder.exists(path))
 }
 
-// Replays every change, so each revision is checked again. The journal overrides the other files.
+// Replays every record, so each revision is checked again. The journal overrides the other files.
 fn load(folder: io.Folder) -> Store {
   claim if succeeds {
-    identical(result.loaded, result.vault.revisions) and result.loaded_count == result.change_count
+    identical(result.loaded, result.vault.revisions) and result.loaded_count == result.record_count
   }
 
   pending = journal.pending(folder) else Batch {}
   (head, _) = read_file<Head>(folder, pending, head_path)
-  change_count = head.change_count
+  record_count = head.record_count
 
   // With an old head, as from a partial restore, the next save would overwrite real revisions.
-  if folder.exists(change_path(change_count + 1)) {
+  if folder.exists(record_path(record_count + 1)) {
     fail Damaged { path: head_path, problem: "it's older than the changes" }
   }
 
-  (changes, last_checksum) = read_changes(folder, pending, head)
+  (records, last_checksum) = read_records(folder, pending, head)
   var vault = Vault(), saves = Map<Text, Save>(), removed = Set<Name>()
-  for change in take changes {
-    path = change_path(change.number)
-    match take change.event {
+  for record in take records {
+    path = record_path(record.number)
+    match take record.event {
       :saved(save) => {
         for item in save.items {
           if item.outcome.is_reuse() { continue }
@@ -371,51 +376,51 @@ fn load(folder: io.Folder) -> Store {
     fail Damaged { path: item_path(id), problem: "it doesn't use its members' latest revisions" }
   }
 
-  check_nothing_is_lost(folder, vault, change_count)
+  check_nothing_is_lost(folder, vault, record_count)
 
   spec revisions = vault.revisions
   Store {
     vault,
     ignores_case: folder.exists(head_path.upper_ascii()),
     saves,
-    change_count,
+    record_count,
     last_checksum,
     loaded: proof_only(revisions),
-    loaded_count: proof_only(change_count),
+    loaded_count: proof_only(record_count),
   }
 }
 
-// Returns the changes in order, and the checksum of the last. They're read backward from the head,
+// Returns the records in order, and the checksum of the last. They're read backward from the head,
 // so that each is judged by a file that has passed, and the one that was swapped is named.
-fn read_changes(folder: io.Folder, pending: Batch, head: Head) -> (List<Change>, Text) {
-  var changes = List<Change>(), last_checksum = ""
+fn read_records(folder: io.Folder, pending: Batch, head: Head) -> (List<Record>, Text) {
+  var records = List<Record>(), last_checksum = ""
   var witness: Text = head_path, vouched = copy head.last
-  for number in reverse 1..=head.change_count {
-    path = change_path(number)
-    (change, checksum) = read_file<Change>(folder, pending, path)
-    if change.number != number {
-      fail Damaged { path, problem: "it holds change {change.number}" }
+  for number in reverse 1..=head.record_count {
+    path = record_path(number)
+    (record, checksum) = read_file<Record>(folder, pending, path)
+    if record.number != number {
+      fail Damaged { path, problem: "it holds change {record.number}" }
     }
 
-    // An earlier build can't have carried on from a change that vouches for another.
-    is_genuine = if vouched is none { change.previous is none } else { vouched == checksum }
+    // An earlier build can't have carried on from a record that vouches for another.
+    is_genuine = if vouched is none { record.previous is none } else { vouched == checksum }
     if not is_genuine { fail swapped(path, witness) }
-    if changes.is_empty() { last_checksum = checksum }
-    (witness, vouched) = (path, copy change.previous)
-    changes.push(change)
+    if records.is_empty() { last_checksum = checksum }
+    (witness, vouched) = (path, copy record.previous)
+    records.push(record)
   }
 
-  changes.reverse()
-  (changes, last_checksum)
+  records.reverse()
+  (records, last_checksum)
 }
 
 fn swapped(path: Str, witness: Str) -> Damaged {
   Damaged { path, problem: "it isn't the file that {witness} vouches for" }
 }
 
-// A revision or a change that wasn't loaded shows that part of the history is missing, and that its
+// A revision or a record that wasn't loaded shows that part of the history is missing, and that its
 // numbers or labels could be given out again. Files with other names, such as link@1.bak, are fine.
-fn check_nothing_is_lost(folder: io.Folder, vault: Vault, change_count: Size) {
+fn check_nothing_is_lost(folder: io.Folder, vault: Vault, record_count: Size) {
   for name in names_in(folder, "items") {
     some((item, some(number))) = work_file.parse_title(name) else continue
     if not vault.revisions.has(Id { item, number }) {
@@ -424,7 +429,7 @@ fn check_nothing_is_lost(folder: io.Folder, vault: Vault, change_count: Size) {
   }
 
   for name in names_in(folder, "changes") {
-    if name.parse_digits(10) is some(number) and number > change_count {
+    if name.parse_digits(10) is some(number) and number > record_count {
       fail Damaged { path: "changes/{name}", problem: "the head doesn't count it" }
     }
   }

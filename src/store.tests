@@ -25,7 +25,7 @@ test "what's saved is there when the vault is opened again" {
   stock()
   create("vault")
   store = view("vault")
-  expect store.vault.latest.size == 8 and store.vault.head("link")?.holes.size == 2
+  expect store.vault.latest.size == 8 and store.vault.latest_revision("link")?.holes.size == 2
   expect store.find_save(sealed.digest(with_plate()))?.items.size == 8
 }
 
@@ -58,18 +58,18 @@ fn damaged_path() -> Text? {
   none
 }
 
-// Rewrites the head and the changes as an earlier build would have, so that a forged file has to be
+// Rewrites the head and the records as an earlier build would have, so that a forged file has to be
 // noticed by what it holds.
 fn vouch_for_nothing() {
-  change_count = sealed.decode<Head>("", io.read("vault/head")).change_count
-  overwrite("vault/head", sealed.encode(Head { change_count }))
-  for number in 1..=change_count {
-    var change = sealed.decode<Change>("", io.read("vault/changes/{number}"))
-    if edit change.event is :saved(save) {
+  record_count = sealed.decode<Head>("", io.read("vault/head")).record_count
+  overwrite("vault/head", sealed.encode(Head { record_count }))
+  for number in 1..=record_count {
+    var record = sealed.decode<Record>("", io.read("vault/changes/{number}"))
+    if edit record.event is :saved(save) {
       for edit item in save.items { item.checksum = none }
     }
 
-    overwrite("vault/changes/{number}", sealed.encode(Change { ..change, previous: none }))
+    overwrite("vault/changes/{number}", sealed.encode(Record { ..record, previous: none }))
   }
 }
 
@@ -222,7 +222,7 @@ test "a mix of backups is only used if it's a vault as it once was, and is other
 
   if history.find_where(backup => backup.files == files) is some(at) {
     save_text("part screw")
-    expect view("vault").change_count == at + 2
+    expect view("vault").record_count == at + 2
   } else {
     disk = copy Fs.files
     expect view("vault") fails Damaged(_)
@@ -241,7 +241,7 @@ test "a change that's misplaced, or would move a label, is noticed, even with a 
 
   (number, label, item) = each((2, "fall", "lift"), (3, "spring", "rocker"), (3, "fall", "nut"))
   event = Event.released(Release { label, id: Id { item, number: 1 } })
-  overwrite("vault/changes/3", sealed.encode(Change { number, event }))
+  overwrite("vault/changes/3", sealed.encode(Record { number, event }))
   vouch_for_nothing()
   expect damaged_path() == "changes/3"
 }
@@ -265,7 +265,7 @@ test "only an item that's there, and that no assembly uses, is removed" {
   expect not remove_item(each("plate", "arm", "nut"))
   expect remove_item("lift") and not remove_item("lift") and remove_item("plate")
   store = view("vault")
-  expect store.vault.removed.keys() == ["lift", "plate"] and store.change_count == 3
+  expect store.vault.removed.keys() == ["lift", "plate"] and store.record_count == 3
   expect store.vault.latest.size == 6 and store.vault.revisions.size == 8
 }
 
@@ -281,7 +281,7 @@ test "a removal that couldn't have been made is noticed, even with a good checks
   stock()
   expect remove_item("lift") and remove_item("plate")
   (item, path) = each(("nut", "changes/3"), ("lift", "changes/3"), ("bracket", "items/arm@1"))
-  overwrite("vault/changes/3", sealed.encode(Change { number: 3, event: :removed(item) }))
+  overwrite("vault/changes/3", sealed.encode(Record { number: 3, event: :removed(item) }))
   vouch_for_nothing()
   expect damaged_path() == path
 }
@@ -381,6 +381,6 @@ test "an earlier build's vault takes saves, which vouch for their own files and 
 
 test "an earlier build's head doesn't turn the checks off" {
   restore(copy_after([:thicken]).files)
-  overwrite("vault/head", sealed.encode(Head { change_count: 2 }))
+  overwrite("vault/head", sealed.encode(Head { record_count: 2 }))
   expect damaged_path() == "changes/2"
 }

@@ -20,7 +20,7 @@ pub type BadStructure = unknown_item(Name) | cycle(List<Name>)
 
 pub fn design_of(vault: Vault, edits: Edits, item: Name) -> read Design fails BadStructure {
   if edits.get(item) is some(edited) { return edited }
-  (vault.head(item) else fail BadStructure.unknown_item(item)).design
+  (vault.latest_revision(item) else fail BadStructure.unknown_item(item)).design
 }
 
 // Tries `roots` and everything inside them.
@@ -29,8 +29,8 @@ pub fn run(vault: Vault, edits: Edits, roots: [Name]) -> Trial fails BadStructur
   for item in bottom_up(vault, edits, roots) {
     design = design_of(vault, edits, item)
     is_changed = edits.has(item) or design.members.any((_, member) => changed.has(member.item))
-    if not is_changed and vault.head(item) is some(head) {
-      trial.offered[item] = head.holes
+    if not is_changed and vault.latest_revision(item) is some(saved) {
+      trial.offered[item] = saved.holes
       continue
     }
 

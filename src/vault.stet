@@ -58,9 +58,11 @@ pub Rejection is Shown {
 
 pub fn Vault.new() -> Vault { Vault {} }
 
-pub fn Vault.head(self, item: Name) -> read Revision? {
+pub fn Vault.latest_revision(self, item: Name) -> read Revision? {
   claim (result is not none) == @latest.has(item)
-  claim if result is some(head) { head.id.item == item and head.id.number == @latest.get(item) }
+  claim if result is some(revision) {
+    revision.id.item == item and revision.id.number == @latest.get(item)
+  }
 
   @revisions.get(Id { item, number: try @latest.get(item) })
 }
@@ -81,8 +83,8 @@ pub spec fn is_current(vault: Vault) -> Bool {
 }
 
 spec fn pins_latest(vault: Vault, item: Name) -> Bool {
-  vault.head(item) is some(head) and every _, member in head.design.members {
-    head.pins.get(member.item) == vault.latest.get(member.item)
+  vault.latest_revision(item) is some(revision) and every _, member in revision.design.members {
+    revision.pins.get(member.item) == vault.latest.get(member.item)
   }
 }
 
@@ -91,9 +93,11 @@ pub fn Vault.find_lagging(self) -> Id? {
   claim (result is none) == is_current(self)
 
   for item, number in @latest {
-    head = @revisions[Id { item, number }]
-    if head.design.members.any((_, used) => head.pins.get(used.item) != @latest.get(used.item)) {
-      return head.id
+    revision = @revisions[Id { item, number }]
+    if revision.design.members.any(
+      (_, used) => revision.pins.get(used.item) != @latest.get(used.item)
+    ) {
+      return revision.id
     }
   }
 
@@ -143,7 +147,8 @@ pub fn Vault.users(self, item: Name) -> List<Name> {
 }
 
 fn Vault.is_used_by(self, item: Name, user: Name) -> Bool {
-  @head(user) is some(head) and head.design.members.any((_, member) => member.item == item)
+  @latest_revision(user) is some(revision)
+    and revision.design.members.any((_, member) => member.item == item)
 }
 
 // The other items keep their order, which a report's rows depend on. That takes a pass over all of

@@ -37,8 +37,8 @@ test "an assembly is judged by the revision that it pins, and not by the latest"
   expect vault.add(pair(2)) fails :unsound(_)
   expect vault.add(pair(3)) fails :unsound(_)
   vault.add(pair(1))
-  expect vault.head("pair")?.member_id("left") == id("link", 1)
-  expect vault.head("link")?.id == id("link", 2)
+  expect vault.latest_revision("pair")?.member_id("left") == id("link", 1)
+  expect vault.latest_revision("link")?.id == id("link", 2)
 }
 
 test "a revision can't be replaced or skipped" {
@@ -65,5 +65,5 @@ test "a removed item keeps its revisions, and can't get another or start again" 
   var vault = with_links()
   vault.remove(Set.of(["link"]))
   expect vault.add(link(each(1, 3), 100)) fails :removed(_)
-  expect vault.head("link") is none and vault.revisions == with_links().revisions
+  expect vault.latest_revision("link") is none and vault.revisions == with_links().revisions
 }

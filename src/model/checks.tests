@@ -59,7 +59,8 @@ pub fn check_save(edit store: Store, work: WorkFile) -> Ending {
 
   // Nor will it be by the next save of this file, which now has the latest of everything.
   for item, draft in work_file.parse(saved.work_text) {
-    expect draft.base == store.vault.latest[item] and store.vault.head(item)?.design == draft.design
+    expect draft.base == store.vault.latest[item]
+      and store.vault.latest_revision(item)?.design == draft.design
   }
 
   if new_names.any((_, name) => was.has(name)) { return :reused }

@@ -115,12 +115,12 @@ fn Use.written(self) -> Text {
 // Reads the latest revisions back. It checks that each is pinned to the latest of its members, and
 // offers its holes where the model has them.
 pub fn range_in(vault: Vault) -> Range {
-  heads = vault.latest.map((item, number) => copy vault.revisions[Id { item, number }])
-  range = Range.of(heads, head => (Text(head.id.item), shape_of(head)))
-  for head in heads {
-    expect head.pins.all((used, pin) => pin == vault.latest[used])
+  latest = vault.latest.map((item, number) => copy vault.revisions[Id { item, number }])
+  range = Range.of(latest, revision => (Text(revision.id.item), shape_of(revision)))
+  for revision in latest {
+    expect revision.pins.all((used, pin) => pin == vault.latest[used])
     for name in hole_names {
-      expect holes_of(head).get(name) == hole_of(range, head.id.item, name)
+      expect holes_of(revision).get(name) == hole_of(range, revision.id.item, name)
     }
   }
 
