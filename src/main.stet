@@ -4,6 +4,7 @@ import file_changes
 import io
 import ./access
 import ./design { Name }
+import ./history
 import ./journal { Unconfirmed, Unfinished, Unwritable }
 import ./plan { Refusal }
 import ./report
@@ -59,10 +60,10 @@ claim never uses files except [
 // Nor is there a way around the store's claims.
 claim never uses journal.commit except [store.create, store.write, journal.recover]
 claim never uses store.write except [store.update]
-claim never uses Vault.add except [store.Store.add_save, store.load]
-claim never uses Vault.add_origin except [store.Store.add_save, store.load]
-claim never uses Vault.release except [store.Store.add_release, store.load]
-claim never uses Vault.remove except [store.Store.add_removal, store.load]
+claim never uses Vault.add except [store.Store.add_save, history.replay]
+claim never uses Vault.add_origin except [store.Store.add_save, history.replay]
+claim never uses Vault.release except [store.Store.add_release, history.replay]
+claim never uses Vault.remove except [store.Store.add_removal, history.replay]
 
 fn run(command: Command) {
   match command {

@@ -3,7 +3,7 @@ import big { Nat }
 import graph
 import unicode
 import ./design { Id, Name }
-import ./store { Save, SavedItem }
+import ./layout { Save, SavedItem }
 import ./vault { Revision, Vault }
 
 // `vault` has the save in it already. A preview adds it to a vault that's then thrown away.

@@ -1,10 +1,11 @@
 // What the commands do to a vault that's in memory. Nothing here touches a file.
 import ./audit { Saving, loses_no_work }
 import ./design { Id, Name }
+import ./layout { Save, SavedItem }
 import ./plan { Step }
 import ./report
 import ./sealed
-import ./store { Save, SavedItem, Store }
+import ./store { Store }
 import ./vault { Vault }
 import ./work_file { Drafts }
 

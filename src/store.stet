@@ -1,65 +1,17 @@
-// A vault on disk. Its folder has:
-//   head           how many records there are, and the checksum of the last
-//   changes/N      the Nth *record*, which says what one save, release or removal did
-//   items/NAME@N   one revision
-//
-// The head is the only file that's ever replaced. It *vouches* for the last record by having its
-// checksum, and each record vouches for the one before it and for the revisions that it added. So
-// no file can be swapped for its namesake in another copy of the vault. Earlier builds vouched for
-// nothing, and their files have none there.
+// Applies saves, releases and removals to a vault, and commits their files through the journal.
 import io
-import json { Json }
 import ./audit { Saving, loses_no_work, makes_no_twin, spares_mates, spares_others }
 import ./design { Id, Name }
+import ./history { History, is_vault }
 import ./journal { Batch }
-import ./plan { Outcome, Step }
+import ./layout {
+  Event, Head, Record, Release, Save, checksum_of, head_path, item_path, item_paths_differ,
+  record_path,
+}
+import ./plan { Step }
 import ./sealed { Damaged }
-import ./vault { Rejection, Revision, Revisions, Vault, is_current, is_unused }
+import ./vault { Revision, Revisions, Vault, is_current, is_unused }
 import ./work_file { Drafts }
-
-const head_path = "head"
-
-data Head { record_count: Size, last: Text? = none }
-
-Head is Json {
-  is_saved = true
-  record_count as "change_count"
-}
-
-// The first record's `previous` is empty.
-data Record { number: Size, event: Event, previous: Text? = none }
-Record is Json { is_saved = true }
-
-type Event = saved(Save) | released(Release) | removed(Name)
-
-data Release is Json { label: Name, id: Id }
-
-// `work_digest` identifies the work file, so that saving it twice doesn't split its parts twice.
-pub data Save is Json { work_digest: Text, items: List<SavedItem> }
-pub data SavedItem is Json { id: Id, outcome: Outcome, checksum: Text? = none }
-
-pub fn Save.new(work_digest: Str, steps: [Step]) -> Save {
-  Save {
-    work_digest,
-    items: steps.map(step => SavedItem {
-      id: step.revision.id,
-      outcome: step.outcome,
-      checksum: if step.outcome.is_reuse() { none } else { checksum_of(step.revision) },
-    }),
-  }
-}
-
-fn checksum_of<T: Json>(value: T) -> Text { sealed.checksum(sealed.encode(value)) }
-
-// Returns the name of the new or reused item for each one that was split.
-pub fn Save.new_names(self) -> Map<Name, Name> {
-  var new_names = Map<Name, Name>()
-  for item in @items {
-    if item.outcome.split_from() is some(from) { new_names[from.item] = item.id.item }
-  }
-
-  new_names
-}
 
 pub type Store {
   pub readonly vault: Vault = Vault(),
@@ -160,6 +112,24 @@ pub fn update<T: Owned, E>(path: Path, change: fn(edit Store) -> T fails E) -> T
   outcome = change(edit store)
   write(folder, store)
   outcome
+}
+
+fn load(folder: io.Folder) -> Store {
+  claim if succeeds {
+    identical(result.loaded, result.vault.revisions) and result.loaded_count == result.record_count
+  }
+
+  History { vault, saves, record_count, last_checksum } = take history.replay(folder)
+  spec revisions = vault.revisions
+  Store {
+    vault,
+    ignores_case: folder.exists(head_path.upper_ascii()),
+    saves,
+    record_count,
+    last_checksum,
+    loaded: proof_only(revisions),
+    loaded_count: proof_only(record_count),
+  }
 }
 
 fn write(folder: io.Folder, store: Store) {
@@ -320,155 +290,4 @@ fn put_record(edit batch: Batch, record: Record, head: Head) {
 
   batch.files[record_path(record.number)] = sealed.encode(record)
   batch.files[head_path] = sealed.encode(head)
-}
-
-fn item_path(id: Id) -> Text { "items/{id}" }
-fn record_path(number: Int) -> Text { "changes/{number}" }
-
-proof fn item_paths_differ(a: Id, b: Id) {
-  claim if item_path(a) == item_path(b) { a == b }
-}
-
-fn is_vault(folder: io.Folder) -> Bool {
-  [head_path, journal.journal_path, record_path(1)].any(path => folder.exists(path))
-}
-
-// Replays every record, so each revision is checked again. The journal overrides the other files.
-fn load(folder: io.Folder) -> Store {
-  claim if succeeds {
-    identical(result.loaded, result.vault.revisions) and result.loaded_count == result.record_count
-  }
-
-  pending = journal.pending(folder) else Batch {}
-  (head, _) = read_file<Head>(folder, pending, head_path)
-  record_count = head.record_count
-
-  // With an old head, as from a partial restore, the next save would overwrite real revisions.
-  if folder.exists(record_path(record_count + 1)) {
-    fail Damaged { path: head_path, problem: "it's older than the changes" }
-  }
-
-  (records, last_checksum) = read_records(folder, pending, head)
-  var vault = Vault(), saves = Map<Text, Save>(), removed = Set<Name>()
-  for record in take records {
-    path = record_path(record.number)
-    match take record.event {
-      :saved(save) => {
-        for item in save.items {
-          if item.outcome.is_reuse() { continue }
-          load_revision(folder, pending, item, edit vault)
-          if item.outcome is :split(from, _) { vault.add_origin(item.id.item, from) }
-        }
-
-        saves[save.work_digest] = save
-      }
-      :released(release) => if not vault.release(release.label, release.id) {
-        fail Damaged { path, problem: "its label is taken, or its revision is missing" }
-      }
-      :removed(item) => if not vault.latest.has(item) or not removed.add(item) {
-        fail Damaged { path, problem: "its item is missing, or was removed already" }
-      }
-    }
-  }
-
-  vault.remove(removed)
-  if vault.find_lagging() is some(id) {
-    fail Damaged { path: item_path(id), problem: "it doesn't use its members' latest revisions" }
-  }
-
-  check_nothing_is_lost(folder, vault, record_count)
-
-  spec revisions = vault.revisions
-  Store {
-    vault,
-    ignores_case: folder.exists(head_path.upper_ascii()),
-    saves,
-    record_count,
-    last_checksum,
-    loaded: proof_only(revisions),
-    loaded_count: proof_only(record_count),
-  }
-}
-
-// Returns the records in order, and the checksum of the last. They're read backward from the head,
-// so that each is judged by a file that has passed, and the one that was swapped is named.
-fn read_records(folder: io.Folder, pending: Batch, head: Head) -> (List<Record>, Text) {
-  var records = List<Record>(), last_checksum = ""
-  var witness: Text = head_path, vouched = copy head.last
-  for number in reverse 1..=head.record_count {
-    path = record_path(number)
-    (record, checksum) = read_file<Record>(folder, pending, path)
-    if record.number != number {
-      fail Damaged { path, problem: "it holds change {record.number}" }
-    }
-
-    // An earlier build can't have carried on from a record that vouches for another.
-    is_genuine = if vouched is none { record.previous is none } else { vouched == checksum }
-    if not is_genuine { fail swapped(path, witness) }
-    if records.is_empty() { last_checksum = checksum }
-    (witness, vouched) = (path, copy record.previous)
-    records.push(record)
-  }
-
-  records.reverse()
-  (records, last_checksum)
-}
-
-fn swapped(path: Str, witness: Str) -> Damaged {
-  Damaged { path, problem: "it isn't the file that {witness} vouches for" }
-}
-
-// A revision or a record that wasn't loaded shows that part of the history is missing, and that its
-// numbers or labels could be given out again. Files with other names, such as link@1.bak, are fine.
-fn check_nothing_is_lost(folder: io.Folder, vault: Vault, record_count: Size) {
-  for name in names_in(folder, "items") {
-    some((item, some(number))) = work_file.parse_title(name) else continue
-    if not vault.revisions.has(Id { item, number }) {
-      fail Damaged { path: "items/{name}", problem: "no change lists it" }
-    }
-  }
-
-  for name in names_in(folder, "changes") {
-    if name.parse_digits(10) is some(number) and number > record_count {
-      fail Damaged { path: "changes/{name}", problem: "the head doesn't count it" }
-    }
-  }
-}
-
-fn names_in(folder: io.Folder, subfolder: Str) -> List<Text> {
-  folder.list_names(subfolder) catch io.Error { reason: :missing, .. } { [] }
-}
-
-fn load_revision(folder: io.Folder, pending: Batch, item: SavedItem, edit vault: Vault) {
-  path = item_path(item.id)
-  (revision, checksum) = read_file<Revision>(folder, pending, path)
-  if revision.id != item.id { fail Damaged { path, problem: "it holds {revision.id}" } }
-  if item.checksum is some(vouched) and vouched != checksum { fail swapped(path, "its record") }
-  vault.add(revision) catch Rejection(rejection) { fail Damaged { path, problem: "{rejection}" } }
-}
-
-// Returns what a file holds, and its checksum.
-fn read_file<T: Json + Owned>(folder: io.Folder, pending: Batch, path: Str) -> (T, Text) {
-  if pending.files.get(path) is some(contents) {
-    if path != head_path and has_rival<T>(folder, path, contents) {
-      fail swapped(path, "the journal")
-    }
-
-    return (sealed.decode<T>(path, contents), sealed.checksum(contents))
-  }
-
-  contents = folder.read(path) catch io.Error { reason: :missing, .. } {
-    fail Damaged { path, problem: "it's missing" }
-  }
-
-  (sealed.decode<T>(path, contents), sealed.checksum(contents))
-}
-
-// Whether the folder has a whole file there that isn't `contents`. A crash can leave one of the
-// journal's files missing, unreadable or in part, but only a restore can leave another.
-fn has_rival<T: Json + Owned>(folder: io.Folder, path: Str, contents: [u8]) -> Bool {
-  found = folder.read(path) catch _ { return false }
-  if found == contents { return false }
-  _ = sealed.decode<T>(path, found) catch _ { return false }
-  true
 }
