@@ -39,6 +39,15 @@ pub data Release is Json { label: Name, id: Id }
 pub data Save is Json { work_digest: Text, items: List<SavedItem> }
 pub data SavedItem is Json { id: Id, outcome: Outcome, checksum: Text? = none }
 
+// Returns the revision that this one takes the place of, unless its item was added.
+pub fn SavedItem.previous(self) -> Id? {
+  match @outcome {
+    :added => none
+    :revised | :updated => Id { ..@id, number: @id.number - 1 }
+    :split(from, _) | :reused(from, _) => from
+  }
+}
+
 pub fn Save.new(work_digest: Str, steps: [Step]) -> Save {
   Save {
     work_digest,

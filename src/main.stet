@@ -8,7 +8,8 @@ import ./history
 import ./journal { Unconfirmed, Unfinished, Unwritable }
 import ./plan { Refusal }
 import ./report
-import ./saver { BadTarget, CaseClash, LabelTaken, Removed, StillUsed, Undone }
+import ./rerun { Undone }
+import ./saver { BadTarget, CaseClash, LabelTaken, Removed, StillUsed }
 import ./sealed { Damaged }
 import ./store { WrongFolder }
 import ./vault { Vault }

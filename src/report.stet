@@ -16,7 +16,7 @@ pub fn of_save(vault: Vault, save: Save) -> Text {
 
 fn spread_rows(vault: Vault, item: SavedItem, users: Map<Name, List<Name>>) -> List<List<Text>> {
   kind = kind_of(vault.revisions[item.id])
-  change = if previous(item) is some(was) { "{was} -> {item.id}" } else { "{item.id}" }
+  change = if item.previous() is some(was) { "{was} -> {item.id}" } else { "{item.id}" }
   match item.outcome {
     :added => [["added", change]]
     :revised => [["revised", change]]
@@ -41,19 +41,11 @@ fn spread_rows(vault: Vault, item: SavedItem, users: Map<Name, List<Name>>) -> L
   }
 }
 
-fn previous(item: SavedItem) -> Id? {
-  match item.outcome {
-    :added => none
-    :revised | :updated => Id { item: item.id.item, number: item.id.number - 1 }
-    :split(from, _) | :reused(from, _) => from
-  }
-}
-
 // Lists an assembly's direct members, with + and - for what differs. It's none if nothing does.
 fn changed_list(vault: Vault, item: SavedItem) -> Text? {
   if item.outcome.is_reuse() { return none }
   now = vault.revisions[item.id].quantities()
-  was = if previous(item) is some(id) { vault.revisions[id].quantities() } else { Map<Id, Int>() }
+  was = if item.previous() is some(id) { vault.revisions[id].quantities() } else { Map<Id, Int>() }
   if now == was { return none }
 
   var rows = List<List<Text>>()

@@ -1,6 +1,7 @@
 // Saves edits to the recliners, and reads the reports. A link of 100.3 breaks only the lift.
 import ./helpers { Edit, save_edits, stocked, work_on }
 import ./plan
+import ./rerun { Undone }
 import ./saver { Saved }
 import ./store { Store }
 
@@ -282,7 +283,7 @@ test "an old file doesn't redo a split that was reverted and removed, and is ref
   remove_all(edit store, ["arm-alt1", "link-alt1"])
 
   before = copy store.vault.latest
-  expect saver.save(edit store, work) fails saver.Undone {
+  expect saver.save(edit store, work) fails Undone {
     removed: ["arm-alt1", "link-alt1"],
     redesigned: ["rocker"],
   }

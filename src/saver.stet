@@ -1,9 +1,10 @@
 // What the commands do to a vault that's in memory. Nothing here touches a file.
 import ./audit { Saving, loses_no_work }
 import ./design { Id, Name }
-import ./layout { Save, SavedItem }
+import ./layout { Save }
 import ./plan { Step }
 import ./report
+import ./rerun { has_every_edit }
 import ./sealed
 import ./store { Store }
 import ./vault { Vault }
@@ -17,9 +18,6 @@ pub type BadTarget = unknown(Text) | two_revisions(Id, Id)
 
 // A command or a work file names an item that was removed.
 pub data Removed { item: Name }
-
-// A file was saved before, but these items have since been removed, or given another design.
-pub data Undone { removed: List<Name>, redesigned: List<Name> }
 
 pub data StillUsed { item: Name, users: List<Name> }
 
@@ -54,20 +52,15 @@ pub fn save(edit store: Store, work_text: Str) -> Saved {
   }
 
   drafts = work_file.parse(work_text)
-  removed = removed_names(store.vault, drafts)
   digest = sealed.digest(work_text)
+  earlier = store.find_save(digest)
+  refuse_removed_names(store.vault, drafts, earlier)
 
-  // A run that was stopped after its commit has left the work file as it was.
-  if store.find_save(digest) is some(earlier)
-      and (not removed.is_empty() or is_rerun(store.vault, drafts, earlier)) {
-    undone = undone_items(store.vault, drafts, earlier)
-    if not undone.is_empty() { fail Undone(store.vault, undone + removed) }
-    if removed.is_empty() {
-      return summarize(store.vault, drafts, earlier, :saved_before)
-    }
+  if earlier is some(done) and rerun.is_rerun(store.vault, drafts, done) {
+    rerun.refuse_if_undone(store.vault, drafts, done)
+    return summarize(store.vault, drafts, done, :saved_before)
   }
 
-  if removed.first() is some(item) { fail Removed { item } }
   steps = plan.make(store.vault, drafts)
   if steps.all(step => step.outcome.is_reuse()) {
     unwritten = Save(digest, steps)
@@ -82,52 +75,13 @@ pub fn save(edit store: Store, work_text: Str) -> Saved {
   summarize(store.vault, drafts, added, :saved)
 }
 
-// Each draft is just as it was checked out, or is the latest design of its item under the new
-// names.
-spec fn has_every_edit(vault: Vault, drafts: Drafts, new_names: Map<Name, Name>) -> Bool {
-  every item, draft in drafts {
-    (draft.base is some(number)
-        and vault.revisions.get(Id { item, number })?.design == draft.design)
-      or vault.latest_revision(new_names.get(item) else item)?.design
-        == draft.design.renamed(new_names)
-  }
-}
-
-// Returns the items of an earlier save that no longer have the designs that it left them with.
-fn undone_items(vault: Vault, drafts: Drafts, earlier: Save) -> List<Name> {
-  claim if result.is_empty() { has_every_edit(vault, drafts, earlier.new_names()) }
-
-  var undone = List<Name>()
-  for SavedItem { id, outcome, .. } in earlier.items {
-    design = vault.revisions[id].design
-    only_follows_members =
-      outcome is :updated and vault.revisions[Id { ..id, number: id.number - 1 }].design == design
-    if not only_follows_members and vault.latest_revision(id.item)?.design != design {
-      undone.push(id.item)
-    }
-  }
-
-  // The save doesn't list an edit that the range had already, as when a colleague made it first.
-  new_names = earlier.new_names()
-  for item, draft in drafts {
-    if draft.base is some(number)
-        and vault.revisions.get(Id { item, number })?.design == draft.design {
-      continue
-    }
-
-    name = new_names.get(item) else item
-    if vault.latest_revision(name)?.design != draft.design.renamed(new_names) { undone.push(name) }
-  }
-
-  undone
-}
-
-fn Undone.new(vault: Vault, items: [Name]) -> Undone {
-  names = Set.of(items).keys().sorted()
-  Undone {
-    removed: names.filter(item => vault.removed.has(item)),
-    redesigned: names.filter(item => not vault.removed.has(item)),
-  }
+// This holds even for a file that was saved before. If that save has been undone as well, one
+// failure says both.
+fn refuse_removed_names(vault: Vault, drafts: Drafts, earlier: read Save?) {
+  removed = removed_names(vault, drafts)
+  item = removed.first() else return
+  if earlier is some(done) { rerun.refuse_if_undone(vault, drafts, done, removed) }
+  fail Removed { item }
 }
 
 // Returns the removed items that are in the file's headings or its `use` lines.
@@ -140,27 +94,6 @@ fn removed_names(vault: Vault, drafts: Drafts) -> List<Name> {
   }
 
   names.filter(name => vault.removed.has(name))
-}
-
-// Says whether a file that's the same as an earlier save's is only asking for that save again.
-// Split items keep their revisions, so it may also come from a fresh checkout. Then the earlier
-// save only stands in for this one if it split the same revisions, into items that haven't changed.
-fn is_rerun(vault: Vault, drafts: Drafts, earlier: Save) -> Bool {
-  if drafts.any((item, draft) => draft.base != vault.latest.get(item)) { return true }
-
-  var split_before = Set<Id>()
-  for item in earlier.items {
-    from = item.outcome.split_from() else continue
-    if vault.latest.get(item.id.item) != item.id.number { return false }
-    split_before.add(from)
-  }
-
-  // It changed an assembly that the file leaves out, so the file no longer means what it did.
-  if earlier.items.any(item => item.outcome is :updated) { return true }
-
-  steps = plan.make(vault, drafts)
-  steps.size == split_before.size
-    and steps.all(step => step.outcome.split_from() is some(from) and split_before.has(from))
 }
 
 fn check_case(vault: Vault, steps: [Step]) {

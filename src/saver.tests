@@ -1,6 +1,7 @@
 // Saves edits to the range in README.md's example, without its lift, and reads the reports.
 import ./helpers { Edit, save_edits, stocked, work_on }
 import ./recliners { without_lift }
+import ./rerun { Undone }
 
 const arm_mate = "mate link.tip bracket.rivet within 0.5 diameter 8 to 8.5"
 
