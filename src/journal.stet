@@ -105,7 +105,7 @@ fn discard_draft(folder: io.Folder) {
 
 // Otherwise a journal could be committed that its writer can never finish.
 fn check_access(folder: io.Folder, batch: Batch) fails Unwritable {
-  claim never uses files except [access.denial_in, access.is_pinned]
+  claim never uses files except [access.denial_in, access.is_irreplaceable]
 
   for path in [""] + subfolders_of(batch) {
     if access.denial_in(folder, path) is some(reason) {
@@ -114,7 +114,7 @@ fn check_access(folder: io.Folder, batch: Batch) fails Unwritable {
   }
 
   for name in [journal_path] + batch.files.keys().filter(path => subfolder_of(path) is none) {
-    if access.is_pinned(folder.handle, name) {
+    if access.is_irreplaceable(folder.handle, name) {
       fail Unwritable { cause: folder.error(name, :denied) }
     }
   }

@@ -2,13 +2,14 @@
 import cli
 import file_changes
 import io
-import ./access
+import ./access { Setback }
 import ./design { Name }
 import ./history
 import ./journal { Unconfirmed, Unfinished, Unwritable }
 import ./plan { Refusal }
 import ./report
 import ./rerun { Undone }
+import ./rewritable { NotRegularFile, NotRewritable }
 import ./saver { BadTarget, CaseClash, LabelTaken, Removed, StillUsed }
 import ./sealed { Damaged }
 import ./store { WrongFolder }
@@ -41,10 +42,6 @@ table Exit   | code: u8 {
 data StaleWorkFile { cause: io.Error }
 data LostOutput { cause: io.Error }
 
-// A save couldn't rewrite this work file, however often it was run.
-data NotRegularFile { name: Text }
-data NotRewritable { cause: io.Error }
-
 // The only ways to write are the journal's, making the vault's folder, and updating the work file,
 // which is rehearsed first.
 claim never uses files except [
@@ -54,7 +51,7 @@ claim never uses files except [
   io.Folder.open_or_create,
   journal.commit,
   journal.recover,
-  access.rehearse_save,
+  rewritable.rehearse_save,
   file_changes.Snapshot.replace_if_unchanged,
 ]
 
@@ -71,10 +68,7 @@ fn run(command: Command) {
     :init(vault) => store.create(vault.path())
     :checkout(vault, targets) => print(saver.check_out(store.view(vault.path()).vault, targets))
     :preview(vault, file) => print(preview(vault.path(), file.path()))
-    :save(vault, file) => {
-      if is_stream(file) { fail NotRegularFile { name: file.text() } }
-      save(vault.path(), file.path())
-    }
+    :save(vault, file) => save(vault.path(), file)
     :release(vault, target, label) => {
       id = store.update(vault.path(), (edit store) => saver.release(edit store, target, label))
       print("{id} is released as {label}.\n")
@@ -108,38 +102,19 @@ fn preview(vault: Path, file: Path) -> Text {
   }
 }
 
-// Whether it's a pipe, a socket or a device, or names a descriptor. One that the shell opened from
-// a regular file looks just like a link to that file, so only its name gives it away.
-fn is_stream(file: cli.File) -> Bool {
-  name = file.text()
-  name == "/dev/stdin"
-    or name.starts_with("/dev/fd/")
-    or name.starts_with("/proc/self/fd/")
-    or (io.stat(file.path()) is some(stat) and stat.kind is not :file | :folder)
-}
-
-fn save(vault: Path, file: Path) {
+fn save(vault: Path, file: cli.File) {
   // The file is all that can ask for this save or its report again, so it's replaced last.
   claim before file_changes.Snapshot.replace_if_unchanged(_, _, _, _) {
     store.update returned _ and io.write_stdout returned _
   }
 
-  claim before store.update(_, _) { access.rehearse_save(file) returned _ }
+  claim before store.update(_, _) { rewritable.rehearse_save(file.path()) returned _ }
 
-  snapshot = file_changes.snapshot(file)
-  text =
-    (snapshot.bytes else fail io.error(file, :missing)).utf8() else fail io.error(file, :not_utf8)
-  check_rewritable(file)
+  (snapshot, text) = rewritable.read(file)
   saved = store.update(vault, (edit store) => saver.save(edit store, text))
   print(describe(saved))
-  snapshot.replace_if_unchanged(file, saved.work_text) catch cause { fail StaleWorkFile { cause } }
-}
-
-fn check_rewritable(file: Path) {
-  access.rehearse_save(file) catch cause {
-    // A full or failing disk may pass, and may be why an earlier run has to be repeated.
-    if cause.reason is :full | :other | :busy { fail Unconfirmed { cause } }
-    fail NotRewritable { cause }
+  snapshot.replace_if_unchanged(file.path(), saved.work_text) catch cause {
+    fail StaleWorkFile { cause }
   }
 }
 
@@ -199,8 +174,8 @@ fn main() -> u8 {
       Unwritable(e) =>
         (:unusable, "{e.cause.unquoted()}: the vault can't be written, so nothing was saved")
       io.Error(e) => (:unusable, e.unquoted())
-      Unconfirmed(e) =>
-        (:incomplete, "{e.cause.unquoted()}: it may not be saved, so run this again")
+      Unconfirmed { cause } | Setback { cause } =>
+        (:incomplete, "{cause.unquoted()}: it may not be saved, so run this again")
       Unfinished(e) =>
         (:incomplete, "{e.cause.unquoted()}: a change is in the journal, so run this again")
       StaleWorkFile(e) =>

@@ -1,5 +1,6 @@
 // Applies saves, releases and removals to a vault, and commits their files through the journal.
 import io
+import ./access { Setback }
 import ./audit { Saving, loses_no_work, makes_no_twin, spares_mates, spares_others }
 import ./design { Id, Name }
 import ./history { History, is_vault }
@@ -69,7 +70,7 @@ pub fn create(path: Path) {
 
   // This syncs, so a failing disk can stop it after an earlier run has made the vault.
   folder = io.Folder.open_or_create(path) catch cause {
-    if cause.reason is :full | :other { fail journal.Unconfirmed { cause } }
+    if access.is_disk_trouble(cause) { fail Setback { cause } }
     fail cause
   }
 
