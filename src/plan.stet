@@ -1,6 +1,6 @@
 // Decides which revisions and new items a work file turns into.
 import json { Json }
-import ./cause { Cause }
+import ./cause { Cause, Splits }
 import ./design { Id, Name, RevisionNumber }
 import ./request { Request }
 import ./reuse { Naming }
@@ -109,39 +109,62 @@ fn is_edit(vault: Vault, item: Name, draft: Draft) -> Bool fails Refusal {
 }
 
 fn steps_for(request: Request) -> List<Step> {
-  Request { vault, edits, asked, own } = request
-  if not own.misfits.is_empty() { fail Refusal.misfits(own.misfits) }
+  if not request.own.misfits.is_empty() { fail Refusal.misfits(request.own.misfits) }
 
   splits = split.find(request)
-  Naming { new_names, reusing } = reuse.name_splits(request, Set.of(splits.keys()))
-  var designs = Edits(), outcomes = Map<Name, Outcome>(), reuses = Map<Name, List<Outcome>>()
+  naming = reuse.name_splits(request, Set.of(splits.keys()))
+  verdicts = Verdicts(request, splits, naming)
+  check_asked_designs(request, naming, verdicts.designs)
+  numbered(request.vault, verdicts)
+}
+
+// What becomes of the designer's items, by the names that they're saved under. An item that has a
+// design here and no outcome is only updated. `reuses` has the splits that take each item.
+data Verdicts {
+  designs: Edits = Edits(),
+  outcomes: Map<Name, Outcome> = Map(),
+  reuses: Map<Name, List<Outcome>> = Map(),
+}
+
+fn Verdicts.new(request: Request, splits: Splits, naming: Naming) -> Verdicts {
+  Request { vault, edits, own, .. } = request
+  var verdicts = Verdicts {}
   for item in own.changed.sorted() {
-    name = new_names.get(item) else item
-    design = trial.design_of(vault, edits, item).renamed(new_names)
+    name = naming.new_names.get(item) else item
+    design = request.design_of(item).renamed(naming.new_names)
     if splits.get(item) is some(cause) {
       from = Id { item, number: vault.latest[item] }
-      if reusing.has(item) {
-        reuses.get_or_insert(name, []).push(:reused(from, cause))
+      if naming.reusing.has(item) {
+        verdicts.reuses.get_or_insert(name, []).push(:reused(from, cause))
         continue
       }
 
-      outcomes[name] = :split(from, cause)
+      verdicts.outcomes[name] = :split(from, cause)
     } else if vault.latest_revision(item)?.design == design {
       continue  // Even an edit ends here, if reuse gives it back the members that it had.
     } else if edits.has(item) {
-      outcomes[name] = if vault.latest.has(item) { :revised } else { :added }
+      verdicts.outcomes[name] = if vault.latest.has(item) { :revised } else { :added }
     }
 
-    designs[name] = design
+    verdicts.designs[name] = design
   }
 
-  for item, _ in asked {
-    name = new_names[item]
-    if trial.design_of(vault, designs, name) != edits[item].renamed(new_names) {
+  verdicts
+}
+
+// The item that a heading asks for has to end up with the design that was drawn.
+fn check_asked_designs(request: Request, naming: Naming, designs: Edits) {
+  for item, name in request.asked {
+    drawn = request.edits[item].renamed(naming.new_names)
+    if trial.design_of(request.vault, designs, name) != drawn {
       fail Refusal.bad_name(item, name, :other_design)
     }
   }
+}
 
+// Gives a revision to each item that has a new design, and to every assembly above one.
+fn numbered(vault: Vault, verdicts: Verdicts) -> List<Step> {
+  Verdicts { designs, outcomes, reuses } = verdicts
   whole = trial.run(vault, designs, vault.latest.keys() + designs.keys())
   changed = Set.of(whole.changed)
   var steps = List<Step>(), numbers = copy vault.latest
