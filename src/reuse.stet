@@ -10,50 +10,61 @@ pub data Naming { new_names: Map<Name, Name> = Map(), reusing: Set<Name> = Set()
 
 pub fn Naming.reused(self) -> Set<Name> { Set.of(@reusing.map(item => copy @new_names[item])) }
 
+// Designs are compared with their members' new names, but a split only needs a name of its own if
+// no relative has its design. So each has a provisional name until that's known.
 pub fn name_splits(request: Request, splits: Set<Name>) -> Naming {
   if splits.is_empty() { return Naming {} }
 
-  Request { vault, edits, asked, own } = request
-  var families = Families(vault, splits.keys())
-  changed = Set.of(own.changed)
-  for item, _ in vault.latest {
-    if splits.has(item) or not changed.has(item) {
-      families.add(item, item, trial.design_of(vault, Edits(), item))
-    }
+  Request { vault, edits, asked, .. } = request
+  taken = Set.of(vault.taken_names() + edits.keys() + asked.values())
+  provisional = made_up_names(splits.keys().filter(item => not asked.has(item)), copy taken)
+  var naming = Naming.starting_with(request, provisional)
+  naming.reuse_twins(request, splits, provisional)
+  naming.settle_names(provisional, taken)
+  naming
+}
+
+fn Naming.starting_with(request: Request, provisional: Map<Name, Name>) -> Naming {
+  var naming = Naming { new_names: provisional }
+  for item, name in request.asked {
+    naming.new_names[item] = name
+    if request.vault.latest.has(name) { naming.reusing.add(item) }
   }
 
-  var new_names = Map<Name, Name>(), reusing = Set<Name>()
-  for item, name in asked {
-    new_names[item] = name
-    if vault.latest.has(name) { reusing.add(item) }
-  }
+  naming
+}
 
-  // Until it's known which of the other splits need a name, each has a draft of one.
-  taken = Set.of(vault.taken_names() + edits.keys() + new_names.values())
-  drafted = made_up_names(splits.keys().filter(item => not new_names.has(item)), copy taken)
-  for item, name in drafted { new_names[item] = name }
-
+// Has each split with a provisional name reuse the first relative that will have its design.
+fn Naming.reuse_twins(
+  edit self,
+  request: Request,
+  splits: Set<Name>,
+  provisional: Map<Name, Name>,
+) {
+  var families = Families(request, splits)
   for level in levels(request) {
-    for item in level.filter(item => not drafted.has(item) and not reusing.has(item)) {
-      design = request.design_of(item).renamed(new_names)
-      families.add(item, new_names.get(item) else item, design)
+    for item in level.filter(item => not provisional.has(item) and not @reusing.has(item)) {
+      design = request.design_of(item).renamed(@new_names)
+      families.add(item, @new_names.get(item) else item, design)
     }
 
-    for item in level.filter(item => drafted.has(item)) {
-      design = request.design_of(item).renamed(new_names)
+    for item in level.filter(item => provisional.has(item)) {
+      design = request.design_of(item).renamed(@new_names)
       if families.first_with(item, design) is some(twin) {
-        new_names[item] = twin
-        reusing.add(item)
+        @new_names[item] = twin
+        @reusing.add(item)
       } else {
-        families.add(item, new_names[item], design)
+        families.add(item, @new_names[item], design)
       }
     }
   }
+}
 
-  made_up = made_up_names(drafted.keys().filter(item => not reusing.has(item)), taken)
-  for_draft = Map.of_pairs(made_up.map((item, name) => (copy drafted[item], copy name)))
-  for _, edit name in new_names { name = for_draft.get(name) else continue }
-  Naming { new_names, reusing }
+// Makes the names up again for just the splits that still need one, so that no number is skipped.
+fn Naming.settle_names(edit self, provisional: Map<Name, Name>, take taken: Set<Name>) {
+  made_up = made_up_names(provisional.keys().filter(item => not @reusing.has(item)), taken)
+  in_place_of = Map.of_pairs(made_up.map((item, name) => (copy provisional[item], copy name)))
+  for _, edit name in @new_names { name = in_place_of.get(name) else continue }
 }
 
 // Groups the designer's changed items by how deep they go, with parts first. Items that come out
@@ -103,8 +114,19 @@ expect new_name("a".repeat(200), _ => false) == "a".repeat(195) + "-alt1"
 data Families { vault: read Vault, by_founder: Map<Name, List<Relative>> }
 data Relative { name: Name, design: Design }
 
-fn Families.new(vault: Vault, items: [Name]) -> Families {
-  Families { vault, by_founder: Map.of(items, item => (vault.founder(item), List<Relative>())) }
+// The families of the splits, with just those items so far whose designs the save leaves alone.
+fn Families.new(request: Request, splits: Set<Name>) -> Families {
+  vault = request.vault
+  by_founder = Map.of(splits.keys(), item => (vault.founder(item), List<Relative>()))
+  var families = Families { vault, by_founder }
+  changed = Set.of(request.own.changed)
+  for item, _ in vault.latest {
+    if splits.has(item) or not changed.has(item) {
+      families.add(item, item, trial.design_of(vault, Edits(), item))
+    }
+  }
+
+  families
 }
 
 // Adds `name` to the family of `item`, if that's one of these.
