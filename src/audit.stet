@@ -308,7 +308,7 @@ pub spec fn loses_no_work(saving: Saving) -> Bool {
       saving.may_become(item, name) and is_saved_as(saving, item, name)
     })
     and (every item, draft in saving.drafts {
-      is_saved_as(saving, item, saving.new_name(item)) and not saving.clashes(item, draft)
+      is_saved_as(saving, item, saving.new_name(item)) and not saving.conflicts(item, draft)
     })
     and (every item, draft in saving.drafts {
       if draft.asked is some(name) { name != item and saving.new_name(item) == name }
@@ -334,7 +334,9 @@ pub fn Saving.keeps_all_work(self) -> Bool {
 
   @before.all((item, _) => @now(item) == @was(item) or @saves_as(item, item))
     and @new_names.all((item, name) => @may_become(item, name) and @saves_as(item, name))
-    and @drafts.all((item, draft) => @saves_as(item, @new_name(item)) and not @clashes(item, draft))
+    and @drafts.all(
+      (item, draft) => @saves_as(item, @new_name(item)) and not @conflicts(item, draft)
+    )
     and @drafts.all((item, draft) => {
       name = draft.asked else return true
       name != item and @new_name(item) == name
@@ -410,7 +412,7 @@ fn Saving.intended(self, item: Name) -> read Design? {
 
 // The designer and a colleague have both changed this item, and not in the same way. Asking for a
 // new name counts as a change.
-fn Saving.clashes(self, item: Name, draft: Draft) -> Bool {
+fn Saving.conflicts(self, item: Name, draft: Draft) -> Bool {
   base = @base_of(item, draft)
   base != @was(item)
     and (base != draft.design or draft.asked is not none)

@@ -10,7 +10,7 @@ import ./plan { Refusal }
 import ./report
 import ./rerun { Undone }
 import ./rewritable { NotRegularFile, NotRewritable }
-import ./saver { BadTarget, CaseClash, LabelTaken, Removed, StillUsed }
+import ./saver { BadTarget, CaseCollision, LabelTaken, Removed, StillUsed }
 import ./sealed { Damaged }
 import ./store { WrongFolder }
 import ./vault { Vault }
@@ -162,7 +162,7 @@ fn main() -> u8 {
       Undone(e) => (:refused, "this file was saved before, but {what_changed(e)}")
       StillUsed(e) => (:refused, "{e.item} is still used in {e.users.join(", ")}")
       LabelTaken(e) => (:refused, "{e.label} is the label of {e.id} already")
-      CaseClash(e) =>
+      CaseCollision(e) =>
         (:refused, "this vault's disk can't tell {e.other} from {e.item}: choose another name")
       WrongFolder(:not_a_vault) => (:unusable, "that folder isn't a vault")
       WrongFolder(:not_empty) => (:unusable, "a new vault needs an empty folder")

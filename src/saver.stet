@@ -24,7 +24,7 @@ pub data StillUsed { item: Name, users: List<Name> }
 pub data LabelTaken { label: Name, id: Id }
 
 // A new item would have the same files as another, on a disk that ignores case.
-pub data CaseClash { item: Name, other: Name }
+pub data CaseCollision { item: Name, other: Name }
 
 pub fn save(edit store: Store, work_text: Str) -> Saved {
   // The save is audited against the designer's own file.
@@ -101,7 +101,7 @@ fn check_case(vault: Vault, steps: [Step]) {
   for step in steps {
     item = step.revision.id.item
     if items.put(item.lower_ascii(), item) is some(other) and other != item {
-      fail CaseClash { item, other }
+      fail CaseCollision { item, other }
     }
   }
 }
