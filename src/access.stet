@@ -27,7 +27,7 @@ pub fn is_irreplaceable(folder: OpenFile, name: Str) -> Bool {
 }
 
 // A command failed before it got to the vault, for a reason that may pass. It has saved nothing,
-// but it may be repeating a run that met the same trouble later on, and did.
+// but it may be the repeat of a run that did save before it met the same trouble.
 pub data Setback { cause: io.Error }
 
 // Whether the disk is full or failing. Unlike a denial, that may pass.
