@@ -1,44 +1,33 @@
 # linksave
 
-One steel link may be in a dozen mechanisms. `linksave` saves a designer's edits to a shared folder,
-the *vault*, after comparing hole positions and sizes with every place where each part is used.
+`linksave` is for designers who share parts. One steel link may be in a dozen recliner mechanisms, so
+a change that suits one of them can spoil the others.
 
-- An edit that fits everywhere is a **revision**, and every assembly above it is updated to use it.
-- An edit that would break someone else's assembly is a **new part**. Each parent that others also
-  use becomes a new assembly too, so only your own mechanism gets the change.
-- Two edits that each fit alone, but together break someone's mate, *clash*, and both are new. But
-  if one is an assembly that has to be new anyway, because it holds a split item, the other isn't
-  split for that. Where clashes depend on one another in a circle, each through an assembly that
-  holds an edit of the next, only those assemblies are new.
-- What others use only keeps its number if it's a drop-in replacement. It has to fit their
-  assemblies as those were saved, and can't drop or loosen a mate. To make such a change for
-  everyone, check out all of their mechanisms together.
-- You can ask for a new item, and choose its number: `part link@1 as LK-200`. The old one keeps its
-  design, and counts as someone else's, so `assembly rocker@1 as rocker-xl` starts a new mechanism.
-- Items that were split from one another are a *family*. If yours has the design already, that item
-  is **reused**, and no new one is made unless you ask for a free name.
-- An edit that doesn't fit your own assemblies, which are those in your file and everything inside
-  them, is refused.
-- An item that no assembly uses can be **removed**, with `linksave remove VAULT NAME`. Its members
-  stay, and it no longer holds back edits to them. It can't be brought back, and its name is never
-  given out again. A release that has it still works, by its label.
+It keeps everyone's parts and assemblies in a shared folder, the *vault*. You check some out into a
+text file, edit that, and save it. The save compares hole positions and sizes with every place where
+each part is used. An edit that fits everywhere becomes a new *revision*, which every user of the part
+gets. An edit that would break someone else's assembly becomes a *new part*, which only you get.
 
 ## Try it
+
+Run these commands from the top of this project. The first builds the program, in a few minutes.
 
     stet release -o out/linksave
     PATH=$PWD/out:$PATH
     mkdir -p tmp/demo && cp examples/recliners.txt tmp/demo/range.txt && cd tmp/demo
 
+The example has three mechanisms, a rocker, a glider and a lift, which all use the same link. Put
+them in a vault, and release the rocker under the label `spring`. Then lengthen its link by 0.3 mm.
+
     linksave init vault
     linksave save vault range.txt
     linksave release vault rocker spring
     linksave checkout vault rocker > rocker.txt
-    sed -i 's/tip at 100 /tip at 100.3 /' rocker.txt    # 100.1 would be a plain revision
-    linksave preview vault rocker.txt
+    sed -i 's/tip at 100 /tip at 100.3 /' rocker.txt
     linksave save vault rocker.txt
-    linksave parts vault release:spring                 # still has link@1
 
-The preview and the save both print the spread, and then each parts list that changes:
+That's too long for the lift, so the rocker gets a link of its own, in an arm of its own. A link of
+100.1 mm would have been a plain revision. The last command prints this:
 
     Spread
       new part      link@1 -> link-alt1@1
@@ -53,28 +42,36 @@ The preview and the save both print the spread, and then each parts list that ch
          1  bracket@1
       -  1  link@1
       +  1  link-alt1@1
-    ...
 
-A save rewrites your file with its new names and revisions, so you can go on editing it. That has to
-be a regular file or a link to one, though `preview` also reads a pipe. An old copy of a saved file
-isn't saved twice. If what it saved has since been removed or redesigned, it's refused and left
-alone.
+    Parts list of rocker@2
+      -  1  arm@1
+      +  1  arm-alt1@1
+         1  rail@1
 
-`linksave list vault` shows what's used where, and what each new item was split from. After a crash,
-the next command that writes finishes the save from the journal, and `linksave recover vault` does
-just that. To share a vault, make its folder setgid for your group, and work with umask 002. Upgrade
-everyone together, since an earlier build can't read a vault once this one has changed it.
+    Saved.
 
-A file that's restored from a copy of the vault that has gone its own way is damage. Every command
-names it and exits with 2, until you restore the right one. These swaps can't be detected:
-- One among the files that earlier builds wrote. Their vaults still open and take saves, but only
-  what's written from now on is protected, so even a new release isn't if it has an older revision.
-- A whole vault that's put back, or every file in which two copies differ.
-- A forgery that rewrites the checksums in all the later records and the head as well.
+The save also rewrites rocker.txt with the new names and revisions, so you can go on editing it. The
+release is as it was, and `linksave parts vault release:spring` still lists link@1.
+
+## The commands
+
+An *item* is a part or an assembly. ITEM is its name, or NAME@REVISION, or release:LABEL.
+
+| Command | What it does |
+|-|-|
+| `init VAULT` | Makes an empty vault. |
+| `checkout VAULT ITEM...` | Prints a work file of those items and all that they use. |
+| `preview VAULT FILE` | Shows what saving a work file would do. |
+| `save VAULT FILE` | Saves a work file, and brings it up to date. |
+| `release VAULT ITEM LABEL` | Gives a revision a label for good. |
+| `parts VAULT ITEM` | Prints a parts list, with the totals at every depth. |
+| `list VAULT` | Shows what's used where, what each new item came from, and the releases. |
+| `remove VAULT NAME` | Takes out an item that no assembly uses. |
+| `recover VAULT` | Finishes an interrupted save, and checks every file. |
 
 The exit code is 1 if the request was refused, and 2 for a bad command line or a file or vault that
 can't be used. That includes one that you may not write, which is named, and then nothing is saved.
-It's 3 if a write failed and the change may have been saved: run the command again.
+It's 3 if a write failed and the change may have been saved, so run the command again.
 
 ## The work file
 
@@ -87,104 +84,104 @@ It's 3 if a write failed and the change may have been saved: run the command aga
       expose MEMBER.HOLE as NAME
 
 `@REVISION` is the revision that you started from, so leave it alone, and leave it off a new item.
-`as` takes a free name, or that of an item in the family with the same design. Leave the old name in
-your `use` lines, and the save rewrites them.
 Either kind may have `note TEXT` lines, which are saved with it. Lengths are in millimeters, with up
 to three decimals. A member is flipped over its x axis, turned counterclockwise, and then moved. Two
 holes mate if their centers are within the distance and both diameters are in the range. `expose`
 lets the assembly's own users mate a member's hole.
 
-## How sure it is
+## What a save decides
 
-Each command first *loads* the vault into memory. On disk, a vault has a file for each revision, a
-*record* of each save, release and removal, and a *head* that counts the records. The head has the
-checksum of the last record, and each record has those of its revisions and of the record before it.
-New files go into a *journal* first, so that an interrupted write can be finished.
+Your own items are those in your file, and everything inside them. An edit that doesn't fit those is
+refused, and so is one that *conflicts* with a colleague's edit of the same item.
 
-**Proved**
+- An item that others use only keeps its number if it's a drop-in replacement. It has to fit their
+  assemblies as those were saved, and can't drop or loosen a mate. To make any other change for
+  everyone, check out all of their mechanisms together.
+- Otherwise it's *split*: you get a new item, and the others keep the old one. Each assembly above it
+  that others also use is split too.
+- Two edits *clash* if each fits alone, but together they break someone's mate. Usually both are split.
+- You can ask for a split, and choose the name, as in `part link@1 as LK-200`. Leave the old name in
+  your `use` lines, and the save rewrites them. The old item keeps its design, so
+  `assembly rocker@1 as rocker-xl` starts a new mechanism.
+- Items that were split from one another are a *family*. If one of them has your design already, it's
+  *reused*, and no new item is made unless you ask for a free name.
+- An old copy of a saved file isn't saved twice. If what it saved has since been removed or
+  redesigned, it's refused and left alone.
+- A removed item no longer holds back edits to its members, which stay. It can't be brought back, and
+  its name is never given out again. A release that has it still works, by its label.
 
-These rules are about a loaded vault, and the order of the program's writes. That files read back as
-they were written, that they survive a crash, and what the commands print are only tested.
-- No revision or release is ever changed or deleted, and a release keeps the same revisions inside it,
-  at every depth. Finding the revision that you name on the command line is only tested.
-- Until an item is removed, its latest revision exists, and is its highest.
-- The vault accepts a removal just when it has the item, and no assembly's latest revision uses it.
-  That changes no revision, release or origin, and no other item's revision number. A `remove` that's
-  refused or repeated changes nothing, and one that succeeds has removed your item. That the command
-  refuses nothing else, and removes nothing else, is only tested.
-- A removed item stays removed, gets no new revision, and isn't in any assembly's latest revision.
-- A save, a release or a removal gives the journal every revision that it added, its record and the
-  new head. None of those takes the file name of an earlier revision or record.
-- The whole journal is flushed to the disk before any other file is written. It's only deleted once
-  each of its files has been written in full and flushed. A journal that was left behind is finished
-  after the vault has loaded, and before anything new is written.
-- `init` only succeeds once it has loaded a vault or made one. In an existing vault, it saves nothing
-  but the journal that's there. Telling a vault from another folder, and what a new one holds, are
-  only tested.
-- A save only opens the vault once a rehearsal of rewriting your file has passed. Which obstacles
-  that finds, and that it leaves the file as it was, are only tested.
-- Your file is only rewritten once the vault is up to date and the output has been written.
-- A design in your file only counts as an edit if the one that you started from is still the latest.
-  A heading with `as` is left to the checks below.
-- A file is only passed over as saved before if each of its edits is the latest design of its item,
-  under the names that the earlier save gave. What the file is rewritten to is only tested.
-- A preview writes no file.
+NOTES.md has the finer rules.
 
-**Checked on every save and every load**
-- Every revision that an assembly uses exists, and every mate is within its tolerance. It's proved
-  that no revision gets into a loaded vault without this check, and that the comparison is exact.
-  Working out where a hole lies once its member is moved, turned or flipped is only tested.
-- The latest revision of every assembly uses the latest revisions of its members. It's proved that
-  this check can't be skipped.
-- Every file that's loaded has the right checksum, and the head accounts for every revision and
-  record. Each revision and record is the one whose checksum was noted when it was saved. Those
-  checks are only tested, with random mixes of two copies that have diverged.
+## Looking after a vault
 
-**Checked on every save**
+To share a vault, make its folder setgid for your group, and work with umask 002.
 
-It's proved that nothing is saved without passing these checks. Only a bug could fail the first
-five, and then the program stops before it writes the save. It's only tested that fair saves pass,
-and that the checks rightly work out which design you started from, and which items are one family.
-- An item that isn't yours keeps its design, and has no item that this save split off inside it, at
-  any depth. It only has a reused item where it had that item before. The item that a split leaves
-  behind isn't yours, and nor does reusing an item make it yours.
-- An assembly that's inside someone else's, both before the save and after it, keeps each of its
-  mates, at least as tight. It's proved that such a mate accepts no holes that the old one refused.
-- A design is only replaced by one in your file that started from it, apart from members taking
-  their new names. Each of your edits is saved as you drew it, and none clashes with a colleague's.
-  That's also checked before you're told that there's nothing to save. Reading your file, and what
-  it's rewritten to, are only tested.
-- A reused item is in the split item's family, and has the design that you drew. A heading with `as`
-  gets the name that it asks for. These too are checked when there's nothing to save.
-- A name that the save makes up is for a design that no other item of its family has. Removed items
-  don't count.
-- No file that's about to be written exists already, except the head. A release and a removal check
-  this too.
+A vault has a file for each revision, a *record* of each save, release and removal, and a *head* that
+counts the records. Checksums tie them together. New files go into a *journal* first, so after a
+crash, the next command that writes finishes the save.
 
-**What those rules don't cover**
+A file that's missing, altered, or restored from a copy of the vault that has gone its own way is
+damage. Every command names it and exits with 2, until you restore the right one from a backup.
+
+## Limits
+
 - Everything that your file uses counts as yours, even a colleague's mechanism that you never checked
   out. So your save may change that mechanism, or drop a mate inside it.
 - What you started from is known only by the number in your heading. If a vault is put back from an
   older backup, check your files out again, or a save may undo a colleague's without warning.
+- Three kinds of swapped files can't be detected:
+  - One is a swap among the files that earlier builds wrote. Their vaults still open and take saves,
+    but only newer files are protected, so even a new release isn't if it has an older revision.
+  - Another is a whole vault that's put back, or every file in which two copies differ.
+  - The third is a forgery that also rewrites the checksums in all the later records and the head.
+- An earlier build can't read a vault once this one has changed it, so upgrade everyone together.
+- The file that you save has to be a regular file or a link to one, though `preview` also reads a
+  pipe. A link to someone else's file in a sticky folder is only found out after the save, which
+  exits with 3.
+- Readers that keep overlapping can keep a save waiting, for as long as they go on.
+- Every command loads the whole history, which takes about 0.7 s for each 100,000 small revisions. A
+  long history of large assemblies takes much disk and memory, and slows every command. In one trial,
+  20,000 revisions of 60 members took 318 MB of disk, 512 MB of memory and 1.6 s to load.
+- A chain of thousands of parts that each break the next takes seconds: about 13 for 4,000 parts.
+- A turned hole is rounded to a micrometer at each level. So one turn written in two ways, such as 30
+  and -330, can differ by a micrometer, which a mate `within 0` refuses.
 
-**Only tested**
-- The choice between a revision and a new part, including that an edit only reaches others if it
-  fits in place of the revision before it, that a harmless edit beside a breaking one keeps its
-  number, and which saves from an old checkout are refused. There are examples, and a slow model on
-  random product ranges, with quarter turns, flips, diameters, removed holes, added items and up to
-  three designers. Clashes that depend on one another have random ranges of their own.
-- The reasons that are given, including that a note doesn't change them.
-- Which of several items is reused, which names `as` refuses, and the origins that `list` shows. The
-  slow model also asks for names and copies designs within a family, and runs each save twice.
-- That commands and files which name a removed item are refused, and that saves don't reuse it, take
-  its name or hold back an edit for it. The slow model also removes items between saves.
-- Which files count as saved before, and which items are named when one is refused. The slow model
-  saves old copies again after every turn.
-- The refusal of names that a disk can't tell apart.
-- That a save or a removal happens whole or not at all, and that a release reads back from disk: with
-  simulated kills, power cuts and disk faults at each file operation, and for a save with real kills.
-- That denied access exits with 2 and changes nothing, for every mix of read-only files and folders,
-  and on the real system for sticky folders too. A work file that's a link to someone else's file in
-  a sticky folder is only found out after the save, which exits with 3.
-- That runs take turns, that a preview matches its save, the exit codes, the work file's format,
-  and that a save refuses a pipe.
+## What is proved, and what is only tested
+
+**These rules are proved,** about a vault once it's loaded and about the order of the program's writes.
+- No revision or release is ever changed or deleted, and a release keeps the same revisions inside it,
+  at every depth.
+- An item is only removed if no assembly's latest revision uses it. It then stays removed, and no
+  assembly's latest revision ever has it.
+- The files of a save, a release or a removal all go into the journal, which is flushed to the disk
+  before any of them is written. It's only deleted once they've all been written and flushed.
+- Your file is only rewritten once the vault is up to date and the report has been written. It's only
+  passed over as saved before if each of its edits is the latest design of the item that it became.
+- A preview writes no file.
+
+**These rules are checked on every save.** It's proved that nothing is saved without passing the
+checks. Only a bug could fail one, and then the program stops before it writes the save.
+- Every revision that an assembly uses exists, every mate is within its tolerance, and each assembly's
+  latest revision uses its members' latest. Loading a vault checks this too.
+- An item that isn't yours keeps its design, and gains no item that the save split off or reused.
+- An assembly that's inside someone else's, both before the save and after it, keeps each of its
+  mates, at least as tight.
+- Each of your edits is saved as you drew it, under any name that you asked for, and none conflicts
+  with a colleague's. A design is only replaced by one that started from it, apart from members
+  taking their new names.
+- A reused item is in the family and has your design, and no name is made up for a design that the
+  family already has.
+
+**Everything else is only tested,** by examples, by a slow model on random product ranges, and on
+simulated and real disks. That includes these things:
+- What the checks rely on: reading your file, and working out where a moved or turned hole lies, which
+  design you started from, and which items are one family.
+- The choice between a revision and a new part, including that an edit only reaches others if it fits
+  in place of the old revision, and that fair saves are accepted.
+- Which item is reused, which files count as saved before, and which requests are refused.
+- That files read back as they were written, and that damage is found.
+- That a change happens whole or not at all, through simulated kills, power cuts and disk faults, and
+  for a save through real kills too.
+- That runs take turns, that denied access changes nothing, and that a preview matches its save.
+- Which revision a command's ITEM finds, what's printed, what your file is rewritten to, and the exit
+  codes.
